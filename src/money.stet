@@ -3,7 +3,8 @@
 pub type Dollars = Decimal(2)
 
 // The upper limit leaves room to add up all of a job's caps and tolerances in 64 bits.
-pub type Amount = Dollars where 0 <= it <= 1_000_000_000_000_000
+pub const max_amount: Dollars = 1_000_000_000_000_000
+pub type Amount = Dollars where 0 <= it <= max_amount
 
 pub type Hundredths = Decimal(2)
 pub type Percent = Hundredths where 0 <= it <= 100

@@ -1,0 +1,53 @@
+// What one party has agreed to pay for one job, and what it has been billed for it.
+import ./money { Amount, Dollars, Tolerance, max_amount }
+
+// How far a party's money goes: to its cap, or on into the tolerance.
+pub type Reach = cap | tolerance
+
+pub type Approval {
+  pub readonly tolerance: Tolerance,
+  // The cap in force. It's none until the party approves, and again once it withdraws.
+  pub readonly cap: Amount? = none,
+  // A cap that was lowered or withdrawn still accounts for the costs that were charged under it.
+  pub readonly highest_cap: Amount = 0,
+  pub readonly charged: Amount = 0,
+}
+  claim @tolerance.permits(@highest_cap, @charged)
+  claim if @cap is some(cap) { cap <= @highest_cap }
+
+pub fn Approval.new(tolerance: Tolerance) -> Approval { Approval { tolerance } }
+
+// The cap is the party's total for the job, and replaces any earlier one.
+pub fn Approval.approve(edit self, cap: Amount) {
+  @cap = cap
+  @highest_cap = max(@highest_cap, cap)
+}
+
+pub fn Approval.withdraw(edit self) { @cap = none }
+
+// How much more the party may be charged.
+pub fn Approval.room(self, reach: Reach) -> Dollars {
+  cap = @cap else return 0
+  limit: Dollars = match reach {
+    :cap => cap
+    :tolerance => @tolerance.limit(cap)
+  }
+
+  max(limit - @charged, 0)
+}
+
+// Charges as much of the cost as there's room for, and returns the rest.
+pub fn Approval.charge(edit self, cost: Amount, reach: Reach) -> Amount {
+  require @charged + cost <= max_amount
+
+  claim self == Approval { ..old self, charged: @charged }
+  claim @charged + result == old @charged + cost
+  claim @charged == old @charged + min(cost, (old self).room(reach))
+
+  // It's the cap in force that counts, and not a higher one that the party has since lowered.
+  claim @charged == old @charged or (@cap is some(cap) and @tolerance.permits(cap, @charged))
+
+  taken = min(cost, @room(reach))
+  @charged += taken
+  cost - taken
+}

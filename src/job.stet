@@ -1,0 +1,94 @@
+// One repair: its estimate, each party's approval, and who pays for what's been spent on it.
+import ./approval { Approval, Reach }
+import ./money { Amount, Dollars, max_amount }
+import ./terms { Party, Terms }
+
+// Why a job's own approvals don't let it go on.
+pub type Gap =
+  | unapproved
+  | short(Dollars)  // The approvals leave this much of the estimate uncovered.
+  | used_up         // The job has overrun its estimate, and nobody may be billed any more.
+
+pub type Job {
+  pub readonly estimate: Amount,
+  approvals: [Approval; 3],
+  pub readonly spent: Amount = 0,
+  // The part of `spent` that the garage carries, because nobody authorized it.
+  pub readonly unbilled: Amount = 0,
+}
+  // Every cent is billed to one party or carried by the garage.
+  claim @spent == @owed_by(:insurer) + @owed_by(:rental) + @owed_by(:owner) + @unbilled
+
+pub fn Job.new(estimate: Amount, terms: Terms) -> Job {
+  Job {
+    estimate,
+    approvals: [
+      Approval.new(terms.tolerance(:insurer)),
+      Approval.new(terms.tolerance(:rental)),
+      Approval.new(terms.tolerance(:owner)),
+    ],
+  }
+}
+
+pub fn Job.approval(self, party: Party) -> Approval { @approvals[Int(party)] }
+
+pub fn Job.owed_by(self, party: Party) -> Dollars { @approval(party).charged }
+
+pub fn Job.revise(edit self, estimate: Amount) { @estimate = estimate }
+
+pub fn Job.approve(edit self, party: Party, cap: Amount) { @approvals[Int(party)].approve(cap) }
+
+pub fn Job.withdraw(edit self, party: Party) { @approvals[Int(party)].withdraw() }
+
+// How much more may be billed for the job, to all the parties together.
+pub fn Job.room(self, reach: Reach) -> Dollars {
+  @approval(:insurer).room(reach) + @approval(:rental).room(reach) + @approval(:owner).room(reach)
+}
+
+// Returns none if the approvals cover what's left of the estimate. A tolerance is for overruns, so
+// it doesn't count until something has been charged: a job has to fit within the caps to start.
+pub fn Job.gap(self) -> Gap? {
+  claim if result is none {
+    any party: Party { @approval(party).cap is not none }
+  }
+
+  claim if result is none { @estimate - @spent <= @room(:tolerance) }
+
+  if @approvals.all(approval => approval.cap is none) { return :unapproved }
+
+  has_started = @approvals.any(approval => approval.charged > 0)
+  room = @room(if has_started { :tolerance } else { :cap })
+  remaining = @estimate - @spent
+  if remaining > room { return :short(remaining - room) }
+  if remaining < 0 and room == 0 { return :used_up }
+  none
+}
+
+// Bills a cost for which the job had permission, and returns what the approvals had no room for.
+// Every cap is used up before anyone's tolerance is touched.
+pub fn Job.bill(edit self, cost: Amount) -> Amount {
+  require @spent + cost <= max_amount
+
+  claim @spent == old @spent + cost and @unbilled == old @unbilled + result
+  claim result == max(cost - (old self).room(:tolerance), 0)
+
+  over_caps = charge_in_turn(edit @approvals, cost, :cap)
+  excess = charge_in_turn(edit @approvals, over_caps, :tolerance)
+  @spent += cost
+  @unbilled += excess
+  excess
+}
+
+fn charge_in_turn(edit approvals: [Approval; 3], cost: Amount, reach: Reach) -> Amount {
+  after_insurer = approvals[Int(Party.insurer)].charge(cost, reach)
+  after_rental = approvals[Int(Party.rental)].charge(after_insurer, reach)
+  approvals[Int(Party.owner)].charge(after_rental, reach)
+}
+
+// Records a cost for which the job had no permission.
+pub fn Job.carry(edit self, cost: Amount) {
+  require @spent + cost <= max_amount
+
+  @spent += cost
+  @unbilled += cost
+}

@@ -1,0 +1,10 @@
+// Who may approve repairs, and the terms that the mechanic sets before the log begins.
+import ./money { Tolerance }
+
+// Where several parties have approved one job, they pay in this order.
+pub type Party = insurer | rental | owner
+
+// A party that isn't listed in `tolerances` has none.
+pub data Terms { tolerances: Map<Party, Tolerance> = Map() }
+
+pub fn Terms.tolerance(self, party: Party) -> Tolerance { @tolerances.get(party) else Tolerance {} }

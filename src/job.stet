@@ -11,6 +11,7 @@ pub type Gap =
 
 pub type Job {
   pub readonly estimate: Amount,
+  pub readonly is_done: Bool = false,
   approvals: [Approval; 3],
   pub readonly spent: Amount = 0,
   // The part of `spent` that the garage carries, because nobody authorized it.
@@ -35,6 +36,8 @@ pub fn Job.approval(self, party: Party) -> Approval { @approvals[Int(party)] }
 pub fn Job.owed_by(self, party: Party) -> Dollars { @approval(party).charged }
 
 pub fn Job.revise(edit self, estimate: Amount) { @estimate = estimate }
+
+pub fn Job.finish(edit self) { @is_done = true }
 
 pub fn Job.approve(edit self, party: Party, cap: Amount) { @approvals[Int(party)].approve(cap) }
 

@@ -1,0 +1,34 @@
+// What the mechanic writes in the log. Jobs are named by the mechanic.
+import ./money { Amount }
+import ./terms { Party }
+
+pub data Entry { at: Moment, event: Event }
+
+pub type Event =
+  | estimate(job: Text, amount: Amount)  // A new job, whether planned or found on the way.
+  | revise(job: Text, amount: Amount)    // A new estimate for the whole job.
+  | approve(party: Party, job: Text, cap: Amount)
+  | withdraw(party: Party, job: Text)  // The party says no, whether or not it had said yes.
+  | parts(job: Text, cost: Amount)     // Parts cost money as soon as they're ordered.
+  | work(job: Text, cost: Amount)
+  | done(job: Text)
+
+// Why an entry can't be true. Spending without permission can be, so it isn't listed here.
+pub type Problem =
+  | out_of_order
+  | unknown_job(Text)
+  | duplicate_job(Text)
+  | already_done(Text)
+  | total_too_large
+
+pub Problem is Shown {
+  fn text(self) -> Text {
+    match self {
+      :out_of_order => "this entry is dated before the one above it"
+      :unknown_job(job) => "there's no estimate for {job}"
+      :duplicate_job(job) => "{job} already has an estimate, which revise can change"
+      :already_done(job) => "{job} is already done"
+      :total_too_large => "the total cost is too large to add up"
+    }
+  }
+}

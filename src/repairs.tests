@@ -1,0 +1,77 @@
+import ./helpers { after, hour }
+
+test "each party owes for the jobs that it approved" {
+  order = after([
+    :estimate("radiator", 1000),
+    :estimate("tyre", 200),
+    :approve(:insurer, "radiator", 1000),
+    :approve(:owner, "tyre", 200),
+    :parts("radiator", 600),
+    :work("radiator", 450),
+    :work("tyre", 180),
+  ])
+
+  expect Party.all.map(party => order.owed_by(party)) == [1050, 0, 180]
+  expect order.unbilled() == 0 and order.unauthorized.is_empty()
+}
+
+test "a withdrawal leaves ordered parts payable, but not the work that follows it" {
+  order = after([
+    :estimate("radiator", 1000),
+    :approve(:owner, "radiator", 1000),
+    :parts("radiator", 600),
+    :withdraw(:owner, "radiator"),
+    :work("radiator", 150),
+  ])
+
+  expect order.owed_by(:owner) == 600 and order.unbilled() == 150
+  expect order.unauthorized
+    == [Unauthorized { at: hour(4), job: "radiator", amount: 150, reason: :unapproved }]
+}
+
+test "an estimate that rises past the limit stops the job until the cap is raised" {
+  order = after([
+    :estimate("radiator", 1000),
+    :approve(:owner, "radiator", 1000),
+    :parts("radiator", 600),
+    :revise("radiator", 1500),
+    :work("radiator", 100),
+    :approve(:owner, "radiator", 1500),
+    :work("radiator", 800),
+  ])
+
+  expect order.owed_by(:owner) == 1400
+  expect order.unauthorized.map(cost => (cost.amount, cost.reason)) == [(100, :short(400))]
+}
+
+test "entries in the same minute count in the order that they were written" {
+  var order = after([:estimate("tyre", 200)])
+  order.apply(Entry { at: hour(1), event: :work("tyre", 1) })
+  order.apply(Entry { at: hour(1), event: :approve(:owner, "tyre", 200) })
+  order.apply(Entry { at: hour(1), event: :work("tyre", 2) })
+  expect order.owed_by(:owner) == 2 and order.unbilled() == 1
+}
+
+test "an entry that contradicts the log is refused" {
+  expect after([:work("tyre", 1)]) fails Problem.unknown_job("tyre")
+  expect after([:withdraw(:owner, "tyre")]) fails Problem.unknown_job("tyre")
+  expect after([:estimate("tyre", 1), :estimate("tyre", 2)]) fails Problem.duplicate_job("tyre")
+  expect after([:estimate("tyre", 1), :done("tyre"), :parts("tyre", 1)]) fails Problem.already_done(
+    "tyre"
+  )
+  expect after([
+    :estimate("a", 1),
+    :estimate("b", 1),
+    :work("a", max_amount),
+    :work("b", 0.01),
+  ]) fails Problem.total_too_large
+}
+
+test "a replay says which entry is out of order" {
+  log = [
+    Entry { at: hour(2), event: :estimate("tyre", 200) },
+    Entry { at: hour(1), event: :done("tyre") },
+  ]
+
+  expect replay(Terms {}, log) fails BadEntry { position: 1, problem: :out_of_order }
+}

@@ -7,6 +7,7 @@ pub data Entry { at: Moment, event: Event }
 pub type Event =
   | estimate(job: Text, amount: Amount)  // A new job, whether planned or found on the way.
   | revise(job: Text, amount: Amount)    // A new estimate for the whole job.
+  | depends(job: Text, on: Text)
   | approve(party: Party, job: Text, cap: Amount)
   | withdraw(party: Party, job: Text)  // The party says no, whether or not it had said yes.
   | parts(job: Text, cost: Amount)     // Parts cost money as soon as they're ordered.
@@ -19,6 +20,8 @@ pub type Problem =
   | unknown_job(Text)
   | duplicate_job(Text)
   | already_done(Text)
+  | circular(job: Text, on: Text)
+  | done_too_soon(job: Text, needs: Text)
   | total_too_large
 
 pub Problem is Shown {
@@ -28,6 +31,8 @@ pub Problem is Shown {
       :unknown_job(job) => "there's no estimate for {job}"
       :duplicate_job(job) => "{job} already has an estimate, which revise can change"
       :already_done(job) => "{job} is already done"
+      :circular(job, on) => "if {job} depended on {on}, it would depend on itself"
+      :done_too_soon(job, needs) => "{job} can't be done before {needs}, which it depends on"
       :total_too_large => "the total cost is too large to add up"
     }
   }

@@ -11,6 +11,8 @@ pub type Gap =
 
 pub type Job {
   pub readonly estimate: Amount,
+  // The jobs that this one depends on directly.
+  pub readonly needs: Set<Text> = Set(),
   pub readonly is_done: Bool = false,
   approvals: [Approval; 3],
   pub readonly spent: Amount = 0,
@@ -36,6 +38,8 @@ pub fn Job.approval(self, party: Party) -> Approval { @approvals[Int(party)] }
 pub fn Job.owed_by(self, party: Party) -> Dollars { @approval(party).charged }
 
 pub fn Job.revise(edit self, estimate: Amount) { @estimate = estimate }
+
+pub fn Job.depend_on(edit self, other: Str) { @needs.add(other) }
 
 pub fn Job.finish(edit self) { @is_done = true }
 

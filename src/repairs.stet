@@ -1,16 +1,17 @@
 // The library's front door. A RepairOrder is all that's known about one vehicle, and it changes
 // only by applying the next entry of the log.
 import ./events { Entry, Event, Problem }
-import ./job { Gap, Job }
+import ./job { Job }
 import ./money { Amount, Dollars, max_amount }
+import ./permission { Hold, Jobs, hold_on, prerequisites, waits_for }
 import ./terms { Party, Terms }
 
 // A cost that the garage couldn't bill when it was incurred.
-pub data Unauthorized { at: Moment, job: Text, amount: Amount, reason: Gap }
+pub data Unauthorized { at: Moment, job: Text, amount: Amount, reason: Hold }
 
 pub type RepairOrder {
   pub readonly terms: Terms,
-  pub readonly jobs: Map<Text, Job> = Map(),
+  pub readonly jobs: Jobs = Map(),
   pub readonly unauthorized: List<Unauthorized> = [],
   pub readonly spent: Amount = 0,
   // When the latest entry was made.
@@ -41,6 +42,7 @@ pub fn RepairOrder.apply(edit self, entry: Entry) {
   match entry.event {
     :estimate(name, amount) => @jobs[name] = Job.new(amount, @terms)
     :revise(name, amount) => @jobs[name].revise(amount)
+    :depends(name, other) => @jobs[name].depend_on(other)
     :approve(party, name, cap) => @jobs[name].approve(party, cap)
     :withdraw(party, name) => @jobs[name].withdraw(party)
     :parts(name, cost) | :work(name, cost) => @spend(entry.at, name, cost)
@@ -53,11 +55,22 @@ pub fn RepairOrder.apply(edit self, entry: Entry) {
 fn RepairOrder.check(self, event: Event) {
   match event {
     :estimate(name, _) => if @jobs.has(name) { fail Problem.duplicate_job(name) }
-    :revise(name, _) | :done(name) => @check_unfinished(name)
+    :revise(name, _) => @check_unfinished(name)
+    :depends(name, other) => {
+      @check_unfinished(name)
+      @check_known(other)
+      if name == other or prerequisites(@jobs, other).has(name) {
+        fail Problem.circular(name, other)
+      }
+    }
     :approve(_, name, _) | :withdraw(_, name) => @check_known(name)
     :parts(name, cost) | :work(name, cost) => {
       @check_unfinished(name)
       if @spent + cost > max_amount { fail Problem.total_too_large }
+    }
+    :done(name) => {
+      @check_unfinished(name)
+      if waits_for(@jobs, name).first() is some(other) { fail Problem.done_too_soon(name, other) }
     }
   }
 }
@@ -73,14 +86,27 @@ fn RepairOrder.check_unfinished(self, name: Str) {
 
 // Who pays for a cost is settled when it's incurred, so no later withdrawal can move it.
 fn RepairOrder.spend(edit self, at: Moment, name: Str, cost: Amount) {
-  gap = @jobs[name].gap()
+  hold = hold_on(@jobs, name)
   var amount = cost
-  if gap is none { amount = @jobs[name].bill(cost) } else { @jobs[name].carry(cost) }
+  if hold is none { amount = @jobs[name].bill(cost) } else { @jobs[name].carry(cost) }
 
   @spent += cost
   if amount > 0 {
-    @unauthorized.push(Unauthorized { at, job: name, amount, reason: gap else :used_up })
+    @unauthorized.push(Unauthorized { at, job: name, amount, reason: hold else :own(:used_up) })
   }
+}
+
+pub type Status =
+  | go_ahead(room: Dollars, waits_for: List<Text>)  // Up to `room` more may be billed for it.
+  | stop(Hold)
+  | done
+
+// What may be done about a job now. Returns none if there's no such job.
+pub fn RepairOrder.status(self, name: Str) -> Status? {
+  job = try @jobs.get(name)
+  if job.is_done { return :done }
+  if hold_on(@jobs, name) is some(hold) { return :stop(hold) }
+  :go_ahead(job.room(:tolerance), waits_for(@jobs, name))
 }
 
 pub fn RepairOrder.owed_by(self, party: Party) -> Dollars {

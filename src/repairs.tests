@@ -26,7 +26,7 @@ test "a withdrawal leaves ordered parts payable, but not the work that follows i
 
   expect order.owed_by(:owner) == 600 and order.unbilled() == 150
   expect order.unauthorized
-    == [Unauthorized { at: hour(4), job: "radiator", amount: 150, reason: :unapproved }]
+    == [Unauthorized { at: hour(4), job: "radiator", amount: 150, reason: :own(:unapproved) }]
 }
 
 test "an estimate that rises past the limit stops the job until the cap is raised" {
@@ -41,7 +41,7 @@ test "an estimate that rises past the limit stops the job until the cap is raise
   ])
 
   expect order.owed_by(:owner) == 1400
-  expect order.unauthorized.map(cost => (cost.amount, cost.reason)) == [(100, :short(400))]
+  expect order.unauthorized.map(cost => (cost.amount, cost.reason)) == [(100, :own(:short(400)))]
 }
 
 test "entries in the same minute count in the order that they were written" {

@@ -11,6 +11,8 @@ pub type Approval {
   // A cap that was lowered or withdrawn still accounts for the costs that were charged under it.
   pub readonly highest_cap: Amount = 0,
   pub readonly charged: Amount = 0,
+  // Unauthorized costs that the party agreed to afterwards. They're outside the cap.
+  pub readonly accepted: Amount = 0,
 }
   claim @tolerance.permits(@highest_cap, @charged)
   claim if @cap is some(cap) { cap <= @highest_cap }
@@ -24,6 +26,14 @@ pub fn Approval.approve(edit self, cap: Amount) {
 }
 
 pub fn Approval.withdraw(edit self) { @cap = none }
+
+pub fn Approval.accept(edit self, amount: Amount) {
+  require @accepted + amount <= max_amount
+
+  @accepted += amount
+}
+
+pub fn Approval.owed(self) -> Dollars { @charged + @accepted }
 
 // How much more the party may be charged.
 pub fn Approval.room(self, reach: Reach) -> Dollars {

@@ -10,7 +10,8 @@ pub type Event =
   | depends(job: Text, on: Text)
   | approve(party: Party, job: Text, cap: Amount)
   | withdraw(party: Party, job: Text)  // The party says no, whether or not it had said yes.
-  | parts(job: Text, cost: Amount)     // Parts cost money as soon as they're ordered.
+  | accept(party: Party, job: Text, amount: Amount)  // It will pay for an unauthorized cost.
+  | parts(job: Text, cost: Amount)  // Parts cost money as soon as they're ordered.
   | work(job: Text, cost: Amount)
   | done(job: Text)
 
@@ -22,6 +23,7 @@ pub type Problem =
   | already_done(Text)
   | circular(job: Text, on: Text)
   | done_too_soon(job: Text, needs: Text)
+  | too_much_accepted(job: Text, unbilled: Amount)
   | total_too_large
 
 pub Problem is Shown {
@@ -33,6 +35,7 @@ pub Problem is Shown {
       :already_done(job) => "{job} is already done"
       :circular(job, on) => "if {job} depended on {on}, it would depend on itself"
       :done_too_soon(job, needs) => "{job} can't be done before {needs}, which it depends on"
+      :too_much_accepted(job, unbilled) => "only ${unbilled} of what was spent on {job} is unbilled"
       :total_too_large => "the total cost is too large to add up"
     }
   }

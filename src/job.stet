@@ -35,7 +35,7 @@ pub fn Job.new(estimate: Amount, terms: Terms) -> Job {
 
 pub fn Job.approval(self, party: Party) -> Approval { @approvals[Int(party)] }
 
-pub fn Job.owed_by(self, party: Party) -> Dollars { @approval(party).charged }
+pub fn Job.owed_by(self, party: Party) -> Dollars { @approval(party).owed() }
 
 pub fn Job.revise(edit self, estimate: Amount) { @estimate = estimate }
 
@@ -98,4 +98,12 @@ pub fn Job.carry(edit self, cost: Amount) {
 
   @spent += cost
   @unbilled += cost
+}
+
+// Moves a cost that the garage was carrying to the bill of a party that has agreed to pay it.
+pub fn Job.accept(edit self, party: Party, amount: Amount) {
+  require amount <= @unbilled
+
+  @approvals[Int(party)].accept(amount)
+  @unbilled -= amount
 }

@@ -45,6 +45,7 @@ pub fn RepairOrder.apply(edit self, entry: Entry) {
     :depends(name, other) => @jobs[name].depend_on(other)
     :approve(party, name, cap) => @jobs[name].approve(party, cap)
     :withdraw(party, name) => @jobs[name].withdraw(party)
+    :accept(party, name, amount) => @jobs[name].accept(party, amount)
     :parts(name, cost) | :work(name, cost) => @spend(entry.at, name, cost)
     :done(name) => @jobs[name].finish()
   }
@@ -64,6 +65,11 @@ fn RepairOrder.check(self, event: Event) {
       }
     }
     :approve(_, name, _) | :withdraw(_, name) => @check_known(name)
+    :accept(_, name, amount) => {
+      @check_known(name)
+      unbilled = @jobs[name].unbilled
+      if amount > unbilled { fail Problem.too_much_accepted(name, unbilled) }
+    }
     :parts(name, cost) | :work(name, cost) => {
       @check_unfinished(name)
       if @spent + cost > max_amount { fail Problem.total_too_large }

@@ -44,6 +44,29 @@ test "an estimate that rises past the limit stops the job until the cap is raise
   expect order.unauthorized.map(cost => (cost.amount, cost.reason)) == [(100, :own(:short(400)))]
 }
 
+test "a party can accept an unauthorized cost afterwards, but only once" {
+  overrun: List<Event> = [
+    :estimate("radiator", 1000),
+    :approve(:insurer, "radiator", 1000),
+    :work("radiator", 1250),
+    :done("radiator"),
+    :accept(:owner, "radiator", 100),
+  ]
+
+  order = after(overrun)
+  expect order.owed_by(:insurer) == 1100 and order.owed_by(:owner) == 100
+  expect order.unbilled() == 50
+  expect after(overrun + [:accept(:rental, "radiator", 50.01)]) fails Problem.too_much_accepted(
+    "radiator",
+    50,
+  )
+}
+
+test "accepting a cost doesn't approve any more work" {
+  order = after([:estimate("tyre", 200), :parts("tyre", 150), :accept(:owner, "tyre", 150)])
+  expect order.status("tyre") == :stop(:own(:unapproved))
+}
+
 test "entries in the same minute count in the order that they were written" {
   var order = after([:estimate("tyre", 200)])
   order.apply(Entry { at: hour(1), event: :work("tyre", 1) })

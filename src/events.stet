@@ -8,12 +8,24 @@ pub type Event =
   | estimate(job: Text, amount: Amount)  // A new job, whether planned or found on the way.
   | revise(job: Text, amount: Amount)    // A new estimate for the whole job.
   | depends(job: Text, on: Text)
+  | refer(party: Party, job: Text)    // This party is the one to ask, before the customer.
+  | missed(party: Party)              // A call didn't get through, or only reached voicemail.
+  | unclear(party: Party, job: Text)  // A call broke up before there was a clear answer.
   | approve(party: Party, job: Text, cap: Amount)
   | withdraw(party: Party, job: Text)  // The party says no, whether or not it had said yes.
   | accept(party: Party, job: Text, amount: Amount)  // It will pay for an unauthorized cost.
   | parts(job: Text, cost: Amount)  // Parts cost money as soon as they're ordered.
   | work(job: Text, cost: Amount)
   | done(job: Text)
+
+// The party that the mechanic spoke to, if the event is a call that got through.
+pub fn Event.party_reached(self) -> Party? {
+  match self {
+    :unclear(party, _) | :approve(party, _, _) | :withdraw(party, _) | :accept(party, _, _) => party
+    :estimate(_, _) | :revise(_, _) | :depends(_, _) | :refer(_, _) | :missed(_) => none
+    :parts(_, _) | :work(_, _) | :done(_) => none
+  }
+}
 
 // Why an entry can't be true. Spending without permission can be, so it isn't listed here.
 pub type Problem =

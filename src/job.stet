@@ -9,12 +9,21 @@ pub type Gap =
   | short(Dollars)  // The approvals leave this much of the estimate uncovered.
   | used_up         // The job has overrun its estimate, and nobody may be billed any more.
 
+// What a party last said about a job.
+pub type Reply =
+  | unasked
+  | unclear
+  | answered(price: Amount)  // It said yes or no, when the job was expected to cost this much.
+
 pub type Job {
   pub readonly estimate: Amount,
   // The jobs that this one depends on directly.
   pub readonly needs: Set<Text> = Set(),
   pub readonly is_done: Bool = false,
+  pub readonly referred_to: Party? = none,
+  // These two are indexed by Party.
   approvals: [Approval; 3],
+  replies: [Reply; 3] = [:unasked, :unasked, :unasked],
   pub readonly spent: Amount = 0,
   // The part of `spent` that the garage carries, because nobody authorized it.
   pub readonly unbilled: Amount = 0,
@@ -37,15 +46,38 @@ pub fn Job.approval(self, party: Party) -> Approval { @approvals[Int(party)] }
 
 pub fn Job.owed_by(self, party: Party) -> Dollars { @approval(party).owed() }
 
+pub fn Job.reply(self, party: Party) -> Reply { @replies[Int(party)] }
+
+// What the whole job is now expected to cost.
+pub fn Job.price(self) -> Amount { max(@estimate, @spent) }
+
+// A new price is a new question.
+pub fn Job.has_answered(self, party: Party) -> Bool { @reply(party) == :answered(@price()) }
+
 pub fn Job.revise(edit self, estimate: Amount) { @estimate = estimate }
 
 pub fn Job.depend_on(edit self, other: Str) { @needs.add(other) }
 
 pub fn Job.finish(edit self) { @is_done = true }
 
-pub fn Job.approve(edit self, party: Party, cap: Amount) { @approvals[Int(party)].approve(cap) }
+// Puts the job to a party, even one that has answered before.
+pub fn Job.refer_to(edit self, party: Party) {
+  @referred_to = party
+  if @reply(party) is :answered(_) { @replies[Int(party)] = :unasked }
+}
 
-pub fn Job.withdraw(edit self, party: Party) { @approvals[Int(party)].withdraw() }
+// An answer that couldn't be made out neither gives an approval nor takes one away.
+pub fn Job.note_unclear(edit self, party: Party) { @replies[Int(party)] = :unclear }
+
+pub fn Job.approve(edit self, party: Party, cap: Amount) {
+  @approvals[Int(party)].approve(cap)
+  @replies[Int(party)] = :answered(@price())
+}
+
+pub fn Job.withdraw(edit self, party: Party) {
+  @approvals[Int(party)].withdraw()
+  @replies[Int(party)] = :answered(@price())
+}
 
 // How much more may be billed for the job, to all the parties together.
 pub fn Job.room(self, reach: Reach) -> Dollars {

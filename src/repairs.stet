@@ -1,5 +1,6 @@
 // The library's front door. A RepairOrder is all that's known about one vehicle, and it changes
 // only by applying the next entry of the log.
+import ./calls { Call }
 import ./events { Entry, Event, Problem }
 import ./job { Job }
 import ./money { Amount, Dollars, max_amount }
@@ -14,6 +15,8 @@ pub type RepairOrder {
   pub readonly jobs: Jobs = Map(),
   pub readonly unauthorized: List<Unauthorized> = [],
   pub readonly spent: Amount = 0,
+  // Indexed by Party.
+  missed: [Int; 3] = [0; 3],
   // When the latest entry was made.
   pub readonly as_of: Moment? = none,
 }
@@ -43,6 +46,9 @@ pub fn RepairOrder.apply(edit self, entry: Entry) {
     :estimate(name, amount) => @jobs[name] = Job.new(amount, @terms)
     :revise(name, amount) => @jobs[name].revise(amount)
     :depends(name, other) => @jobs[name].depend_on(other)
+    :refer(party, name) => @jobs[name].refer_to(party)
+    :missed(party) => @missed[Int(party)] += 1
+    :unclear(party, name) => @jobs[name].note_unclear(party)
     :approve(party, name, cap) => @jobs[name].approve(party, cap)
     :withdraw(party, name) => @jobs[name].withdraw(party)
     :accept(party, name, amount) => @jobs[name].accept(party, amount)
@@ -50,6 +56,7 @@ pub fn RepairOrder.apply(edit self, entry: Entry) {
     :done(name) => @jobs[name].finish()
   }
 
+  if entry.event.party_reached() is some(party) { @missed[Int(party)] = 0 }
   @as_of = entry.at
 }
 
@@ -64,7 +71,9 @@ fn RepairOrder.check(self, event: Event) {
         fail Problem.circular(name, other)
       }
     }
-    :approve(_, name, _) | :withdraw(_, name) => @check_known(name)
+    :missed(_) => {}
+    :refer(_, name) | :unclear(_, name) | :approve(_, name, _) | :withdraw(_, name) =>
+      @check_known(name)
     :accept(_, name, amount) => {
       @check_known(name)
       unbilled = @jobs[name].unbilled
@@ -114,6 +123,11 @@ pub fn RepairOrder.status(self, name: Str) -> Status? {
   if hold_on(@jobs, name) is some(hold) { return :stop(hold) }
   :go_ahead(job.room(:tolerance), waits_for(@jobs, name))
 }
+
+pub fn RepairOrder.calls(self) -> List<Call> { calls.about_jobs(@jobs, @terms.customer) }
+
+// How many calls have failed since the party was last reached.
+pub fn RepairOrder.missed_calls(self, party: Party) -> Int { @missed[Int(party)] }
 
 pub fn RepairOrder.owed_by(self, party: Party) -> Dollars {
   @jobs.values().sum(job => job.owed_by(party))

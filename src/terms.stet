@@ -4,7 +4,11 @@ import ./money { Tolerance }
 // Where several parties have approved one job, they pay in this order.
 pub type Party = insurer | rental | owner
 
-// A party that isn't listed in `tolerances` has none.
-pub data Terms { tolerances: Map<Party, Tolerance> = Map() }
+pub data Terms {
+  // Who is asked when nobody else will pay, and who collects the vehicle.
+  customer: Party = :owner,
+  // A party that isn't listed has no tolerance.
+  tolerances: Map<Party, Tolerance> = Map(),
+}
 
 pub fn Terms.tolerance(self, party: Party) -> Tolerance { @tolerances.get(party) else Tolerance {} }

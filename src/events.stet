@@ -8,6 +8,7 @@ pub type Event =
   | estimate(job: Text, amount: Amount)  // A new job, whether planned or found on the way.
   | revise(job: Text, amount: Amount)    // A new estimate for the whole job.
   | depends(job: Text, on: Text)
+  | unsafe(job: Text)                 // The vehicle mustn't be driven until this job is done.
   | refer(party: Party, job: Text)    // This party is the one to ask, before the customer.
   | missed(party: Party)              // A call didn't get through, or only reached voicemail.
   | unclear(party: Party, job: Text)  // A call broke up before there was a clear answer.
@@ -16,16 +17,21 @@ pub type Event =
   | accept(party: Party, job: Text, amount: Amount)  // It will pay for an unauthorized cost.
   | parts(job: Text, cost: Amount)  // Parts cost money as soon as they're ordered.
   | work(job: Text, cost: Amount)
+  | reassembled(job: Text)  // The vehicle is back together, though the job isn't done.
   | done(job: Text)
+  | collected
 
 // The party that the mechanic spoke to, if the event is a call that got through.
 pub fn Event.party_reached(self) -> Party? {
   match self {
     :unclear(party, _) | :approve(party, _, _) | :withdraw(party, _) | :accept(party, _, _) => party
-    :estimate(_, _) | :revise(_, _) | :depends(_, _) | :refer(_, _) | :missed(_) => none
-    :parts(_, _) | :work(_, _) | :done(_) => none
+    :estimate(_, _) | :revise(_, _) | :depends(_, _) | :unsafe(_) | :refer(_, _) | :missed(_) =>
+      none
+    :parts(_, _) | :work(_, _) | :reassembled(_) | :done(_) | :collected => none
   }
 }
+
+pub fn Event.is_call(self) -> Bool { self is :missed(_) or @party_reached() is not none }
 
 // Why an entry can't be true. Spending without permission can be, so it isn't listed here.
 pub type Problem =
@@ -36,6 +42,7 @@ pub type Problem =
   | circular(job: Text, on: Text)
   | done_too_soon(job: Text, needs: Text)
   | too_much_accepted(job: Text, unbilled: Amount)
+  | already_collected
   | total_too_large
 
 pub Problem is Shown {
@@ -48,6 +55,7 @@ pub Problem is Shown {
       :circular(job, on) => "if {job} depended on {on}, it would depend on itself"
       :done_too_soon(job, needs) => "{job} can't be done before {needs}, which it depends on"
       :too_much_accepted(job, unbilled) => "only ${unbilled} of what was spent on {job} is unbilled"
+      :already_collected => "the vehicle has been collected, so only calls can be logged"
       :total_too_large => "the total cost is too large to add up"
     }
   }

@@ -20,6 +20,10 @@ pub type Job {
   // The jobs that this one depends on directly.
   pub readonly needs: Set<Text> = Set(),
   pub readonly is_done: Bool = false,
+  // The vehicle mustn't be driven until this job is done.
+  pub readonly is_unsafe: Bool = false,
+  // Work has begun, and the vehicle hasn't been put back together since.
+  pub readonly is_apart: Bool = false,
   pub readonly referred_to: Party? = none,
   // These two are indexed by Party.
   approvals: [Approval; 3],
@@ -54,11 +58,22 @@ pub fn Job.price(self) -> Amount { max(@estimate, @spent) }
 // A new price is a new question.
 pub fn Job.has_answered(self, party: Party) -> Bool { @reply(party) == :answered(@price()) }
 
+pub fn Job.prevents_driving(self) -> Bool { @is_apart or (@is_unsafe and not @is_done) }
+
 pub fn Job.revise(edit self, estimate: Amount) { @estimate = estimate }
 
 pub fn Job.depend_on(edit self, other: Str) { @needs.add(other) }
 
-pub fn Job.finish(edit self) { @is_done = true }
+pub fn Job.mark_unsafe(edit self) { @is_unsafe = true }
+
+pub fn Job.take_apart(edit self) { @is_apart = true }
+
+pub fn Job.reassemble(edit self) { @is_apart = false }
+
+pub fn Job.finish(edit self) {
+  @is_done = true
+  @is_apart = false
+}
 
 // Puts the job to a party, even one that has answered before.
 pub fn Job.refer_to(edit self, party: Party) {

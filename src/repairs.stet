@@ -1,6 +1,7 @@
 // The library's front door. A RepairOrder is all that's known about one vehicle, and it changes
 // only by applying the next entry of the log.
 import ./calls { Call }
+import ./departure { Departure, departure_after }
 import ./events { Entry, Event, Problem }
 import ./job { Job }
 import ./money { Amount, Dollars, max_amount }
@@ -17,6 +18,7 @@ pub type RepairOrder {
   pub readonly spent: Amount = 0,
   // Indexed by Party.
   missed: [Int; 3] = [0; 3],
+  collected_at: Moment? = none,
   // When the latest entry was made.
   pub readonly as_of: Moment? = none,
 }
@@ -46,14 +48,21 @@ pub fn RepairOrder.apply(edit self, entry: Entry) {
     :estimate(name, amount) => @jobs[name] = Job.new(amount, @terms)
     :revise(name, amount) => @jobs[name].revise(amount)
     :depends(name, other) => @jobs[name].depend_on(other)
+    :unsafe(name) => @jobs[name].mark_unsafe()
     :refer(party, name) => @jobs[name].refer_to(party)
     :missed(party) => @missed[Int(party)] += 1
     :unclear(party, name) => @jobs[name].note_unclear(party)
     :approve(party, name, cap) => @jobs[name].approve(party, cap)
     :withdraw(party, name) => @jobs[name].withdraw(party)
     :accept(party, name, amount) => @jobs[name].accept(party, amount)
-    :parts(name, cost) | :work(name, cost) => @spend(entry.at, name, cost)
+    :parts(name, cost) => @spend(entry.at, name, cost)
+    :work(name, cost) => {
+      @spend(entry.at, name, cost)
+      @jobs[name].take_apart()
+    }
+    :reassembled(name) => @jobs[name].reassemble()
     :done(name) => @jobs[name].finish()
+    :collected => @collected_at = entry.at
   }
 
   if entry.event.party_reached() is some(party) { @missed[Int(party)] = 0 }
@@ -61,9 +70,11 @@ pub fn RepairOrder.apply(edit self, entry: Entry) {
 }
 
 fn RepairOrder.check(self, event: Event) {
+  if @collected_at is not none and not event.is_call() { fail Problem.already_collected }
+
   match event {
     :estimate(name, _) => if @jobs.has(name) { fail Problem.duplicate_job(name) }
-    :revise(name, _) => @check_unfinished(name)
+    :revise(name, _) | :unsafe(name) | :reassembled(name) => @check_unfinished(name)
     :depends(name, other) => {
       @check_unfinished(name)
       @check_known(other)
@@ -71,7 +82,7 @@ fn RepairOrder.check(self, event: Event) {
         fail Problem.circular(name, other)
       }
     }
-    :missed(_) => {}
+    :missed(_) | :collected => {}
     :refer(_, name) | :unclear(_, name) | :approve(_, name, _) | :withdraw(_, name) =>
       @check_known(name)
     :accept(_, name, amount) => {
@@ -115,16 +126,25 @@ pub type Status =
   | go_ahead(room: Dollars, waits_for: List<Text>)  // Up to `room` more may be billed for it.
   | stop(Hold)
   | done
+  | left_undone  // The vehicle was collected without it.
 
 // What may be done about a job now. Returns none if there's no such job.
 pub fn RepairOrder.status(self, name: Str) -> Status? {
   job = try @jobs.get(name)
   if job.is_done { return :done }
+  if @collected_at is not none { return :left_undone }
   if hold_on(@jobs, name) is some(hold) { return :stop(hold) }
   :go_ahead(job.room(:tolerance), waits_for(@jobs, name))
 }
 
-pub fn RepairOrder.calls(self) -> List<Call> { calls.about_jobs(@jobs, @terms.customer) }
+pub fn RepairOrder.departure(self) -> Departure {
+  if @collected_at is some(at) { :collected(at) } else { departure_after(@jobs) }
+}
+
+pub fn RepairOrder.calls(self) -> List<Call> {
+  if @collected_at is not none { return [] }
+  calls.about_jobs(@jobs, @terms.customer)
+}
 
 // How many calls have failed since the party was last reached.
 pub fn RepairOrder.missed_calls(self, party: Party) -> Int { @missed[Int(party)] }

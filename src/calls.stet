@@ -8,6 +8,7 @@ pub data Call { party: Party, about: Topic }
 pub type Topic =
   | confirm(job: Text)  // The last call about this job ended without a clear answer.
   | approve(job: Text, gap: Gap)
+  | collect
 
 // Who to ask next for the money that a job lacks: those who have approved part of it, then the
 // party that it was referred to, and then the customer. Nobody is asked twice about one price.

@@ -11,7 +11,8 @@ test "the party that a job was referred to is asked, and then the customer" {
   expect calls_after([]) == [(:insurer, :approve("radiator", :unapproved))]
   expect calls_after([:withdraw(:insurer, "radiator")])
     == [(:owner, :approve("radiator", :unapproved))]
-  expect calls_after([:withdraw(:insurer, "radiator"), :withdraw(:owner, "radiator")]).is_empty()
+  expect calls_after([:withdraw(:insurer, "radiator"), :withdraw(:owner, "radiator")])
+    == [(:owner, :collect)]
   expect calls_after([:approve(:insurer, "radiator", 1000)]).is_empty()
 }
 
@@ -47,7 +48,7 @@ test "nobody is asked about a job whose prerequisite was turned down" {
     :estimate("pump", 400),
     :depends("radiator", "pump"),
     :withdraw(:owner, "pump"),
-  ]).is_empty()
+  ]) == [(:owner, :collect)]
 }
 
 test "missed calls are counted until the party is reached" {

@@ -19,11 +19,13 @@ pub type Event =
   | work(job: Text, cost: Amount)
   | reassembled(job: Text)  // The vehicle is back together, though the job isn't done.
   | done(job: Text)
+  | told(party: Party)  // The party was reached, and told to collect the vehicle.
   | collected
 
 // The party that the mechanic spoke to, if the event is a call that got through.
 pub fn Event.party_reached(self) -> Party? {
   match self {
+    :told(party) => party
     :unclear(party, _) | :approve(party, _, _) | :withdraw(party, _) | :accept(party, _, _) => party
     :estimate(_, _) | :revise(_, _) | :depends(_, _) | :unsafe(_) | :refer(_, _) | :missed(_) =>
       none

@@ -6,6 +6,7 @@ import ./events { Entry, Event, Problem }
 import ./job { Job }
 import ./money { Amount, Dollars, max_amount }
 import ./permission { Hold, Jobs, hold_on, prerequisites, waits_for }
+import ./storage { Storage }
 import ./terms { Party, Terms }
 
 // A cost that the garage couldn't bill when it was incurred.
@@ -13,6 +14,7 @@ pub data Unauthorized { at: Moment, job: Text, amount: Amount, reason: Hold }
 
 pub type RepairOrder {
   pub readonly terms: Terms,
+  pub readonly storage: Storage,
   pub readonly jobs: Jobs = Map(),
   pub readonly unauthorized: List<Unauthorized> = [],
   pub readonly spent: Amount = 0,
@@ -23,7 +25,9 @@ pub type RepairOrder {
   pub readonly as_of: Moment? = none,
 }
 
-pub fn RepairOrder.new(take terms: Terms) -> RepairOrder { RepairOrder { terms } }
+pub fn RepairOrder.new(take terms: Terms) -> RepairOrder {
+  RepairOrder { storage: Storage.new(terms.grace), terms }
+}
 
 // `position` counts the log's entries from 0.
 pub data BadEntry { position: Int, problem: Problem }
@@ -44,6 +48,18 @@ pub fn RepairOrder.apply(edit self, entry: Entry) {
   if @as_of is some(latest) and entry.at < latest { fail Problem.out_of_order }
   @check(entry.event)
 
+  // A notice says how the vehicle can leave. It lapses if that changes, or if work starts again.
+  announced: Departure? = if @storage.has_notice() { @departure() } else { none }
+  @record(entry)
+  if announced is some(departure) and (entry.event is :work(_, _) or @departure() != departure) {
+    @storage.end_notice(entry.at)
+  }
+
+  if entry.event.party_reached() is some(party) { @missed[Int(party)] = 0 }
+  @as_of = entry.at
+}
+
+fn RepairOrder.record(edit self, entry: Entry) {
   match entry.event {
     :estimate(name, amount) => @jobs[name] = Job.new(amount, @terms)
     :revise(name, amount) => @jobs[name].revise(amount)
@@ -62,11 +78,9 @@ pub fn RepairOrder.apply(edit self, entry: Entry) {
     }
     :reassembled(name) => @jobs[name].reassemble()
     :done(name) => @jobs[name].finish()
+    :told(party) => if party == @terms.customer and @can_leave() { @storage.give_notice(entry.at) }
     :collected => @collected_at = entry.at
   }
-
-  if entry.event.party_reached() is some(party) { @missed[Int(party)] = 0 }
-  @as_of = entry.at
 }
 
 fn RepairOrder.check(self, event: Event) {
@@ -82,7 +96,7 @@ fn RepairOrder.check(self, event: Event) {
         fail Problem.circular(name, other)
       }
     }
-    :missed(_) | :collected => {}
+    :missed(_) | :told(_) | :collected => {}
     :refer(_, name) | :unclear(_, name) | :approve(_, name, _) | :withdraw(_, name) =>
       @check_known(name)
     :accept(_, name, amount) => {
@@ -141,9 +155,17 @@ pub fn RepairOrder.departure(self) -> Departure {
   if @collected_at is some(at) { :collected(at) } else { departure_after(@jobs) }
 }
 
+fn RepairOrder.can_leave(self) -> Bool { @departure() is :by_tow | :driven }
+
+// The customer is to be told to collect once there's nothing left to ask anyone.
 pub fn RepairOrder.calls(self) -> List<Call> {
   if @collected_at is not none { return [] }
-  calls.about_jobs(@jobs, @terms.customer)
+  questions = calls.about_jobs(@jobs, @terms.customer)
+  if questions.is_empty() and @can_leave() and not @storage.has_notice() {
+    return [Call { party: @terms.customer, about: :collect }]
+  }
+
+  questions
 }
 
 // How many calls have failed since the party was last reached.

@@ -4,11 +4,15 @@ import ./money { Tolerance }
 // Where several parties have approved one job, they pay in this order.
 pub type Party = insurer | rental | owner
 
+pub type Grace = Duration where it >= 0s
+
 pub data Terms {
   // Who is asked when nobody else will pay, and who collects the vehicle.
   customer: Party = :owner,
   // A party that isn't listed has no tolerance.
   tolerances: Map<Party, Tolerance> = Map(),
+  // How long storage stays free after the customer has been told to collect.
+  grace: Grace = 0s,
 }
 
 pub fn Terms.tolerance(self, party: Party) -> Tolerance { @tolerances.get(party) else Tolerance {} }

@@ -1,0 +1,25 @@
+// When storage may be charged: from a grace period after a notice to collect, until it lapses.
+import ./terms { Grace }
+
+// `until` is none if the notice still stands, and then `from` may be in the future.
+pub data Period { told_at: Moment, from: Moment, until: Moment? }
+
+pub type Storage { pub readonly grace: Grace, pub readonly periods: List<Period> = [] }
+  claim every period in @periods { period.told_at <= period.from == period.told_at + @grace }
+
+pub fn Storage.new(grace: Grace) -> Storage { Storage { grace } }
+
+pub fn Storage.has_notice(self) -> Bool { @periods.last() is some(period) and period.until is none }
+
+// A reminder doesn't move the start, while the first notice stands.
+pub fn Storage.give_notice(edit self, at: Moment) {
+  if @has_notice() { return }
+  @periods.push(Period { told_at: at, from: at + @grace, until: none })
+}
+
+// A notice that lapses within its grace period leaves nothing to charge.
+pub fn Storage.end_notice(edit self, at: Moment) {
+  if not @has_notice() { return }
+  period = @periods.pop() else never
+  if period.from < at { @periods.push(Period { ..period, until: at }) }
+}

@@ -14,7 +14,7 @@ pub type Approval {
   // Unauthorized costs that the party agreed to afterwards. They're outside the cap.
   pub readonly accepted: Amount = 0,
 }
-  claim @tolerance.permits(@highest_cap, @charged)
+  claim @tolerance.permits(@highest_cap.units, @charged.units)
   claim if @cap is some(cap) { cap <= @highest_cap }
 
 pub fn Approval.new(tolerance: Tolerance) -> Approval { Approval { tolerance } }
@@ -46,16 +46,25 @@ pub fn Approval.room(self, reach: Reach) -> Dollars {
   max(limit - @charged, 0)
 }
 
+// All that differs from `was` is a higher charge, which is within the cap in force and its
+// tolerance.
+pub spec fn Approval.is_charged_since(self, was: Approval) -> Bool {
+  @tolerance == was.tolerance
+    and @cap == was.cap
+    and @highest_cap == was.highest_cap
+    and @accepted == was.accepted
+    and @charged > was.charged
+    and @cap is some(cap)
+    and @tolerance.permits(cap.units, @charged.units)
+}
+
 // Charges as much of the cost as there's room for, and returns the rest.
 pub fn Approval.charge(edit self, cost: Amount, reach: Reach) -> Amount {
   require @charged + cost <= max_amount
 
-  claim self == Approval { ..old self, charged: @charged }
+  claim self == old self or @is_charged_since(old self)
   claim @charged + result == old @charged + cost
   claim @charged == old @charged + min(cost, (old self).room(reach))
-
-  // It's the cap in force that counts, and not a higher one that the party has since lowered.
-  claim @charged == old @charged or (@cap is some(cap) and @tolerance.permits(cap, @charged))
 
   taken = min(cost, @room(reach))
   @charged += taken

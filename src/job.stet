@@ -125,6 +125,11 @@ pub fn Job.bill(edit self, cost: Amount) -> Amount {
 
   claim @spent == old @spent + cost and @unbilled == old @unbilled + result
   claim result == max(cost - (old self).room(:tolerance), 0)
+  claim every party: Party {
+    was = (old self).approval(party)
+    now = @approval(party)
+    now == was or now.is_charged_since(was)
+  }
 
   over_caps = charge_in_turn(edit @approvals, cost, :cap)
   excess = charge_in_turn(edit @approvals, over_caps, :tolerance)

@@ -12,17 +12,17 @@ pub type Percent = Hundredths where 0 <= it <= 100
 // How far past a cap a party may be billed: a percentage of the cap, up to an optional ceiling.
 pub data Tolerance { percent: Percent = 0, ceiling: Amount? = none }
 
-// Whether billing `billed` keeps within the cap and its tolerance. This doesn't round.
-pub spec fn Tolerance.permits(self, cap: Amount, billed: Dollars) -> Bool {
-  overrun = billed.units - cap.units
-  overrun * 10_000 <= cap.units * @percent.units
+// Whether a bill keeps within a cap and its tolerance. Both are in cents, and nothing is rounded.
+pub spec fn Tolerance.permits(self, cap: Int, billed: Int) -> Bool {
+  overrun = billed - cap
+  overrun * 10_000 <= cap * @percent.units
     and if @ceiling is some(ceiling) { overrun <= ceiling.units } else { true }
 }
 
 // The most that may be billed against a cap. A fraction of a cent goes to the payer.
 pub fn Tolerance.limit(self, cap: Amount) -> Dollars {
   claim cap <= result <= cap * 2
-  claim every billed: Dollars { @permits(cap, billed) == (billed <= result) }
+  claim every billed: Dollars { @permits(cap.units, billed.units) == (billed <= result) }
 
   overrun = cap.mul_div(@percent.units, 10_000, :down) else never
   cap + if @ceiling is some(ceiling) { min(overrun, ceiling) } else { overrun }

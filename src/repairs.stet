@@ -6,6 +6,9 @@ import ./events { Entry, Event, Problem }
 import ./job { Job }
 import ./money { Amount, Dollars, max_amount }
 import ./permission { Hold, Jobs, hold_on, prerequisites, waits_for }
+import ./promises {
+  amount_accepted, approval_in, cap_in_force, cap_of, cost_incurred, highest_cap, spent_on,
+}
 import ./storage { Storage }
 import ./terms { Party, Terms }
 
@@ -33,8 +36,58 @@ pub fn RepairOrder.new(take terms: Terms) -> RepairOrder {
 pub data BadEntry { position: Int, problem: Problem }
 
 pub fn replay(terms: Terms, log: [Entry]) -> RepairOrder {
+  // Nobody is billed beyond what the log shows that they approved, plus their tolerance.
+  claim if succeeds {
+    every party: Party, name: Text {
+      terms.tolerance(party).permits(
+        highest_cap(log, party, name),
+        approval_in(result.jobs, terms, party, name).owed().units
+          - log.sum(entry => amount_accepted(entry.event, party, name)),
+      )
+    }
+  }
+
+  claim if succeeds {
+    every party: Party, name: Text {
+      cap_of(approval_in(result.jobs, terms, party, name)) == cap_in_force(log, party, name)
+    }
+  }
+
+  // No cost is lost. A Job's own claim says that what's spent is either billed or carried.
+  claim if succeeds {
+    every name: Text {
+      spent_on(result.jobs, name) == log.sum(entry => cost_incurred(entry.event, name))
+    }
+  }
+
+  // Storage never starts before the customer has been told, and the grace period has passed.
+  claim if succeeds {
+    every period in result.storage.periods {
+      log.has(Entry { at: period.told_at, event: :told(terms.customer) })
+        and period.told_at <= period.from == period.told_at + terms.grace
+    }
+  }
+
   var order = RepairOrder.new(terms)
   for position, entry in log {
+    invariant identical(order.terms, terms) and order.storage.grace == terms.grace
+    invariant every party: Party, name: Text {
+      approval = approval_in(order.jobs, terms, party, name)
+      approval.tolerance == terms.tolerance(party)
+        and approval.highest_cap.units == highest_cap(log[..position], party, name)
+        and approval.accepted.units
+          == log[..position].sum(done => amount_accepted(done.event, party, name))
+        and cap_of(approval) == cap_in_force(log[..position], party, name)
+    }
+
+    invariant every name: Text {
+      spent_on(order.jobs, name) == log[..position].sum(done => cost_incurred(done.event, name))
+    }
+
+    invariant every period in order.storage.periods {
+      log.has(Entry { at: period.told_at, event: :told(terms.customer) })
+    }
+
     order.apply(entry) catch problem { fail BadEntry { position, problem } }
   }
 
@@ -44,6 +97,22 @@ pub fn replay(terms: Terms, log: [Entry]) -> RepairOrder {
 // Fails with a Problem, and changes nothing, if the entry contradicts the log so far.
 pub fn RepairOrder.apply(edit self, entry: Entry) {
   claim if fails { identical(self, old self) }
+  claim identical(@terms, old @terms) and @storage.grace == old @storage.grace
+
+  claim if succeeds {
+    promises.approvals_follow(entry.event, old @jobs, @jobs, @terms)
+  }
+
+  claim promises.charges_are_authorized(entry.event, old @jobs, @jobs, @terms)
+  claim if succeeds { promises.cost_is_counted(entry.event, old @jobs, @jobs) }
+  claim if succeeds {
+    promises.authorized_cost_is_billed(entry.event, old @jobs, @jobs)
+  }
+
+  claim every period in @storage.periods {
+    entry == Entry { at: period.told_at, event: :told(@terms.customer) }
+      or (old @storage).was_told_at(period.told_at)
+  }
 
   if @as_of is some(latest) and entry.at < latest { fail Problem.out_of_order }
   @check(entry.event)
@@ -60,6 +129,13 @@ pub fn RepairOrder.apply(edit self, entry: Entry) {
 }
 
 fn RepairOrder.record(edit self, entry: Entry) {
+  proved require if entry.event is :estimate(name, _) { not @jobs.has(name) }
+
+  claim promises.approvals_follow(entry.event, old @jobs, @jobs, @terms)
+  claim promises.charges_are_authorized(entry.event, old @jobs, @jobs, @terms)
+  claim promises.cost_is_counted(entry.event, old @jobs, @jobs)
+  claim promises.authorized_cost_is_billed(entry.event, old @jobs, @jobs)
+
   match entry.event {
     :estimate(name, amount) => @jobs[name] = Job.new(amount, @terms)
     :revise(name, amount) => @jobs[name].revise(amount)

@@ -11,14 +11,26 @@ pub fn Storage.new(grace: Grace) -> Storage { Storage { grace } }
 
 pub fn Storage.has_notice(self) -> Bool { @periods.last() is some(period) and period.until is none }
 
+pub spec fn Storage.was_told_at(self, at: Moment) -> Bool {
+  any period in @periods { period.told_at == at }
+}
+
 // A reminder doesn't move the start, while the first notice stands.
 pub fn Storage.give_notice(edit self, at: Moment) {
+  claim @grace == old @grace
+  claim every period in @periods {
+    period.told_at == at or (old self).was_told_at(period.told_at)
+  }
+
   if @has_notice() { return }
   @periods.push(Period { told_at: at, from: at + @grace, until: none })
 }
 
 // A notice that lapses within its grace period leaves nothing to charge.
 pub fn Storage.end_notice(edit self, at: Moment) {
+  claim @grace == old @grace
+  claim every period in @periods { (old self).was_told_at(period.told_at) }
+
   if not @has_notice() { return }
   period = @periods.pop() else never
   if period.from < at { @periods.push(Period { ..period, until: at }) }

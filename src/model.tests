@@ -1,0 +1,198 @@
+// Compares the library with a slow model that's written from NOTES.md. The model counts in cents,
+// hands them out one at a time, and calls nothing of the library's.
+import random
+import ./departure { Departure }
+import ./events { Entry, Event }
+import ./helpers { hour }
+import ./money { Amount, Dollars, Tolerance }
+import ./repairs { RepairOrder }
+import ./terms { Party, Terms }
+
+const names: List<Text> = ["a", "b", "c", "d"]
+const payers: List<Party> = [:insurer, :rental, :owner]
+
+type ModelJob {
+  estimate: Int,
+  spent: Int = 0,
+  needs: List<Text> = [],
+  caps: Map<Party, Int> = Map(),
+  charged: List<Party> = [],  // Who pays for each cent.
+  accepted: List<Party> = [],
+  is_done: Bool = false,
+  is_unsafe: Bool = false,
+  is_apart: Bool = false,
+}
+
+type Model {
+  jobs: Map<Text, ModelJob> = Map(),
+  collected: Int? = none,
+  told: Int? = none,
+  stored_hours: List<Int> = [],
+}
+
+// The insurer tolerates 25% up to 6 cents, the owner 10%, and the rental company nothing.
+fn model_terms() -> Terms {
+  tolerances = Map.of_pairs([
+    (Party.insurer, Tolerance { percent: 25, ceiling: 0.06 }),
+    (Party.owner, Tolerance { percent: 10 }),
+  ])
+
+  Terms { tolerances, grace: 2h }
+}
+
+fn ModelJob.room(self, party: Party, with_tolerance: Bool) -> Int {
+  cap = @caps.get(party) else return 0
+  tolerance = match party {
+    :insurer => min(cap / 4, 6)
+    :rental => 0
+    :owner => cap / 10
+  }
+
+  max(cap + (if with_tolerance { tolerance } else { 0 }) - @charged.count(p => p == party), 0)
+}
+
+fn ModelJob.unbilled(self) -> Int { @spent - @charged.size - @accepted.size }
+
+fn ModelJob.is_funded(self) -> Bool {
+  room = payers.sum(party => @room(party, @charged.size > 0))
+  @caps.size > 0 and @spent + room >= @estimate and (room > 0 or @spent <= @estimate)
+}
+
+fn Model.may_go_ahead(self, name: Str) -> Bool {
+  job = @jobs[name]
+  not job.is_done
+    and job.is_funded()
+    and job.needs.all(other => @jobs[other].is_done or @may_go_ahead(other))
+}
+
+fn Model.leads_to(self, from: Str, to: Str) -> Bool {
+  from == to or @jobs[from].needs.any(other => @leads_to(other, to))
+}
+
+fn Model.departure(self) -> Departure {
+  if @collected is some(n) { return :collected(hour(n)) }
+  if @jobs.keys().any(name => @may_go_ahead(name)) { return :not_yet }
+  is_unfit = @jobs.values().any(job => not job.is_done and (job.is_unsafe or job.is_apart))
+  if is_unfit { :by_tow } else { :driven }
+}
+
+fn Model.is_open(self, name: Str) -> Bool {
+  @collected is none and @jobs.get(name) is some(job) and not job.is_done
+}
+
+fn Model.allows(self, event: Event) -> Bool {
+  match event {
+    :estimate(name, _) => @collected is none and not @jobs.has(name)
+    :revise(name, _) | :parts(name, _) | :work(name, _) => @is_open(name)
+    :unsafe(name) | :reassembled(name) => @is_open(name)
+    :depends(name, other) => @is_open(name) and @jobs.has(other) and not @leads_to(other, name)
+    :done(name) => @is_open(name) and @jobs[name].needs.all(other => @jobs[other].is_done)
+    :refer(_, name) => @collected is none and @jobs.has(name)
+    :unclear(_, name) | :approve(_, name, _) | :withdraw(_, name) => @jobs.has(name)
+    :accept(_, name, amount) => @jobs.has(name) and amount.units <= @jobs[name].unbilled()
+    :missed(_) | :told(_) => true
+    :collected => @collected is none
+  }
+}
+
+fn Model.spend(edit self, name: Str, cents: Int) {
+  is_permitted = @may_go_ahead(name)
+  edit job = @jobs[name]
+  job.spent += cents
+  if not is_permitted { return }
+  for _ in 0..cents {
+    under_cap = payers.filter(party => job.room(party, false) > 0)
+    under_limit = payers.filter(party => job.room(party, true) > 0)
+    if (under_cap + under_limit).first() is some(party) { job.charged.push(party) }
+  }
+}
+
+fn Model.apply(edit self, now: Int, event: Event) {
+  before = @departure()
+  match event {
+    :estimate(name, amount) => @jobs[name] = ModelJob { estimate: amount.units }
+    :revise(name, amount) => @jobs[name].estimate = amount.units
+    :depends(name, other) => @jobs[name].needs.push(other)
+    :unsafe(name) => @jobs[name].is_unsafe = true
+    :approve(party, name, cap) => @jobs[name].caps[party] = cap.units
+    :withdraw(party, name) => _ = @jobs[name].caps.swap_remove(party)
+    :accept(party, name, amount) => @jobs[name].accepted.grow_by(amount.units, party)
+    :parts(name, cost) => @spend(name, cost.units)
+    :work(name, cost) => {
+      @spend(name, cost.units)
+      @jobs[name].is_apart = true
+      @told = none
+    }
+    :reassembled(name) => @jobs[name].is_apart = false
+    :done(name) => @jobs[name].is_done = true
+    :told(:owner) => if before is :by_tow | :driven { @told = @told else now }
+    :collected => @collected = now
+    :told(_) | :refer(_, _) | :missed(_) | :unclear(_, _) => {}
+  }
+
+  if @departure() != before { @told = none }
+}
+
+fn cents_below(edit rng: random.Rng, limit: Int) -> Amount { Dollars.units(rng.below(limit)) }
+
+// The weights keep a log busy for a good while, before its jobs are done or the vehicle is gone.
+fn draw_event(edit rng: random.Rng) -> Event {
+  name = names[rng.below(names.size)]
+  party = payers[rng.below(payers.size)]
+  match rng.below(100) {
+    0..=14 => :estimate(name, cents_below(edit rng, 50))
+    15..=19 => :revise(name, cents_below(edit rng, 70))
+    20..=26 => :depends(name, names[rng.below(names.size)])
+    27..=28 => :unsafe(name)
+    29 => :refer(party, name)
+    30 => :missed(party)
+    31 => :unclear(party, name)
+    32..=51 => :approve(party, name, cents_below(edit rng, 60))
+    52..=59 => :withdraw(party, name)
+    60..=62 => :accept(party, name, cents_below(edit rng, 10))
+    63..=71 => :parts(name, cents_below(edit rng, 30))
+    72..=82 => :work(name, cents_below(edit rng, 30))
+    83..=85 => :reassembled(name)
+    86..=89 => :done(name)
+    90..=98 => :told(party)
+    else => if rng.below(3) == 0 { :collected } else { :told(:owner) }
+  }
+}
+
+fn expect_agreement(order: RepairOrder, model: Model) {
+  for party in payers {
+    owed = model.jobs.values().sum(job => (job.charged + job.accepted).count(p => p == party))
+    expect order.owed_by(party).units == owed
+  }
+
+  expect order.unbilled().units == model.jobs.values().sum(job => job.unbilled())
+  expect order.unauthorized.sum(cost => cost.amount.units)
+    == model.jobs.values().sum(job => job.spent - job.charged.size)
+  expect order.departure() == model.departure()
+  for name in model.jobs.keys() {
+    expect (order.status(name) is some(:go_ahead(_, _)))
+      == (model.collected is none and model.may_go_ahead(name))
+  }
+}
+
+test "the library agrees with a slow model" (seed: u64) {
+  var rng = random.new(seed), order = RepairOrder.new(model_terms()), model = Model {}
+  for now in 0..80 {
+    event = draw_event(edit rng)
+    if model.allows(event) {
+      order.apply(Entry { at: hour(now), event })
+      model.apply(now, event)
+    } else {
+      expect order.apply(Entry { at: hour(now), event }) fails _
+    }
+
+    if model.told is some(told) and now >= told + 2 { model.stored_hours.push(now) }
+    expect_agreement(order, model)
+  }
+
+  for now in 0..80 {
+    is_stored =
+      order.storage.periods.any(period => period.from <= hour(now) < (period.until else hour(80)))
+    expect is_stored == model.stored_hours.has(now)
+  }
+}

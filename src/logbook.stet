@@ -1,0 +1,162 @@
+// Reads the text of a log: the terms, and then one dated entry on each line. README.md has the
+// format.
+import time
+import ./events { Entry, Event }
+import ./money { Amount, Dollars, Hundredths, Percent, Tolerance, max_amount }
+import ./terms { Grace, Party, Terms }
+
+pub data Logbook {
+  terms: Terms = Terms {},
+  contacts: Map<Party, Text> = Map(),
+  entries: List<Entry> = [],
+  // The line that each entry is on.
+  line_numbers: List<Int> = [],
+}
+
+pub data BadLine { number: Int, message: Text }
+
+type Mistake { message: Text }
+
+pub fn parse(text: Str) -> Logbook {
+  var book = Logbook {}, settings_seen = Set<Text>()
+  for index, line in text.trim_prefix("\u{feff}").lines() {
+    number = index + 1
+    all_words = line.words().list()
+    words = all_words[..all_words.find_where(word => word.starts_with("#")) else all_words.size]
+    if words.is_empty() { continue }
+
+    {
+      if words[0][0].is_digit() {
+        book.entries.push(parse_entry(words))
+        book.line_numbers.push(number)
+      } else {
+        setting = book.set_term(words)
+
+        // Either of these would change, unnoticed, the terms that earlier approvals were given on.
+        if not book.entries.is_empty() {
+          fail Mistake { message: "the terms have to come before the first entry" }
+        }
+
+        if not settings_seen.add(setting) { fail Mistake { message: "{setting} is set twice" } }
+      }
+    } catch mistake {
+      fail BadLine { number, message: mistake.message }
+    }
+  }
+
+  book
+}
+
+// Returns the name of the term that was set.
+fn Logbook.set_term(edit self, words: [Str]) -> Text {
+  match words {
+    ["customer", party] => @terms.customer = parse_party(party)
+    ["grace", length] => @terms.grace = parse_grace(length)
+    ["contact", party, _, ..] => @contacts[parse_party(party)] = words[2..].join(" ")
+    ["tolerance", party, percent] => @terms.tolerances[parse_party(party)] = Tolerance {
+      percent: parse_percent(percent),
+    }
+    ["tolerance", party, percent, "up", "to", ceiling] => @terms.tolerances[parse_party(
+      party
+    )] = Tolerance { percent: parse_percent(percent), ceiling: parse_amount(ceiling) }
+    else => fail expected(term_form(words[0]), words.join(" "))
+  }
+
+  words[..if words[0] is "contact" | "tolerance" { 2 } else { 1 }].join(" ")
+}
+
+table term_form(word: Str) -> Str {
+  "customer"  => "customer PARTY"
+  "grace"     => "grace LENGTH"
+  "contact"   => "contact PARTY DETAILS"
+  "tolerance" => "tolerance PARTY PERCENT [up to AMOUNT]"
+  else        => "a date, or customer, contact, tolerance or grace"
+}
+
+fn parse_entry(words: [Str]) -> Entry {
+  [date, clock, _, ..] = words else fail expected("DATE TIME EVENT", words.join(" "))
+  at = parse_time(date, clock)
+    else fail expected("a time such as 2027-01-04 08:30", "{date} {clock}")
+  Entry { at, event: parse_event(words[2..]) }
+}
+
+fn parse_event(words: [Str]) -> Event {
+  match words {
+    ["estimate" | "finding", job, amount] => :estimate(job, parse_amount(amount))
+    ["revise", job, amount] => :revise(job, parse_amount(amount))
+    ["depends", job, "on", other] => :depends(job, other)
+    ["unsafe", job] => :unsafe(job)
+    ["refer", job, "to", party] => :refer(parse_party(party), job)
+    ["missed", party] => :missed(parse_party(party))
+    ["unclear", party, job] => :unclear(parse_party(party), job)
+    ["approve", party, job, cap] => :approve(parse_party(party), job, parse_amount(cap))
+    ["decline" | "withdraw", party, job] => :withdraw(parse_party(party), job)
+    ["accept", party, job, amount] => :accept(parse_party(party), job, parse_amount(amount))
+    ["parts", job, cost] => :parts(job, parse_amount(cost))
+    ["work", job, cost] => :work(job, parse_amount(cost))
+    ["reassembled", job] => :reassembled(job)
+    ["done", job] => :done(job)
+    ["told", party] => :told(parse_party(party))
+    ["collected"] => :collected
+    else => fail expected(event_form(words[0]), words.join(" "))
+  }
+}
+
+fn event_form(word: Str) -> Text {
+  match word {
+    "estimate" | "finding" | "revise" | "parts" | "work" => "{word} JOB AMOUNT"
+    "depends" => "depends JOB on JOB"
+    "unsafe" | "reassembled" | "done" => "{word} JOB"
+    "refer" => "refer JOB to PARTY"
+    "missed" | "told" => "{word} PARTY"
+    "unclear" | "decline" | "withdraw" => "{word} PARTY JOB"
+    "approve" | "accept" => "{word} PARTY JOB AMOUNT"
+    "collected" => "collected by itself"
+    else => "an event such as estimate, approve or work"
+  }
+}
+
+// Times are read off the workshop's clock, to the minute, and are held as if that showed UTC.
+pub fn parse_time(date: Str, clock: Str) -> Moment? {
+  if clock.size != "HH:MM".size { return none }
+  day = try time.Date.parse(date)
+  day.at(try time.TimeOfDay.parse(clock))
+}
+
+fn parse_party(word: Str) -> Party {
+  Party.from_name(word) else fail expected("owner, insurer or rental", word)
+}
+
+// Signs and exponents are left out, since in a handwritten amount they'd be slips.
+fn parse_decimal(word: Str) -> Hundredths? {
+  if word.bytes.all(byte => byte is '0'..='9' | '.') { Hundredths.read(word) } else { none }
+}
+
+fn parse_amount(word: Str) -> Amount {
+  number =
+    parse_decimal(word.trim_prefix("$")) else fail expected("an amount such as 1250.50", word)
+  Amount.of(Dollars.units(number.units)) else fail expected("at most {max_amount}", word)
+}
+
+fn parse_percent(word: Str) -> Percent {
+  if word.strip_suffix("%") is some(digits)
+      and parse_decimal(digits) is some(number)
+      and number <= 100 {
+    return number
+  }
+
+  fail expected("a percentage from 0% to 100%", word)
+}
+
+// Anything finer than hours is refused, so that 1m can't be meant as a month and read as a minute.
+fn parse_grace(word: Str) -> Grace {
+  if time.parse_duration(word) is some(length) and length >= 0s and length % 1h == 0s {
+    return length
+  }
+
+  fail expected("whole hours or days, such as 48h or 3d", word)
+}
+
+fn expected(wanted: Str, found: Str) -> Mistake {
+  Mistake { message: "expected {wanted}, but found \"{found}\"" }
+}

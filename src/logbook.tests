@@ -1,0 +1,82 @@
+fn event_of(text: Str) -> Event { parse("2027-01-04 08:30 {text}").entries[0].event }
+
+fn complaint(text: Str) -> Text {
+  _ = parse(text) catch bad { return "{bad.number}: {bad.message}" }
+  "none"
+}
+
+test "the terms are read" {
+  book = parse("""
+    customer rental
+    contact rental Red Dust Hire,  desk 2  # after hours too
+    tolerance owner 7.5%
+    tolerance insurer 10% up to $150
+    grace 2d
+    """)
+
+  expect book.terms.customer == :rental and book.terms.grace == 48h
+  expect book.contacts.get(:rental) == "Red Dust Hire, desk 2"
+  expect book.terms.tolerance(:owner) == Tolerance { percent: 7.5 }
+  expect book.terms.tolerance(:insurer) == Tolerance { percent: 10, ceiling: 150 }
+  expect book.terms.tolerance(:rental) == Tolerance {}
+}
+
+test "each kind of event is read" {
+  expect event_of("estimate tyre 200") == :estimate("tyre", 200)
+  expect event_of("finding cyl#2 $90.5 # cracked") == :estimate("cyl#2", 90.50)
+  expect event_of("revise tyre 0.01") == :revise("tyre", 0.01)
+  expect event_of("depends tyre on hub") == :depends("tyre", "hub")
+  expect event_of("unsafe tyre") == :unsafe("tyre")
+  expect event_of("refer tyre to rental") == :refer(:rental, "tyre")
+  expect event_of("missed owner") == :missed(:owner)
+  expect event_of("unclear insurer tyre") == :unclear(:insurer, "tyre")
+  expect event_of("approve owner tyre 200") == :approve(:owner, "tyre", 200)
+  expect event_of("decline owner tyre") == :withdraw(:owner, "tyre")
+  expect event_of("withdraw owner tyre") == :withdraw(:owner, "tyre")
+  expect event_of("accept owner tyre 20") == :accept(:owner, "tyre", 20)
+  expect event_of("parts tyre 150") == :parts("tyre", 150)
+  expect event_of("work tyre 50") == :work("tyre", 50)
+  expect event_of("reassembled tyre") == :reassembled("tyre")
+  expect event_of("done tyre") == :done("tyre")
+  expect event_of("told owner") == :told(:owner)
+  expect event_of("collected") == :collected
+}
+
+test "entries keep their times and lines, past a byte-order mark, comments and blank lines" {
+  book = parse("\u{feff}# A ute\r\n\r\n  1970-01-02\t01:30 collected\r\n")
+  expect book.entries == [Entry { at: Moment.epoch() + 25h + 30m, event: :collected }]
+  expect book.line_numbers == [3]
+}
+
+test "an amount is never rounded or guessed at" {
+  word = each("1.005", "-5", "+5", "1e3", "1,200", "$", ".", "1.2.3", "99999999999999999999")
+  expect complaint("2027-01-04 08:30 work tyre {word}")
+    == "1: expected an amount such as 1250.50, but found \"{word}\""
+}
+
+test "a mistake is reported with its line" {
+  expect complaint("\n2027-01-04 08:30 approve owner tyre")
+    == `2: expected approve PARTY JOB AMOUNT, but found "approve owner tyre"`
+  expect complaint("2027-01-04 08:30 told Mia")
+    == `1: expected owner, insurer or rental, but found "Mia"`
+  expect complaint("2027-02-29 08:30 collected")
+    == `1: expected a time such as 2027-01-04 08:30, but found "2027-02-29 08:30"`
+  expect complaint("2027-01-04 collected")
+    == `1: expected DATE TIME EVENT, but found "2027-01-04 collected"`
+  expect complaint("2027-01-04 08:30 work a 1000000000000000.01")
+    == `1: expected at most 1000000000000000.00, but found "1000000000000000.01"`
+  expect complaint("tolerance owner 10")
+    == `1: expected a percentage from 0% to 100%, but found "10"`
+  expect complaint("tolerance owner 101%")
+    == `1: expected a percentage from 0% to 100%, but found "101%"`
+  expect complaint("grace -1h")
+    == `1: expected whole hours or days, such as 48h or 3d, but found "-1h"`
+  expect complaint("grace 1m")
+    == `1: expected whole hours or days, such as 48h or 3d, but found "1m"`
+}
+
+test "the terms can't be changed" {
+  expect complaint("tolerance owner 5%\ntolerance owner 9%") == "2: tolerance owner is set twice"
+  expect complaint("2027-01-04 08:30 missed owner\ngrace 1h")
+    == "2: the terms have to come before the first entry"
+}

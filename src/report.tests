@@ -1,0 +1,77 @@
+import ./events { Entry, Event }
+import ./helpers { after, hour }
+import ./repairs { replay }
+import ./terms { Terms }
+
+test "a report gives each job, call and bill" {
+  order = after([
+    :estimate("radiator", 1000),
+    :approve(:insurer, "radiator", 1000),
+    :parts("radiator", 600),
+    :estimate("pump", 400),
+    :depends("radiator", "pump"),
+    :work("radiator", 80),
+    :approve(:rental, "pump", 350),
+    :missed(:owner),
+  ])
+
+  expect write(order, Map.of_pairs([(Party.owner, "Mia")])) == """
+    As of 1970-01-01 07:00
+
+    Jobs
+      radiator ($680.00 spent of $1,000.00): STOP, depends on pump, which is stopped
+      pump ($0.00 spent of $400.00): STOP, approvals are $50.00 short
+
+    Calls to make
+      owner: Mia (1 missed call)
+        ask for $50.00 more on pump
+
+    Bills
+      insurer owes $600.00
+        radiator: $600.00 (cap $1,000.00, $1,100.00 with tolerance)
+      rental owes $0.00
+        pump: $0.00 (cap $350.00, $385.00 with tolerance)
+      owner owes $0.00
+      the garage carries $80.00
+
+    Spent without authority
+      1970-01-01 05:00 radiator, $80.00: depends on pump, which is stopped
+
+    Vehicle
+      can leave by tow only: radiator is in pieces
+
+    Storage
+      can't begin until the vehicle can leave and the owner is then told to collect it
+
+    """
+}
+
+test "a bill says why a cost is still payable" {
+  ordered: List<Event> = [
+    :estimate("tyre", 200),
+    :approve(:owner, "tyre", 200),
+    :parts("tyre", 150),
+  ]
+  expect bill_lines(
+    after(ordered + [:withdraw(:owner, "tyre"), :work("tyre", 20), :accept(:owner, "tyre", 20)])
+  ).last()
+    == "  tyre: $170.00 ($150.00 authorized before the withdrawal, $20.00 accepted afterwards)"
+  expect bill_lines(after(ordered + [:approve(:owner, "tyre", 100)])).last()
+    == "  tyre: $150.00 (cap $100.00, $110.00 with tolerance, lowered from $200.00)"
+}
+
+test "storage is given with the notice that allows it" {
+  expect storage_lines(after([:told(:owner)]))
+    == ["may be charged from 1970-01-01 02:00 (told at 1970-01-01 00:00)"]
+  expect storage_lines(after([:told(:owner), :collected])) == ["none may be charged"]
+}
+
+test "a grace period that ends past the last date isn't cut short" {
+  order = replay(Terms { grace: 24h * 365 * 9000 }, [Entry { at: hour(0), event: :told(:owner) }])
+  expect storage_lines(order)
+    == ["may be charged from a date after 9999 (told at 1970-01-01 00:00)"]
+}
+
+test "a job's name can't send control characters to the terminal" {
+  expect not write(after([:estimate("\u{1b}[2J", 1)]), Map()).contains("\u{1b}")
+}

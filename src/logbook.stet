@@ -17,10 +17,11 @@ pub data BadLine { number: Int, message: Text }
 
 type Mistake { message: Text }
 
-pub fn parse(text: Str) -> Logbook {
-  var book = Logbook {}, settings_seen = Set<Text>()
-  for index, line in text.trim_prefix("\u{feff}").lines() {
-    number = index + 1
+pub fn parse(bytes: [u8]) -> Logbook {
+  var book = Logbook {}, settings_seen = Set<Text>(), number = 0
+  for raw_line in (bytes.strip_prefix("\u{feff}") else bytes).split('\n') {
+    number += 1
+    line = raw_line.utf8() else fail BadLine { number, message: "this isn't UTF-8 text" }
     all_words = line.words().list()
     words = all_words[..all_words.find_where(word => word.starts_with("#")) else all_words.size]
     if words.is_empty() { continue }

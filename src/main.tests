@@ -1,0 +1,97 @@
+// These tests run the real main on a simulated machine.
+import server/scenarios { CommandResult, run_command }
+
+const stranded: [u8] = embed "../examples/stranded.txt"
+
+fn with_tool(scene: fn()) {
+  scenarios.run(main, autostart: false, files: [("stranded", stranded.utf8_lossy())], scene)
+}
+
+test "the example's whole log" with scenarios {
+  expected = """
+    As of 2027-01-08 08:15
+
+    Jobs
+      radiator ($1,890.00 spent of $1,800.00): done
+      trailer-hitch ($350.00 spent of $350.00): done
+      aircon ($240.00 spent of $600.00): STOP, no approval in force
+      water-pump ($480.00 spent of $420.00): done
+
+    Bills
+      insurer owes $1,575.00
+        radiator: $1,575.00 (cap $1,500.00, $1,575.00 with tolerance)
+      rental owes $350.00
+        trailer-hitch: $350.00 (cap $350.00)
+      owner owes $1,017.00
+        radiator: $315.00 (cap $300.00, $330.00 with tolerance)
+        aircon: $240.00 ($240.00 authorized before the withdrawal)
+        water-pump: $462.00 (cap $420.00, $462.00 with tolerance)
+      the garage carries $18.00
+
+    Spent without authority
+      2027-01-07 10:00 water-pump, $18.00: caps and tolerances are used up
+
+    Vehicle
+      can be driven away
+
+    Storage
+      may be charged from 2027-01-10 08:15 (told at 2027-01-08 08:15)
+
+    """
+
+  with_tool(() => {
+    expect run_command("stranded") == CommandResult { stdout: expected }
+    expect run_command("-", input: stranded.utf8_lossy()) == CommandResult { stdout: expected }
+  })
+}
+
+test "--until includes the entries of that minute, and no later ones" with scenarios {
+  with_tool(() => {
+    report = run_command(`stranded --until "2027-01-06 13:00"`).stdout
+    expect report.starts_with("As of 2027-01-06 13:00\n")
+    expect report.contains("GO AHEAD for up to $605.00 more, but finish water-pump first\n")
+    expect report.contains("(2 missed calls)\n    ask them to approve trailer-hitch\n")
+  })
+}
+
+test "a mistake in the log gives its line, and no report" with scenarios {
+  with_tool(() => {
+    expect run_command("", input: "# A ute\n2027-01-04 08:00 work tyre 5")
+      == CommandResult { exit_code: 1, stderr: "repairs: line 2: there's no estimate for tyre\n" }
+    expect run_command("", input: "grace") == CommandResult {
+      exit_code: 1,
+      stderr: "repairs: line 1: expected grace LENGTH, but found \"grace\"\n",
+    }
+
+    expect run_command(
+      `--until "2027-01-05 00:00"`,
+      input: "2028-01-04 08:00 missed owner\n2027-01-04 09:00 collected",
+    )
+      == CommandResult {
+        exit_code: 1,
+        stderr: "repairs: line 2: this entry is dated before the one above it\n",
+      }
+  })
+}
+
+test "a missing file or a wrong option exits with 2" with scenarios {
+  with_tool(() => {
+    expect run_command("x")
+      == CommandResult { exit_code: 2, stderr: "repairs: \"x\": no such file or folder\n" }
+    expect run_command("stranded --until 2027-01-06").exit_code == 2
+  })
+}
+
+test "a log that isn't UTF-8 is refused" {
+  expect report_on(['\n', 0xff], none) fails BadLine { number: 2, message: "this isn't UTF-8 text" }
+}
+
+test "a damaged log gives a report or one of its line numbers" (position: u16, new_byte: u8?) {
+  var log = copy stranded
+  index = Int(position) % log.size
+  if new_byte is some(byte) { log[index] = byte } else { log.truncate(index) }
+  _ = report_on(log, none) catch bad {
+    expect 1 <= bad.number <= log.split('\n').count()
+    return
+  }
+}

@@ -1,0 +1,37 @@
+#!/bin/sh
+# Runs the built program, $PROGRAM, on logs that are far larger than one vehicle's would be.
+set -eu
+
+expect_line() {
+  grep -qxF -- "$1" out || { echo "expected '$1', but the report ends:"; tail out; exit 1; }
+}
+
+# A million one-cent costs stop being billed at exactly the cap plus its tolerance.
+awk 'BEGIN {
+  print "tolerance owner 10%"
+  print "2027-01-04 08:00 estimate engine 5000.05"
+  print "2027-01-04 08:00 approve owner engine 5000.05"
+  for (i = 0; i < 1000000; i++) print "2027-01-04 09:00 work engine 0.01"
+}' > long
+"$PROGRAM" long > out
+expect_line '  owner owes $5,500.05'
+expect_line '  the garage carries $4,499.95'
+
+# Each of 2,000 jobs depends on the one before, so withdrawing the first stops the last.
+awk 'BEGIN {
+  for (i = 1; i <= 2000; i++) {
+    print "2027-01-04 08:00 estimate job" i " 10"
+    if (i > 1) print "2027-01-04 08:00 depends job" i " on job" (i - 1)
+    print "2027-01-04 08:00 approve insurer job" i " 10"
+    print "2027-01-04 08:00 parts job" i " 4"
+  }
+  print "2027-01-05 08:00 withdraw insurer job1"
+  print "2027-01-05 09:00 work job2000 6"
+}' | "$PROGRAM" > out
+expect_line '  job2000 ($10.00 spent of $10.00): STOP, depends on job1, which is stopped'
+expect_line '  insurer owes $8,000.00'
+
+code=0
+echo '2027-01-04 08:00 done tyre' | "$PROGRAM" > out 2>&1 || code=$?
+[ "$code" = 1 ]
+expect_line "repairs: line 1: there's no estimate for tyre"

@@ -16,3 +16,20 @@
 5. Every cent spent is billed to one party or carried by the garage. None is lost or billed twice.
 6. Storage charges never start before the customer has been told to collect the vehicle.
 7. Nobody is told that the vehicle can be driven away while it's unsafe or in pieces.
+
+## Other rules
+- A tolerance is at most 100%, and is rounded down to the cent.
+- A job can start only if the caps alone cover what's left of its estimate. Once anything has been charged for it, the tolerances count too.
+- A job stops when what's left of its estimate no longer fits, or when it has overrun its estimate and nobody may be billed any more. While it's stopped, the garage carries all that's spent on it, even what would fit a cap.
+- A cost that runs past the limit is billed up to the limit, and the garage carries the rest.
+- Where several parties approve one job, the insurer pays first, then the rental company, then the owner. Every cap is used before any tolerance. A cost isn't moved to a party that approves later.
+- Parts are payable from when they're ordered. There are no returns or credits.
+- A job may start once the jobs that it depends on are approved, but can't be logged as done before them.
+- An unclear call gives no approval and ends none. It asks for a call back.
+- For a job that lacks money, the calls go to those who have approved part of it, then to the party that it was referred to, then to the customer. Nobody is asked twice about one price, unless the job is referred to them again. Nobody is asked about a job that depends on one that everyone has turned down.
+- Only a job that may go ahead holds the vehicle. One that's refused or unanswered doesn't, but the vehicle needs a tow if that job is unsafe, or has had work logged and hasn't been reassembled.
+- The call to collect is suggested once no other call is left. A notice counts whenever it's given to the customer while the vehicle can leave, and a reminder doesn't move it.
+- A notice lapses when work is logged, or when the way that the vehicle can leave changes. Storage up to then stays chargeable, and starting it again takes a new notice and a new grace period.
+- Entries in the same minute count in the order that they're written. Times have no zone, so a grace period ignores daylight saving.
+- An entry that can't be true stops the replay: one that's out of order, an unknown or repeated job, a circular dependency, a cost or a change for a finished job, accepting more than is unbilled, or anything but a call after the vehicle is collected.
+- An amount, and the total spent on a vehicle, can be at most $1,000,000,000,000,000, so that sums fit in 64 bits.

@@ -1,4 +1,104 @@
 # Repairs the Customer Approved
 
-A library, with a small command, that replays a garage's log for one vehicle. It says what work may
-go ahead, what may be billed and when the vehicle can leave. SPEC.md has the brief.
+A library, with a small command, that replays a remote garage's log for one vehicle. It says what
+work may go ahead, whom to call, what the owner, the insurer and the rental company each owe, when
+the vehicle can leave and when storage may be charged.
+
+    stet build
+    tmp/main examples/stranded.txt
+    tmp/main examples/stranded.txt --until "2027-01-06 12:00"
+
+The last of those stops just after a surprise finding. Its report begins:
+
+    As of 2027-01-06 11:15
+
+    Jobs
+      radiator ($1,300.00 spent of $1,800.00): STOP, depends on water-pump, which is stopped
+      trailer-hitch ($0.00 spent of $350.00): STOP, no approval in force
+      aircon ($240.00 spent of $600.00): GO AHEAD for up to $420.00 more
+      water-pump ($0.00 spent of $420.00): STOP, no approval in force
+
+    Calls to make
+      rental: Red Dust Campers (2 missed calls)
+        ask them to approve trailer-hitch
+      owner: Mia Chen, 0491 570 006
+        ask them to approve water-pump
+
+With no file, it reads standard input. It exits with 1 for a mistake in the log, with 2 for a wrong
+option or a file that can't be read, and with 3 if the report couldn't be written.
+
+## The log
+A PARTY is `owner`, `insurer` or `rental`. A JOB is any one word, and an AMOUNT is like `1250.50`.
+A word that begins with `#` starts a comment. The terms come first, and each is optional.
+
+| Term | Meaning |
+|-|-|
+| `tolerance PARTY 10%`, `tolerance PARTY 10% up to AMOUNT` | How far past a cap the party may be billed. The default is 0%. |
+| `grace 48h`, `grace 3d` | How long storage is free after the notice to collect. The default is 0h. |
+| `customer PARTY` | Who collects the vehicle. The default is the owner. |
+| `contact PARTY DETAILS` | What to show in the list of calls. |
+
+Each later line has a date, a time and an event, as in `2027-01-04 08:30 missed owner`, in order of
+time. NOTES.md has the finer rules.
+
+| Event | Meaning |
+|-|-|
+| `estimate JOB AMOUNT`, `finding JOB AMOUNT` | A new job, planned or found on the way. |
+| `revise JOB AMOUNT` | A new estimate for the whole job. |
+| `depends JOB on JOB` | The first job needs the second. |
+| `unsafe JOB` | The vehicle mustn't be driven until the job is done. |
+| `refer JOB to PARTY` | Ask this party about the job, before the customer. |
+| `missed PARTY` | A call didn't get through, or only reached voicemail. |
+| `unclear PARTY JOB` | A call broke up before there was a clear answer. |
+| `approve PARTY JOB AMOUNT` | The party's total cap for the job. It replaces any earlier one. |
+| `decline PARTY JOB`, `withdraw PARTY JOB` | The party says no. Either ends any approval that it gave. |
+| `parts JOB AMOUNT`, `work JOB AMOUNT` | Parts were ordered, or work was done, at this price. |
+| `accept PARTY JOB AMOUNT` | The party will pay this much of what was spent without authority, on top of any cap. |
+| `reassembled JOB` | The vehicle is back together, though the job isn't done. |
+| `done JOB` | The job is finished. |
+| `told PARTY` | The party was reached, and told to collect the vehicle. |
+| `collected` | The vehicle has left. |
+
+## The library
+src/repairs.stet is the way in, and uses no files or clock. `replay` takes a whole log, and `apply`
+takes one more entry. A RepairOrder then has `status`, `calls`, `owed_by`, `departure` and
+`storage.periods`. This is a whole program, for a file in src/:
+
+```stet
+import ./events { Entry }
+import ./money { Tolerance }
+import ./repairs { RepairOrder }
+import ./terms { Party, Terms }
+
+fn main() {
+  tolerances = Map.of_pairs([(Party.owner, Tolerance { percent: 10 })])
+  var order = RepairOrder.new(Terms { tolerances })
+  at = Clock.now()
+  order.apply(Entry { at, event: :estimate("radiator", 1000) })
+  order.apply(Entry { at, event: :approve(:owner, "radiator", 1000) })
+  order.apply(Entry { at, event: :work("radiator", 1250) })
+  Console.print("{order.owed_by(:owner)} owed, {order.unbilled()} lost")  // 1100.00 owed, 150.00 lost
+}
+```
+
+## What's proved
+These hold for every log that the library accepts. The claims are on `replay` and `apply`.
+
+- On each job, nobody is billed more than the highest cap that they gave, plus the tolerance on it,
+  plus what they accepted afterwards. This is exact to the cent.
+- Each new charge fits the party's latest cap and its tolerance. After a withdrawal, the party is
+  charged nothing more on that job, unless it approves again or accepts a cost.
+- What a party owes for a job never goes down.
+- A cost is charged only if the job, and every unfinished job that it depends on, is approved for
+  the rest of its estimate. Recording estimates, dependencies and finished jobs is only tested.
+- Every cent that's logged for a job is billed to one party or carried by the garage.
+- Storage starts only a full grace period after a `told` entry for the customer.
+- The vehicle is never called drivable while an unfinished job is marked unsafe or in pieces.
+  Setting those marks from the log is only tested.
+- An entry that's refused changes nothing.
+
+## What's only tested
+A slow model is compared with the library on random logs. It checks which entries are refused, which
+jobs may go ahead, how a cost is shared, each party's total, when the vehicle can leave and when
+storage runs. Examples check whom to call, reading the log, the report and the command. A script
+runs a million entries, and a chain of 2,000 jobs. That nothing overflows is checked at run time.

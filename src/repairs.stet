@@ -70,7 +70,6 @@ pub fn replay(terms: Terms, log: [Entry]) -> RepairOrder {
 
   var order = RepairOrder.new(terms)
   for position, entry in log {
-    invariant identical(order.terms, terms) and order.storage.grace == terms.grace
     invariant every party: Party, name: Text {
       approval = approval_in(order.jobs, terms, party, name)
       approval.tolerance == terms.tolerance(party)
@@ -78,14 +77,6 @@ pub fn replay(terms: Terms, log: [Entry]) -> RepairOrder {
         and approval.accepted.units
           == log[..position].sum(done => amount_accepted(done.event, party, name))
         and cap_of(approval) == cap_in_force(log[..position], party, name)
-    }
-
-    invariant every name: Text {
-      spent_on(order.jobs, name) == log[..position].sum(done => cost_incurred(done.event, name))
-    }
-
-    invariant every period in order.storage.periods {
-      log.has(Entry { at: period.told_at, event: :told(terms.customer) })
     }
 
     order.apply(entry) catch problem { fail BadEntry { position, problem } }

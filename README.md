@@ -82,15 +82,16 @@ fn main() {
 ```
 
 ## What's proved
-These hold for every log that the library accepts. The claims are on `replay` and `apply`.
+These hold for every log that the library accepts, whether it's replayed whole or an entry at a time.
 
 - On each job, nobody is billed more than the highest cap that they gave, plus the tolerance on it,
   plus what they accepted afterwards. This is exact to the cent.
 - Each new charge fits the party's latest cap and its tolerance. After a withdrawal, the party is
   charged nothing more on that job, unless it approves again or accepts a cost.
 - What a party owes for a job never goes down.
-- A cost is charged only if the job, and every unfinished job that it depends on, is approved for
-  the rest of its estimate. Recording estimates, dependencies and finished jobs is only tested.
+- A cost is charged only if the job, and every unfinished job that it depends on, has approvals
+  whose caps and tolerances cover the rest of its estimate. Recording estimates, dependencies and
+  finished jobs is only tested.
 - Every cent that's logged for a job is billed to one party or carried by the garage.
 - Storage starts only a full grace period after a `told` entry for the customer.
 - The vehicle is never called drivable while an unfinished job is marked unsafe or in pieces.

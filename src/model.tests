@@ -4,7 +4,7 @@ import random
 import ./departure { Departure }
 import ./events { Entry, Event }
 import ./helpers { hour }
-import ./money { Amount, Dollars, Tolerance }
+import ./money { Amount, Dollars, Hundredths, Tolerance }
 import ./repairs { RepairOrder }
 import ./terms { Party, Terms }
 
@@ -12,6 +12,7 @@ const names: List<Text> = ["a", "b", "c", "d"]
 const payers: List<Party> = [:insurer, :rental, :owner]
 
 type ModelJob {
+  terms: Terms,
   estimate: Int,
   spent: Int = 0,
   needs: List<Text> = [],
@@ -24,31 +25,25 @@ type ModelJob {
 }
 
 type Model {
+  terms: Terms,
+  now: Int = 0,  // In hours.
+  latest_entry: Int? = none,
   jobs: Map<Text, ModelJob> = Map(),
   collected: Int? = none,
   told: Int? = none,
-  stored_hours: List<Int> = [],
-}
-
-// The insurer tolerates 25% up to 6 cents, the owner 10%, and the rental company nothing.
-fn model_terms() -> Terms {
-  tolerances = Map.of_pairs([
-    (Party.insurer, Tolerance { percent: 25, ceiling: 0.06 }),
-    (Party.owner, Tolerance { percent: 10 }),
-  ])
-
-  Terms { tolerances, grace: 2h }
+  // Each past hour for which storage may be charged, and the hour of the notice that allows it.
+  stored_hours: Map<Int, Int> = Map(),
 }
 
 fn ModelJob.room(self, party: Party, with_tolerance: Bool) -> Int {
   cap = @caps.get(party) else return 0
-  tolerance = match party {
-    :insurer => min(cap / 4, 6)
-    :rental => 0
-    :owner => cap / 10
+  var overrun = 0
+  if with_tolerance and @terms.tolerances.get(party) is some(tolerance) {
+    overrun = cap * tolerance.percent.units / 10_000
+    if tolerance.ceiling is some(ceiling) { overrun = min(overrun, ceiling.units) }
   }
 
-  max(cap + (if with_tolerance { tolerance } else { 0 }) - @charged.count(p => p == party), 0)
+  max(cap + overrun - @charged.count(p => p == party), 0)
 }
 
 fn ModelJob.unbilled(self) -> Int { @spent - @charged.size - @accepted.size }
@@ -107,10 +102,11 @@ fn Model.spend(edit self, name: Str, cents: Int) {
   }
 }
 
-fn Model.apply(edit self, now: Int, event: Event) {
+fn Model.apply(edit self, event: Event) {
   before = @departure()
+  @latest_entry = @now
   match event {
-    :estimate(name, amount) => @jobs[name] = ModelJob { estimate: amount.units }
+    :estimate(name, amount) => @jobs[name] = ModelJob { terms: @terms, estimate: amount.units }
     :revise(name, amount) => @jobs[name].estimate = amount.units
     :depends(name, other) => @jobs[name].needs.push(other)
     :unsafe(name) => @jobs[name].is_unsafe = true
@@ -125,18 +121,37 @@ fn Model.apply(edit self, now: Int, event: Event) {
     }
     :reassembled(name) => @jobs[name].is_apart = false
     :done(name) => @jobs[name].is_done = true
-    :told(:owner) => if before is :by_tow | :driven { @told = @told else now }
-    :collected => @collected = now
-    :told(_) | :refer(_, _) | :missed(_) | :unclear(_, _) => {}
+    :told(party) => if party == @terms.customer and before is :by_tow | :driven {
+      @told = @told else @now
+    }
+    :collected => @collected = @now
+    :refer(_, _) | :missed(_) | :unclear(_, _) => {}
   }
 
   if @departure() != before { @told = none }
 }
 
+fn Model.pass_an_hour(edit self) {
+  if @told is some(told) and hour(@now) >= hour(told) + @terms.grace { @stored_hours[@now] = told }
+  @now += 1
+}
+
 fn cents_below(edit rng: random.Rng, limit: Int) -> Amount { Dollars.units(rng.below(limit)) }
 
+fn draw_terms(edit rng: random.Rng) -> Terms {
+  var terms = Terms { customer: payers[rng.below(payers.size)], grace: 1h * rng.below(4) }
+  for party in payers {
+    if rng.below(4) == 0 { continue }
+    percent = Hundredths.units([0, 1000, 2500, 10_000, rng.below(10_001)][rng.below(5)])
+    ceiling: Amount? = if rng.below(2) == 0 { cents_below(edit rng, 10) } else { none }
+    terms.tolerances[party] = Tolerance { percent, ceiling }
+  }
+
+  terms
+}
+
 // The weights keep a log busy for a good while, before its jobs are done or the vehicle is gone.
-fn draw_event(edit rng: random.Rng) -> Event {
+fn draw_event(edit rng: random.Rng, customer: Party) -> Event {
   name = names[rng.below(names.size)]
   party = payers[rng.below(payers.size)]
   match rng.below(100) {
@@ -155,7 +170,7 @@ fn draw_event(edit rng: random.Rng) -> Event {
     83..=85 => :reassembled(name)
     86..=89 => :done(name)
     90..=98 => :told(party)
-    else => if rng.below(3) == 0 { :collected } else { :told(:owner) }
+    else => if rng.below(3) == 0 { :collected } else { :told(customer) }
   }
 }
 
@@ -169,30 +184,51 @@ fn expect_agreement(order: RepairOrder, model: Model) {
   expect order.unauthorized.sum(cost => cost.amount.units)
     == model.jobs.values().sum(job => job.spent - job.charged.size)
   expect order.departure() == model.departure()
+  expect order.storage.has_notice() == (model.told is not none)
   for name in model.jobs.keys() {
     expect (order.status(name) is some(:go_ahead(_, _)))
       == (model.collected is none and model.may_go_ahead(name))
   }
 }
 
-test "the library agrees with a slow model" (seed: u64) {
-  var rng = random.new(seed), order = RepairOrder.new(model_terms()), model = Model {}
-  for now in 0..80 {
-    event = draw_event(edit rng)
-    if model.allows(event) {
-      order.apply(Entry { at: hour(now), event })
-      model.apply(now, event)
+fn expect_same_storage(order: RepairOrder, model: Model) {
+  for past in 0..model.now {
+    periods = order.storage.periods.filter(
+      period => period.from <= hour(past) < (period.until else hour(model.now))
+    )
+
+    notices: List<Moment> = if model.stored_hours.get(past) is some(told) {
+      [hour(told)]
     } else {
-      expect order.apply(Entry { at: hour(now), event }) fails _
+      []
     }
 
-    if model.told is some(told) and now >= told + 2 { model.stored_hours.push(now) }
+    expect periods.map(period => period.told_at) == notices
+  }
+}
+
+test "the library agrees with a slow model" (seed: u64) {
+  var rng = random.new(seed)
+  terms = draw_terms(edit rng)
+  var order = RepairOrder.new(terms), model = Model { terms }
+  for _ in 0..80 {
+    // A third of the entries have the same time as the one before.
+    for _ in 0..rng.below(3) { model.pass_an_hour() }
+
+    event = draw_event(edit rng, terms.customer)
+    if model.latest_entry is some(latest) {
+      expect order.apply(Entry { at: hour(latest) - 1m, event }) fails :out_of_order
+    }
+
+    if model.allows(event) {
+      order.apply(Entry { at: hour(model.now), event })
+      model.apply(event)
+    } else {
+      expect order.apply(Entry { at: hour(model.now), event }) fails _
+    }
+
     expect_agreement(order, model)
   }
 
-  for now in 0..80 {
-    is_stored =
-      order.storage.periods.any(period => period.from <= hour(now) < (period.until else hour(80)))
-    expect is_stored == model.stored_hours.has(now)
-  }
+  expect_same_storage(order, model)
 }

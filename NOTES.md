@@ -6,6 +6,7 @@
 - **Does a later approval pay for work that was done without one?** No. The garage carries that cost, unless a party accepts it in so many words.
 - **Can one party's withdrawal stop work that another is paying for?** No. It ends that party's approval alone, and the job goes on if the other approvals cover the rest of it.
 - **Can one cap cover several jobs?** No. A cap, and the tolerance on it, belong to one party and one job.
+- **Is a party asked again when a price comes back?** Yes, if it has answered about another price in between. Only its latest answer stands, since it may have lowered its cap for the cheaper job.
 - **Does an unpaid bill hold the vehicle?** No. The spec's log has no payments, so what a party owes is its whole bill.
 
 ## Rules that must always hold
@@ -26,7 +27,7 @@
 - Parts are payable from when they're ordered. There are no returns or credits.
 - A job may start once the jobs that it depends on are approved, but can't be logged as done before them.
 - An unclear call gives no approval and ends none. It asks for a call back.
-- For a job that lacks money, the calls go to those who have approved part of it, then to the party that it was referred to, then to the customer. Nobody is asked twice about one price, unless the job is referred to them again. Nobody is asked about a job that depends on one that everyone has turned down.
+- For a job that lacks money, the calls go to those who have approved part of it, then to the party that it was referred to, then to the customer. Nobody is asked about the price that they last answered about, unless the job is referred to them again. Nobody is asked about a job that depends on one that everyone has turned down, with no answer left unclear.
 - Only a job that may go ahead holds the vehicle. One that's refused or unanswered doesn't, but the vehicle needs a tow if that job is unsafe, or has had work logged and hasn't been reassembled.
 - The call to collect is suggested once no other call is left. A notice counts whenever it's given to the customer while the vehicle can leave, and a reminder doesn't move it.
 - A notice lapses when work is logged, or when the way that the vehicle can leave changes. Storage up to then stays chargeable, and starting it again takes a new notice and a new grace period.

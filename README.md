@@ -99,7 +99,8 @@ These hold for every log that the library accepts, whether it's replayed whole o
 - An entry that's refused changes nothing.
 
 ## What's only tested
-A slow model is compared with the library on random logs. It checks which entries are refused, which
-jobs may go ahead, how a cost is shared, each party's total, when the vehicle can leave and when
-storage runs. Examples check whom to call, reading the log, the report and the command. A script
-runs a million entries, and a chain of 2,000 jobs. That nothing overflows is checked at run time.
+A slow model is compared with the library on random terms and logs. It checks which entries are
+refused, each job's status, how a cost is shared, each party's total, whom to call, when the vehicle
+can leave and when storage runs. Examples check reading the log, the report and the command. A
+script runs a million entries, and a chain of 2,000 jobs. That nothing overflows is checked at run
+time.

@@ -1,5 +1,7 @@
-import ./events { Event }
-import ./helpers { after }
+import ./events { Entry, Event }
+import ./helpers { after, hour }
+import ./repairs { replay }
+import ./terms { Terms }
 
 fn referred() -> List<Event> { [:estimate("radiator", 1000), :refer(:insurer, "radiator")] }
 
@@ -49,6 +51,42 @@ test "nobody is asked about a job whose prerequisite was turned down" {
     :depends("radiator", "pump"),
     :withdraw(:owner, "pump"),
   ]) == [(:owner, :collect)]
+}
+
+test "nobody is asked about a job that depends on a turned-down one through another" {
+  expect calls_after([
+    :estimate("pump", 400),
+    :estimate("belt", 100),
+    :depends("radiator", "pump"),
+    :depends("pump", "belt"),
+    :approve(:owner, "pump", 400),
+    :withdraw(:owner, "belt"),
+  ]) == [(:owner, :collect)]
+}
+
+test "a prerequisite isn't turned down while anyone's answer on it is unclear" {
+  expect calls_after([
+    :estimate("pump", 400),
+    :depends("radiator", "pump"),
+    :withdraw(:owner, "pump"),
+    :unclear(:rental, "pump"),
+  ]) == [(:insurer, :approve("radiator", :unapproved)), (:rental, :confirm("pump"))]
+}
+
+test "whichever party is the customer is asked about jobs, and told to collect" {
+  customer = each(Party.all)
+  var order = replay(Terms { customer }, [Entry { at: hour(0), event: :estimate("tyre", 200) }])
+  expect order.calls() == [Call { party: customer, about: :approve("tyre", :unapproved) }]
+  order.apply(Entry { at: hour(1), event: :withdraw(customer, "tyre") })
+  expect order.calls() == [Call { party: customer, about: :collect }]
+}
+
+test "an answer stands for its price until the party answers about another" {
+  lowered: List<Event> = [:approve(:insurer, "radiator", 900), :revise("radiator", 800)]
+  expect calls_after(lowered + [:revise("radiator", 1000)])
+    == [(:owner, :approve("radiator", :short(100)))]
+  expect calls_after(lowered + [:approve(:insurer, "radiator", 800), :revise("radiator", 1000)])
+    == [(:insurer, :approve("radiator", :short(200)))]
 }
 
 test "missed calls are counted until the party is reached" {

@@ -1,9 +1,11 @@
 // Compares the library with a slow model that's written from NOTES.md. The model counts in cents,
 // hands them out one at a time, and calls nothing of the library's.
 import random
+import ./calls { Call }
 import ./departure { Departure }
 import ./events { Entry, Event }
 import ./helpers { hour }
+import ./job { Gap }
 import ./money { Amount, Dollars, Hundredths, Tolerance }
 import ./repairs { RepairOrder }
 import ./terms { Party, Terms }
@@ -22,6 +24,9 @@ type ModelJob {
   is_done: Bool = false,
   is_unsafe: Bool = false,
   is_apart: Bool = false,
+  referred_to: Party? = none,
+  answered_at: Map<Party, Int> = Map(),  // The price that each party last answered about.
+  unclear: Set<Party> = Set(),
 }
 
 type Model {
@@ -31,6 +36,7 @@ type Model {
   jobs: Map<Text, ModelJob> = Map(),
   collected: Int? = none,
   told: Int? = none,
+  missed: List<Party> = [],
   // Each past hour for which storage may be charged, and the hour of the notice that allows it.
   stored_hours: Map<Int, Int> = Map(),
 }
@@ -53,6 +59,30 @@ fn ModelJob.is_funded(self) -> Bool {
   @caps.size > 0 and @spent + room >= @estimate and (room > 0 or @spent <= @estimate)
 }
 
+// Why a job isn't funded.
+fn ModelJob.lack(self) -> Gap {
+  if @caps.size == 0 { return :unapproved }
+  if @spent > @estimate { return :used_up }
+  :short(Dollars.units(@estimate - @spent - payers.sum(party => @room(party, @charged.size > 0))))
+}
+
+fn ModelJob.hear_answer(edit self, party: Party) {
+  @answered_at[party] = max(@estimate, @spent)
+  _ = @unclear.swap_remove(party)
+}
+
+// Those who might pay for the job and haven't answered at its present price, in order.
+fn ModelJob.still_to_ask(self) -> List<Party> {
+  var queue = payers.filter(party => @caps.has(party))
+  if @referred_to is some(party) { queue.push(party) }
+  queue.push(@terms.customer)
+  queue.filter(party => @unclear.has(party) or @answered_at.get(party) != max(@estimate, @spent))
+}
+
+fn ModelJob.is_turned_down(self) -> Bool {
+  not @is_done and not @is_funded() and @still_to_ask().is_empty() and @unclear.is_empty()
+}
+
 fn Model.may_go_ahead(self, name: Str) -> Bool {
   job = @jobs[name]
   not job.is_done
@@ -69,6 +99,29 @@ fn Model.departure(self) -> Departure {
   if @jobs.keys().any(name => @may_go_ahead(name)) { return :not_yet }
   is_unfit = @jobs.values().any(job => not job.is_done and (job.is_unsafe or job.is_apart))
   if is_unfit { :by_tow } else { :driven }
+}
+
+fn Model.calls(self) -> List<Call> {
+  var calls = List<Call>()
+  if @collected is not none { return calls }
+  for name, job in @jobs {
+    if job.is_done { continue }
+    for party in payers {
+      if job.unclear.has(party) { calls.push(Call { party, about: :confirm(name) }) }
+    }
+
+    is_hopeless = @jobs.any((other, needed) => needed.is_turned_down() and @leads_to(name, other))
+    if job.is_funded() or is_hopeless { continue }
+    if job.still_to_ask().first() is some(party) and not job.unclear.has(party) {
+      calls.push(Call { party, about: :approve(name, job.lack()) })
+    }
+  }
+
+  if calls.is_empty() and @departure() != :not_yet and @told is none {
+    calls.push(Call { party: @terms.customer, about: :collect })
+  }
+
+  calls
 }
 
 fn Model.is_open(self, name: Str) -> Bool {
@@ -110,8 +163,20 @@ fn Model.apply(edit self, event: Event) {
     :revise(name, amount) => @jobs[name].estimate = amount.units
     :depends(name, other) => @jobs[name].needs.push(other)
     :unsafe(name) => @jobs[name].is_unsafe = true
-    :approve(party, name, cap) => @jobs[name].caps[party] = cap.units
-    :withdraw(party, name) => _ = @jobs[name].caps.swap_remove(party)
+    :refer(party, name) => {
+      @jobs[name].referred_to = party
+      _ = @jobs[name].answered_at.swap_remove(party)
+    }
+    :missed(party) => @missed.push(party)
+    :unclear(party, name) => @jobs[name].unclear.add(party)
+    :approve(party, name, cap) => {
+      @jobs[name].caps[party] = cap.units
+      @jobs[name].hear_answer(party)
+    }
+    :withdraw(party, name) => {
+      _ = @jobs[name].caps.swap_remove(party)
+      @jobs[name].hear_answer(party)
+    }
     :accept(party, name, amount) => @jobs[name].accepted.grow_by(amount.units, party)
     :parts(name, cost) => @spend(name, cost.units)
     :work(name, cost) => {
@@ -125,7 +190,14 @@ fn Model.apply(edit self, event: Event) {
       @told = @told else @now
     }
     :collected => @collected = @now
-    :refer(_, _) | :missed(_) | :unclear(_, _) => {}
+  }
+
+  if event is :unclear(party, _)
+      | :approve(party, _, _)
+      | :withdraw(party, _)
+      | :accept(party, _, _)
+      | :told(party) {
+    @missed.retain(other => other != party)
   }
 
   if @departure() != before { @told = none }
@@ -174,10 +246,54 @@ fn draw_event(edit rng: random.Rng, customer: Party) -> Event {
   }
 }
 
+// Mostly phone calls about jobs that depend on each other, at a few prices that come round again.
+fn draw_phone_event(edit rng: random.Rng, customer: Party) -> Event {
+  name = names[rng.below(names.size)]
+  party = payers[rng.below(payers.size)]
+  price: Amount = Dollars.units(10 * rng.below(4))
+  match rng.below(100) {
+    0..=14 => :estimate(name, price)
+    15..=22 => :revise(name, price)
+    23..=37 => :depends(name, names[rng.below(names.size)])
+    38..=45 => :refer(party, name)
+    46..=53 => :missed(party)
+    54..=59 => :unclear(party, name)
+    60..=69 => :approve(party, name, price)
+    70..=84 => :withdraw(party, name)
+    else => :withdraw(customer, name)
+  }
+}
+
+fn expect_same_status(order: RepairOrder, model: Model, name: Str) {
+  status = order.status(name)
+  job = model.jobs.get(name) else {
+    expect status is none
+    return
+  }
+
+  if job.is_done {
+    expect status == :done
+  } else if model.collected is not none {
+    expect status == :left_undone
+  } else if model.may_go_ahead(name) {
+    room = Dollars.units(payers.sum(party => job.room(party, true)))
+    waits_for = Set.of(job.needs).keys().filter(other => not model.jobs[other].is_done)
+    expect status == :go_ahead(room, waits_for)
+  } else if job.is_funded() {
+    expect status is some(:stop(:prerequisite(other)))
+      and model.leads_to(name, other)
+      and not model.jobs[other].is_done
+      and not model.jobs[other].is_funded()
+  } else {
+    expect status == :stop(:own(job.lack()))
+  }
+}
+
 fn expect_agreement(order: RepairOrder, model: Model) {
   for party in payers {
     owed = model.jobs.values().sum(job => (job.charged + job.accepted).count(p => p == party))
     expect order.owed_by(party).units == owed
+    expect order.missed_calls(party) == model.missed.count(p => p == party)
   }
 
   expect order.unbilled().units == model.jobs.values().sum(job => job.unbilled())
@@ -185,10 +301,8 @@ fn expect_agreement(order: RepairOrder, model: Model) {
     == model.jobs.values().sum(job => job.spent - job.charged.size)
   expect order.departure() == model.departure()
   expect order.storage.has_notice() == (model.told is not none)
-  for name in model.jobs.keys() {
-    expect (order.status(name) is some(:go_ahead(_, _)))
-      == (model.collected is none and model.may_go_ahead(name))
-  }
+  expect order.calls() == model.calls()
+  for name in names { expect_same_status(order, model, name) }
 }
 
 fn expect_same_storage(order: RepairOrder, model: Model) {
@@ -207,7 +321,7 @@ fn expect_same_storage(order: RepairOrder, model: Model) {
   }
 }
 
-test "the library agrees with a slow model" (seed: u64) {
+fn compare_on_a_log(seed: u64, draw: fn(edit random.Rng, Party) -> Event) {
   var rng = random.new(seed)
   terms = draw_terms(edit rng)
   var order = RepairOrder.new(terms), model = Model { terms }
@@ -215,7 +329,7 @@ test "the library agrees with a slow model" (seed: u64) {
     // A third of the entries have the same time as the one before.
     for _ in 0..rng.below(3) { model.pass_an_hour() }
 
-    event = draw_event(edit rng, terms.customer)
+    event = draw(edit rng, terms.customer)
     if model.latest_entry is some(latest) {
       expect order.apply(Entry { at: hour(latest) - 1m, event }) fails :out_of_order
     }
@@ -231,4 +345,16 @@ test "the library agrees with a slow model" (seed: u64) {
   }
 
   expect_same_storage(order, model)
+}
+
+test "the library agrees with a slow model" (seed: u64) { compare_on_a_log(seed, draw_event) }
+
+test "the library agrees with a slow model when the phone is busy" (seed: u64) {
+  compare_on_a_log(seed, (edit rng, customer) => {
+    if rng.below(5) == 0 {
+      draw_event(edit rng, customer)
+    } else {
+      draw_phone_event(edit rng, customer)
+    }
+  })
 }

@@ -90,12 +90,12 @@ These hold for every log that the library accepts, whether it's replayed whole o
   charged nothing more on that job, unless it approves again or accepts a cost.
 - What a party owes for a job never goes down.
 - A cost is charged only if the job, and every unfinished job that it depends on, has approvals
-  whose caps and tolerances cover the rest of its estimate. Recording estimates, dependencies and
-  finished jobs is only tested.
+  whose caps and tolerances cover the rest of its estimate.
+- The estimates, dependencies, referrals and finished jobs that these rules go by are the log's.
 - Every cent that's logged for a job is billed to one party or carried by the garage.
 - Storage starts only a full grace period after a `told` entry for the customer.
-- The vehicle is never called drivable while an unfinished job is marked unsafe or in pieces.
-  Setting those marks from the log is only tested.
+- The vehicle is never called drivable while a job that was logged as unsafe isn't done, or while
+  work that was logged hasn't been followed by `reassembled` or `done`.
 - An entry that's refused changes nothing.
 
 ## What's only tested

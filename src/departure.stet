@@ -11,7 +11,7 @@ pub type Departure =
 pub fn departure_after(jobs: Jobs) -> Departure {
   claim result is not :collected(_)
   claim if result is :driven {
-    every _, job in jobs { job.is_done or not (job.is_unsafe or job.is_apart) }
+    every _, job in jobs { not job.is_apart and (job.is_done or not job.is_unsafe) }
   }
 
   // If any job may go ahead, so may one that waits for no other, so chains needn't be followed.

@@ -1,6 +1,7 @@
 // The rules that repairs.stet claims, and the terms that they're stated in. Amounts are in cents.
 import ./approval { Approval }
-import ./events { Entry, Event }
+import ./events { Event }
+import ./history { Facts, amount_accepted, cap_after, cap_given, cost_incurred, facts_after }
 import ./permission { Jobs, hold_on }
 import ./terms { Party, Terms }
 
@@ -48,6 +49,34 @@ pub spec fn authorized_cost_is_billed(event: Event, before: Jobs, after: Jobs) -
   }
 }
 
+// An entry changes what's known of its own job, and of no other.
+pub spec fn facts_follow(event: Event, before: Jobs, after: Jobs) -> Bool {
+  every name: Text {
+    facts_of(after, name) == facts_after(event, name, facts_of(before, name))
+  }
+}
+
+pub spec fn dependencies_follow(event: Event, before: Jobs, after: Jobs) -> Bool {
+  every name: Text, other: Text {
+    needs(after, name, other) == (needs(before, name, other) or event == :depends(name, other))
+  }
+}
+
+pub spec fn facts_of(jobs: Jobs, name: Str) -> Facts {
+  job = jobs.get(name) else return Facts {}
+  Facts {
+    estimate: job.estimate.units,
+    is_done: job.is_done,
+    is_unsafe: job.is_unsafe,
+    is_apart: job.is_apart,
+    referred_to: job.referred_to,
+  }
+}
+
+pub spec fn needs(jobs: Jobs, name: Str, other: Str) -> Bool {
+  jobs.get(name) is some(job) and job.needs.has(other)
+}
+
 // Before a job has an estimate, nothing is approved or owed for it.
 pub spec fn approval_in(jobs: Jobs, terms: Terms, party: Party, name: Str) -> Approval {
   job = jobs.get(name) else return Approval.new(terms.tolerance(party))
@@ -60,38 +89,4 @@ pub spec fn cap_of(approval: Approval) -> Int? {
 
 pub spec fn spent_on(jobs: Jobs, name: Str) -> Int {
   if jobs.get(name) is some(job) { job.spent.units } else { 0 }
-}
-
-// The rest read only the log, and share nothing with the code that replays it.
-
-// The highest cap that the party ever gave for the job.
-pub spec fn highest_cap(log: [Entry], party: Party, name: Str) -> Int {
-  last = log.last() else return 0
-  max(highest_cap(log[..log.size - 1], party, name), cap_given(last.event, party, name) else 0)
-}
-
-// The party's latest cap for the job, unless it has since been withdrawn.
-pub spec fn cap_in_force(log: [Entry], party: Party, name: Str) -> Int? {
-  last = log.last() else return none
-  cap_after(last.event, party, name, cap_in_force(log[..log.size - 1], party, name))
-}
-
-pub spec fn cap_after(event: Event, party: Party, name: Str, before: Int?) -> Int? {
-  if event is :withdraw(who, job) and who == party and job == name { return none }
-  cap_given(event, party, name) else before
-}
-
-pub spec fn cap_given(event: Event, party: Party, name: Str) -> Int? {
-  if event is :approve(who, job, cap) and who == party and job == name { cap.units } else { none }
-}
-
-pub spec fn amount_accepted(event: Event, party: Party, name: Str) -> Int {
-  if event is :accept(who, job, amount) and who == party and job == name { amount.units } else { 0 }
-}
-
-pub spec fn cost_incurred(event: Event, name: Str) -> Int {
-  match event {
-    :parts(job, cost) | :work(job, cost) if job == name => cost.units
-    else => 0
-  }
 }

@@ -3,12 +3,11 @@
 import ./calls { Call }
 import ./departure { Departure, departure_after }
 import ./events { Entry, Event, Problem }
+import ./history { amount_accepted, cap_in_force, cost_incurred, facts_in, highest_cap, is_logged }
 import ./job { Job }
 import ./money { Amount, Dollars, max_amount }
 import ./permission { Hold, Jobs, hold_on, prerequisites, waits_for }
-import ./promises {
-  amount_accepted, approval_in, cap_in_force, cap_of, cost_incurred, highest_cap, spent_on,
-}
+import ./promises { approval_in, cap_of, facts_of, needs, spent_on }
 import ./storage { Storage }
 import ./terms { Party, Terms }
 
@@ -60,6 +59,17 @@ pub fn replay(terms: Terms, log: [Entry]) -> RepairOrder {
     }
   }
 
+  // The estimates, marks and dependencies that the rules go by are the ones in the log.
+  claim if succeeds {
+    every name: Text { facts_of(result.jobs, name) == facts_in(log, name) }
+  }
+
+  claim if succeeds {
+    every name: Text, other: Text {
+      needs(result.jobs, name, other) == is_logged(log, :depends(name, other))
+    }
+  }
+
   // Storage never starts before the customer has been told, and the grace period has passed.
   claim if succeeds {
     every period in result.storage.periods {
@@ -77,6 +87,14 @@ pub fn replay(terms: Terms, log: [Entry]) -> RepairOrder {
         and approval.accepted.units
           == log[..position].sum(done => amount_accepted(done.event, party, name))
         and cap_of(approval) == cap_in_force(log[..position], party, name)
+    }
+
+    invariant every name: Text {
+      facts_of(order.jobs, name) == facts_in(log[..position], name)
+    }
+
+    invariant every name: Text, other: Text {
+      needs(order.jobs, name, other) == is_logged(log[..position], :depends(name, other))
     }
 
     order.apply(entry) catch problem { fail BadEntry { position, problem } }
@@ -99,6 +117,9 @@ pub fn RepairOrder.apply(edit self, entry: Entry) {
   claim if succeeds {
     promises.authorized_cost_is_billed(entry.event, old @jobs, @jobs)
   }
+
+  claim if succeeds { promises.facts_follow(entry.event, old @jobs, @jobs) }
+  claim if succeeds { promises.dependencies_follow(entry.event, old @jobs, @jobs) }
 
   claim every period in @storage.periods {
     entry == Entry { at: period.told_at, event: :told(@terms.customer) }
@@ -126,6 +147,8 @@ fn RepairOrder.record(edit self, entry: Entry) {
   claim promises.charges_are_authorized(entry.event, old @jobs, @jobs, @terms)
   claim promises.cost_is_counted(entry.event, old @jobs, @jobs)
   claim promises.authorized_cost_is_billed(entry.event, old @jobs, @jobs)
+  claim promises.facts_follow(entry.event, old @jobs, @jobs)
+  claim promises.dependencies_follow(entry.event, old @jobs, @jobs)
 
   match entry.event {
     :estimate(name, amount) => @jobs[name] = Job.new(amount, @terms)

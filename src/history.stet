@@ -1,0 +1,72 @@
+// What a log says, for claims to compare with. These read only the log, and share nothing with the
+// code that replays it. Amounts are in cents.
+import ./events { Entry, Event }
+import ./terms { Party }
+
+pub spec fn is_logged(log: [Entry], event: Event) -> Bool {
+  any entry in log { entry.event == event }
+}
+
+// What the mechanic has written about a job. A job with no estimate doesn't exist yet.
+pub spec data Facts {
+  estimate: Int? = none,
+  is_done: Bool = false,
+  is_unsafe: Bool = false,
+  is_apart: Bool = false,
+  referred_to: Party? = none,
+}
+
+pub spec fn facts_in(log: [Entry], name: Text) -> Facts {
+  claim result.is_done == is_logged(log, :done(name))
+  claim result.is_unsafe == is_logged(log, :unsafe(name))
+
+  last = log.last() else return Facts {}
+  facts_after(last.event, name, facts_in(log[..log.size - 1], name))
+}
+
+pub spec fn facts_after(event: Event, name: Str, before: Facts) -> Facts {
+  match event {
+    :estimate(job, amount) | :revise(job, amount) if job == name => Facts {
+      ..before,
+      estimate: amount.units,
+    }
+    :unsafe(job) if job == name => Facts { ..before, is_unsafe: true }
+    :refer(party, job) if job == name => Facts { ..before, referred_to: party }
+    :work(job, _) if job == name => Facts { ..before, is_apart: true }
+    :reassembled(job) if job == name => Facts { ..before, is_apart: false }
+    :done(job) if job == name => Facts { ..before, is_done: true, is_apart: false }
+    else => before
+  }
+}
+
+// The highest cap that the party ever gave for the job.
+pub spec fn highest_cap(log: [Entry], party: Party, name: Str) -> Int {
+  last = log.last() else return 0
+  max(highest_cap(log[..log.size - 1], party, name), cap_given(last.event, party, name) else 0)
+}
+
+// The party's latest cap for the job, unless it has since been withdrawn.
+pub spec fn cap_in_force(log: [Entry], party: Party, name: Str) -> Int? {
+  last = log.last() else return none
+  cap_after(last.event, party, name, cap_in_force(log[..log.size - 1], party, name))
+}
+
+pub spec fn cap_after(event: Event, party: Party, name: Str, before: Int?) -> Int? {
+  if event is :withdraw(who, job) and who == party and job == name { return none }
+  cap_given(event, party, name) else before
+}
+
+pub spec fn cap_given(event: Event, party: Party, name: Str) -> Int? {
+  if event is :approve(who, job, cap) and who == party and job == name { cap.units } else { none }
+}
+
+pub spec fn amount_accepted(event: Event, party: Party, name: Str) -> Int {
+  if event is :accept(who, job, amount) and who == party and job == name { amount.units } else { 0 }
+}
+
+pub spec fn cost_incurred(event: Event, name: Str) -> Int {
+  match event {
+    :parts(job, cost) | :work(job, cost) if job == name => cost.units
+    else => 0
+  }
+}

@@ -91,6 +91,11 @@ These hold for every log that the library accepts, whether it's replayed whole o
 - What a party owes for a job never goes down.
 - A cost is charged only if the job, and every unfinished job that it depends on, has approvals
   whose caps and tolerances cover the rest of its estimate.
+- A job gets the go-ahead exactly when it's unfinished, the vehicle hasn't been collected, and it
+  and every unfinished job that it depends on, however indirectly, are approved for the rest of their
+  estimates. Tolerances count only once a job has been charged for. A stop gives a true reason.
+- The room that comes with a go-ahead is what's left of the caps and tolerances. The next cost is
+  billed up to that room, to the cent, and the garage carries the rest.
 - The estimates, dependencies, referrals and finished jobs that these rules go by are the log's.
 - Every cent that's logged for a job is billed to one party or carried by the garage.
 - Storage starts only a full grace period after a `told` entry for the customer.

@@ -37,6 +37,11 @@ pub fn Approval.owed(self) -> Dollars { @charged + @accepted }
 
 // How much more the party may be charged.
 pub fn Approval.room(self, reach: Reach) -> Dollars {
+  claim result >= 0
+  claim every more: Dollars {
+    if more > 0 { (more <= result) == @has_room_for(more.units, reach) }
+  }
+
   cap = @cap else return 0
   limit: Dollars = match reach {
     :cap => cap
@@ -44,6 +49,14 @@ pub fn Approval.room(self, reach: Reach) -> Dollars {
   }
 
   max(limit - @charged, 0)
+}
+
+pub spec fn Approval.has_room_for(self, cents: Int, reach: Reach) -> Bool {
+  cap = @cap else return false
+  match reach {
+    :cap => @charged.units + cents <= cap.units
+    :tolerance => @tolerance.permits(cap.units, @charged.units + cents)
+  }
 }
 
 // All that differs from `was` is a higher charge, which is within the cap in force and its

@@ -96,7 +96,22 @@ pub fn Job.withdraw(edit self, party: Party) {
 
 // How much more may be billed for the job, to all the parties together.
 pub fn Job.room(self, reach: Reach) -> Dollars {
+  claim result.units == Party.all.sum(party => @approval(party).room(reach).units)
+
   @approval(:insurer).room(reach) + @approval(:rental).room(reach) + @approval(:owner).room(reach)
+}
+
+// Somebody's approval is in force, the rest of the estimate fits, and an overrun has room to go on.
+pub spec fn Job.is_funded(self) -> Bool {
+  (any party: Party { @approval(party).cap is not none })
+    and @estimate.units - @spent.units <= @funds()
+    and (@spent <= @estimate or @funds() > 0)
+}
+
+// The cents that count towards the rest of the estimate.
+pub spec fn Job.funds(self) -> Int {
+  is_untouched = every party: Party { @approval(party).charged == 0 }
+  if is_untouched { @room(:cap).units } else { @room(:tolerance).units }
 }
 
 // Returns none if the approvals cover what's left of the estimate. A tolerance is for overruns, so
@@ -107,6 +122,13 @@ pub fn Job.gap(self) -> Gap? {
   }
 
   claim if result is none { @estimate - @spent <= @room(:tolerance) }
+  claim (result is none) == @is_funded()
+  claim (result is some(:unapproved)) == every party: Party { @approval(party).cap is none }
+  claim if result is some(:short(amount)) {
+    0 < amount.units == @estimate.units - @spent.units - @funds()
+  }
+
+  claim if result is some(:used_up) { @spent > @estimate and @room(:tolerance) == 0 }
 
   if @approvals.all(approval => approval.cap is none) { return :unapproved }
 

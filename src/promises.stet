@@ -2,7 +2,7 @@
 import ./approval { Approval }
 import ./events { Event }
 import ./history { Facts, amount_accepted, cap_after, cap_given, cost_incurred, facts_after }
-import ./permission { Jobs, hold_on }
+import ./permission { Jobs, is_permitted, needs }
 import ./terms { Party, Terms }
 
 // A party's approval changes only by what that party says about that job.
@@ -26,7 +26,7 @@ pub spec fn charges_are_authorized(event: Event, before: Jobs, after: Jobs, term
     now.charged == was.charged
       or (now.charged > was.charged
         and cost_incurred(event, name) > 0
-        and hold_on(before, name) is none
+        and is_permitted(before, name)
         and was.cap is some(cap)
         and was.tolerance.permits(cap.units, now.charged.units))
   }
@@ -42,7 +42,7 @@ pub spec fn cost_is_counted(event: Event, before: Jobs, after: Jobs) -> Bool {
 pub spec fn authorized_cost_is_billed(event: Event, before: Jobs, after: Jobs) -> Bool {
   every name, was in before {
     cost = cost_incurred(event, name)
-    if cost > 0 and hold_on(before, name) is none {
+    if cost > 0 and is_permitted(before, name) {
       after.get(name) is some(now)
         and now.unbilled.units == was.unbilled.units + max(cost - was.room(:tolerance).units, 0)
     }
@@ -71,10 +71,6 @@ pub spec fn facts_of(jobs: Jobs, name: Str) -> Facts {
     is_apart: job.is_apart,
     referred_to: job.referred_to,
   }
-}
-
-pub spec fn needs(jobs: Jobs, name: Str, other: Str) -> Bool {
-  jobs.get(name) is some(job) and job.needs.has(other)
 }
 
 // Before a job has an estimate, nothing is approved or owed for it.

@@ -1,10 +1,58 @@
 // What must never happen to the people who rely on the library, stated from a log to the answer
 // that the library gives for it.
 import ./events { Entry }
-import ./history { facts_in, is_logged }
-import ./promises { facts_of }
-import ./repairs { replay }
-import ./terms { Terms }
+import ./history { cap_in_force, cost_incurred, facts_in, is_logged }
+import ./money { Amount }
+import ./permission { Chain, depends_on, is_covered, needs }
+import ./promises { approval_in, cap_of, facts_of, spent_on }
+import ./repairs { RepairOrder, replay }
+import ./terms { Party, Terms }
+
+// Each job in `chain` depends on the next. The last is any unfinished job that the first leads to,
+// or the first itself.
+pub proof fn no_job_goes_ahead_of_an_approval(terms: Terms, log: [Entry], chain: [Text]) {
+  require chain.size > 0 and not is_logged(log, :done(chain[chain.size - 1]))
+  require every i in 1..chain.size { is_logged(log, :depends(chain[i - 1], chain[i])) }
+
+  spec last = chain[chain.size - 1]
+  claim if replay(terms, log) returns order
+      and order.status(chain[0]) returns some(:go_ahead(_, _)) {
+    (any party: Party { cap_in_force(log, party, last) is not none })
+      and facts_in(log, last).estimate is some(estimate)
+      and estimate - log.sum(entry => cost_incurred(entry.event, last))
+        <= order.jobs[last].room(:tolerance).units
+  }
+
+  if replay(terms, log) returns order and order.status(chain[0]) returns some(:go_ahead(_, _)) {
+    prove every i in 1..chain.size { needs(order.jobs, chain[i - 1], chain[i]) }
+    prove if chain.size > 1 { depends_on(order.jobs, chain[0], last) } by {
+      prove Chain { names: chain }.leads(order.jobs, chain[0], last)
+    }
+
+    prove is_covered(order.jobs, last)
+    prove facts_of(order.jobs, last) == facts_in(log, last)
+    prove spent_on(order.jobs, last) == log.sum(entry => cost_incurred(entry.event, last))
+    prove order.jobs[last].is_funded()
+    prove every party: Party {
+      cap_of(approval_in(order.jobs, terms, party, last)) == cap_in_force(log, party, last)
+    }
+  }
+}
+
+// The room that's given with a go-ahead is exact. The next cost is billed up to it, and no further.
+pub fn a_go_ahead_is_honored(take order: RepairOrder, entry: Entry, name: Text) -> ProofOnly<Bool> {
+  require entry.event is :parts(job, _) | :work(job, _) and job == name
+
+  claim result
+
+  some(:go_ahead(room, _)) = order.status(name) else return proof_only(true)
+  carried = order.jobs[name].unbilled
+  order.apply(entry) catch _ { return proof_only(true) }
+  proof_only(
+    order.jobs[name].unbilled.units
+      == carried.units + max(cost_incurred(entry.event, name) - room.units, 0)
+  )
+}
 
 pub proof fn an_unsafe_vehicle_is_never_called_drivable(terms: Terms, log: [Entry], name: Text) {
   require is_logged(log, :unsafe(name)) and not is_logged(log, :done(name))

@@ -6,8 +6,10 @@ import ./events { Entry, Event, Problem }
 import ./history { amount_accepted, cap_in_force, cost_incurred, facts_in, highest_cap, is_logged }
 import ./job { Job }
 import ./money { Amount, Dollars, max_amount }
-import ./permission { Hold, Jobs, hold_on, prerequisites, waits_for }
-import ./promises { approval_in, cap_of, facts_of, needs, spent_on }
+import ./permission {
+  Hold, Jobs, hold_on, is_finished, is_permitted, needs, prerequisites, waits_for,
+}
+import ./promises { approval_in, cap_of, facts_of, spent_on }
 import ./storage { Storage }
 import ./terms { Party, Terms }
 
@@ -234,6 +236,17 @@ pub type Status =
 
 // What may be done about a job now. Returns none if there's no such job.
 pub fn RepairOrder.status(self, name: Str) -> Status? {
+  claim (result is none) == not @jobs.has(name)
+  claim (result is some(:done)) == is_finished(@jobs, name)
+  claim (result is some(:go_ahead(_, _)))
+    == (@collected_at is none and not is_finished(@jobs, name) and is_permitted(@jobs, name))
+  claim if result is some(:go_ahead(room, first)) {
+    room == @jobs[name].room(:tolerance) and first == waits_for(@jobs, name)
+  }
+
+  claim if result is some(:stop(hold)) { @collected_at is none and hold_on(@jobs, name) == hold }
+  claim if result is some(:left_undone) { @collected_at is not none }
+
   job = try @jobs.get(name)
   if job.is_done { return :done }
   if @collected_at is not none { return :left_undone }

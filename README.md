@@ -85,10 +85,11 @@ fn main() {
 These hold for every log that the library accepts, whether it's replayed whole or an entry at a time.
 
 - On each job, nobody is billed more than the highest cap that they gave, plus the tolerance on it,
-  plus what they accepted afterwards. This is exact to the cent.
+  plus what they accepted afterwards. This is exact to the cent, and a party's whole bill is within
+  the sum of those limits.
 - Each new charge fits the party's latest cap and its tolerance. After a withdrawal, the party is
   charged nothing more on that job, unless it approves again or accepts a cost.
-- What a party owes for a job never goes down.
+- What a party owes never goes down, for a job or in all.
 - A cost is charged only if the job, and every unfinished job that it depends on, has approvals
   whose caps and tolerances cover the rest of its estimate.
 - A job gets the go-ahead exactly when it's unfinished, the vehicle hasn't been collected, and it
@@ -97,7 +98,10 @@ These hold for every log that the library accepts, whether it's replayed whole o
 - The room that comes with a go-ahead is what's left of the caps and tolerances. The next cost is
   billed up to that room, to the cent, and the garage carries the rest.
 - The estimates, dependencies, referrals and finished jobs that these rules go by are the log's.
-- Every cent that's logged for a job is billed to one party or carried by the garage.
+- Every cent that's logged for a job is billed to one party or carried by the garage. The three
+  bills and what the garage carries add up to all the parts and work in the log.
+- A cost on a shared job uses every cap before any tolerance, and goes to the insurer, then the
+  rental company, then the owner.
 - Storage starts only a full grace period after a `told` entry for the customer.
 - The vehicle is never called drivable while a job that was logged as unsafe isn't done, or while
   work that was logged hasn't been followed by `reassembled` or `done`.

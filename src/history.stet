@@ -1,7 +1,7 @@
 // What a log says, for claims to compare with. These read only the log, and share nothing with the
 // code that replays it. Amounts are in cents.
 import ./events { Entry, Event }
-import ./terms { Party }
+import ./terms { Party, Terms }
 
 pub spec fn is_logged(log: [Entry], event: Event) -> Bool {
   any entry in log { entry.event == event }
@@ -39,6 +39,12 @@ pub spec fn facts_after(event: Event, name: Str, before: Facts) -> Facts {
   }
 }
 
+// The most that a party has agreed to pay for a job.
+pub spec fn most_agreed(terms: Terms, log: [Entry], party: Party, name: Str) -> Int {
+  terms.tolerance(party).most(highest_cap(log, party, name))
+    + log.sum(entry => amount_accepted(entry.event, party, name))
+}
+
 // The highest cap that the party ever gave for the job.
 pub spec fn highest_cap(log: [Entry], party: Party, name: Str) -> Int {
   last = log.last() else return 0
@@ -62,6 +68,10 @@ pub spec fn cap_given(event: Event, party: Party, name: Str) -> Int? {
 
 pub spec fn amount_accepted(event: Event, party: Party, name: Str) -> Int {
   if event is :accept(who, job, amount) and who == party and job == name { amount.units } else { 0 }
+}
+
+pub spec fn any_cost(event: Event) -> Int {
+  if event is :parts(_, cost) | :work(_, cost) { cost.units } else { 0 }
 }
 
 pub spec fn cost_incurred(event: Event, name: Str) -> Int {

@@ -153,6 +153,15 @@ pub fn Job.bill(edit self, cost: Amount) -> Amount {
     now == was or now.is_charged_since(was)
   }
 
+  // Nobody's tolerance is touched while a cap has room, and nobody pays out of turn.
+  claim every party: Party, other: Party {
+    if @approval(party).charged > (old self).approval(party).charged {
+      is_past_cap = @approval(party).cap is some(cap) and @approval(party).charged > cap
+      (if is_past_cap or Int(other) < Int(party) { @approval(other).room(:cap) == 0 })
+        and (if is_past_cap and Int(other) < Int(party) { @approval(other).room(:tolerance) == 0 })
+    }
+  }
+
   over_caps = charge_in_turn(edit @approvals, cost, :cap)
   excess = charge_in_turn(edit @approvals, over_caps, :tolerance)
   @spent += cost

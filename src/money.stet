@@ -19,6 +19,14 @@ pub spec fn Tolerance.permits(self, cap: Int, billed: Int) -> Bool {
     and if @ceiling is some(ceiling) { overrun <= ceiling.units } else { true }
 }
 
+// The largest bill that's permitted.
+pub spec fn Tolerance.most(self, cap: Int) -> Int {
+  claim every billed: Int { @permits(cap, billed) == (billed <= result) }
+
+  overrun = (cap * @percent.units).floor_div(10_000)
+  cap + if @ceiling is some(ceiling) { min(overrun, ceiling.units) } else { overrun }
+}
+
 // The most that may be billed against a cap. A fraction of a cent goes to the payer.
 pub fn Tolerance.limit(self, cap: Amount) -> Dollars {
   claim cap <= result <= cap * 2

@@ -62,6 +62,14 @@ pub spec fn dependencies_follow(event: Event, before: Jobs, after: Jobs) -> Bool
   }
 }
 
+pub spec fn total_owed(jobs: Jobs, party: Party) -> Int {
+  jobs.values().sum(job => job.approval(party).charged.units + job.approval(party).accepted.units)
+}
+
+pub spec fn total_carried(jobs: Jobs) -> Int { jobs.values().sum(job => job.unbilled.units) }
+
+pub spec fn total_spent(jobs: Jobs) -> Int { jobs.values().sum(job => job.spent.units) }
+
 pub spec fn facts_of(jobs: Jobs, name: Str) -> Facts {
   job = jobs.get(name) else return Facts {}
   Facts {

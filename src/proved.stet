@@ -1,12 +1,50 @@
 // What must never happen to the people who rely on the library, stated from a log to the answer
 // that the library gives for it.
 import ./events { Entry }
-import ./history { cap_in_force, cost_incurred, facts_in, is_logged }
+import ./history { any_cost, cap_in_force, cost_incurred, facts_in, is_logged, most_agreed }
 import ./money { Amount }
-import ./permission { Chain, depends_on, is_covered, needs }
-import ./promises { approval_in, cap_of, facts_of, spent_on }
+import ./permission { Chain, Jobs, depends_on, is_covered, needs }
+import ./promises {
+  approval_in, cap_of, facts_of, spent_on, total_carried, total_owed, total_spent,
+}
 import ./repairs { RepairOrder, replay }
 import ./terms { Party, Terms }
+
+pub proof fn no_bill_is_above_what_was_agreed(terms: Terms, log: [Entry], party: Party) {
+  claim if replay(terms, log) returns order and order.owed_by(party) returns bill {
+    bill.units <= order.jobs.keys().sum(name => most_agreed(terms, log, party, name))
+  }
+
+  if replay(terms, log) returns order {
+    prove every name: Text {
+      approval_in(order.jobs, terms, party, name).owed().units
+        <= most_agreed(terms, log, party, name)
+    }
+
+    prove total_owed(order.jobs, party)
+      <= order.jobs.keys().sum(name => most_agreed(terms, log, party, name))
+  }
+}
+
+pub proof fn the_bills_add_up_to_what_was_spent(terms: Terms, log: [Entry]) {
+  claim if replay(terms, log) returns order {
+    order.owed_by(:insurer).units
+        + order.owed_by(:rental).units
+        + order.owed_by(:owner).units
+        + order.unbilled().units
+      == log.sum(entry => any_cost(entry.event))
+  }
+
+  if replay(terms, log) returns order { totals_add_up(order.jobs) }
+}
+
+proof fn totals_add_up(jobs: Jobs) {
+  claim total_spent(jobs)
+    == total_owed(jobs, :insurer)
+      + total_owed(jobs, :rental)
+      + total_owed(jobs, :owner)
+      + total_carried(jobs)
+}
 
 // Each job in `chain` depends on the next. The last is any unfinished job that the first leads to,
 // or the first itself.

@@ -3,13 +3,17 @@
 import ./calls { Call }
 import ./departure { Departure, departure_after }
 import ./events { Entry, Event, Problem }
-import ./history { amount_accepted, cap_in_force, cost_incurred, facts_in, highest_cap, is_logged }
+import ./history {
+  amount_accepted, any_cost, cap_in_force, cost_incurred, facts_in, highest_cap, is_logged,
+}
 import ./job { Job }
 import ./money { Amount, Dollars, max_amount }
 import ./permission {
   Hold, Jobs, hold_on, is_finished, is_permitted, needs, prerequisites, waits_for,
 }
-import ./promises { approval_in, cap_of, facts_of, spent_on }
+import ./promises {
+  approval_in, cap_of, facts_of, spent_on, total_carried, total_owed, total_spent,
+}
 import ./storage { Storage }
 import ./terms { Party, Terms }
 
@@ -59,6 +63,10 @@ pub fn replay(terms: Terms, log: [Entry]) -> RepairOrder {
     every name: Text {
       spent_on(result.jobs, name) == log.sum(entry => cost_incurred(entry.event, name))
     }
+  }
+
+  claim if succeeds {
+    total_spent(result.jobs) == log.sum(entry => any_cost(entry.event))
   }
 
   // The estimates, marks and dependencies that the rules go by are the ones in the log.
@@ -120,6 +128,11 @@ pub fn RepairOrder.apply(edit self, entry: Entry) {
     promises.authorized_cost_is_billed(entry.event, old @jobs, @jobs)
   }
 
+  claim if succeeds {
+    total_spent(@jobs) == total_spent(old @jobs) + any_cost(entry.event)
+  }
+
+  claim every party: Party { total_owed(@jobs, party) >= total_owed(old @jobs, party) }
   claim if succeeds { promises.facts_follow(entry.event, old @jobs, @jobs) }
   claim if succeeds { promises.dependencies_follow(entry.event, old @jobs, @jobs) }
 
@@ -149,6 +162,8 @@ fn RepairOrder.record(edit self, entry: Entry) {
   claim promises.charges_are_authorized(entry.event, old @jobs, @jobs, @terms)
   claim promises.cost_is_counted(entry.event, old @jobs, @jobs)
   claim promises.authorized_cost_is_billed(entry.event, old @jobs, @jobs)
+  claim total_spent(@jobs) == total_spent(old @jobs) + any_cost(entry.event)
+  claim every party: Party { total_owed(@jobs, party) >= total_owed(old @jobs, party) }
   claim promises.facts_follow(entry.event, old @jobs, @jobs)
   claim promises.dependencies_follow(entry.event, old @jobs, @jobs)
 
@@ -275,8 +290,14 @@ pub fn RepairOrder.calls(self) -> List<Call> {
 pub fn RepairOrder.missed_calls(self, party: Party) -> Int { @missed[Int(party)] }
 
 pub fn RepairOrder.owed_by(self, party: Party) -> Dollars {
+  claim result.units == total_owed(@jobs, party)
+
   @jobs.values().sum(job => job.owed_by(party))
 }
 
 // What the garage has spent and can't bill to anyone.
-pub fn RepairOrder.unbilled(self) -> Dollars { @jobs.values().sum(job => job.unbilled) }
+pub fn RepairOrder.unbilled(self) -> Dollars {
+  claim result.units == total_carried(@jobs)
+
+  @jobs.values().sum(job => job.unbilled)
+}

@@ -102,7 +102,10 @@ These hold for every log that the library accepts, whether it's replayed whole o
   bills and what the garage carries add up to all the parts and work in the log.
 - A cost on a shared job uses every cap before any tolerance, and goes to the insurer, then the
   rental company, then the owner.
-- Storage starts only a full grace period after a `told` entry for the customer.
+- Storage starts only a full grace period after a `told` entry for the customer that was made while
+  the vehicle could leave. Such an entry always starts it, unless an earlier notice still stands.
+- Storage stops when the vehicle is collected, when work is logged, or when the way that the vehicle
+  can leave changes, and at no other time. No two periods overlap.
 - The vehicle is never called drivable while a job that was logged as unsafe isn't done, or while
   work that was logged hasn't been followed by `reassembled` or `done`.
 - An entry that's refused changes nothing.

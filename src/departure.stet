@@ -1,5 +1,5 @@
 // Whether the vehicle can leave, and how.
-import ./permission { Jobs, waits_for }
+import ./permission { Jobs, is_finished, needs, waits_for }
 
 pub type Departure =
   | not_yet  // Approved work is still to be done.
@@ -7,9 +7,25 @@ pub type Departure =
   | driven
   | collected(at: Moment)
 
+// The job is approved, and nothing has to be done before it.
+pub spec fn is_ready(jobs: Jobs, name: Str) -> Bool {
+  jobs.get(name) is some(job) and not job.is_done and job.is_funded() and every other: Text {
+    if needs(jobs, name, other) { is_finished(jobs, other) }
+  }
+}
+
+pub spec fn way_out(jobs: Jobs, collected_at: Moment?) -> Departure {
+  opaque
+  if collected_at is some(at) { return :collected(at) }
+  if any name, _ in jobs { is_ready(jobs, name) } { return :not_yet }
+  if any _, job in jobs { job.is_apart or (job.is_unsafe and not job.is_done) } { return :by_tow }
+  :driven
+}
+
 // A job that's refused or still unanswered doesn't hold the vehicle, though it may mean a tow.
 pub fn departure_after(jobs: Jobs) -> Departure {
   claim result is not :collected(_)
+  claim result == way_out(jobs, none)
   claim if result is :driven {
     every _, job in jobs { not job.is_apart and (job.is_done or not job.is_unsafe) }
   }

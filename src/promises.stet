@@ -1,8 +1,10 @@
 // The rules that repairs.stet claims, and the terms that they're stated in. Amounts are in cents.
 import ./approval { Approval }
-import ./events { Event }
+import ./departure { Departure }
+import ./events { Entry, Event }
 import ./history { Facts, amount_accepted, cap_after, cap_given, cost_incurred, facts_after }
 import ./permission { Jobs, is_permitted, needs }
+import ./storage { Period, Storage }
 import ./terms { Party, Terms }
 
 // A party's approval changes only by what that party says about that job.
@@ -59,6 +61,45 @@ pub spec fn facts_follow(event: Event, before: Jobs, after: Jobs) -> Bool {
 pub spec fn dependencies_follow(event: Event, before: Jobs, after: Jobs) -> Bool {
   every name: Text, other: Text {
     needs(after, name, other) == (needs(before, name, other) or event == :depends(name, other))
+  }
+}
+
+// A notice counts only if the customer gets it while the vehicle can leave. It lapses as soon as
+// work is logged or the way that the vehicle can leave changes. Nothing else changes storage.
+pub spec fn storage_follows(
+  entry: Entry,
+  customer: Party,
+  was: Departure,
+  now: Departure,
+  before: Storage,
+  after: Storage,
+) -> Bool {
+  after.periods
+    == if entry.event == :told(customer) and was is :by_tow | :driven {
+      before.periods_with_notice(entry.at)
+    } else if entry.event is :work(_, _) or now != was {
+      before.periods_ended(entry.at)
+    } else {
+      before.periods
+    }
+}
+
+pub spec fn periods_never_overlap(periods: [Period]) -> Bool {
+  every i in 0..periods.size, j in i + 1..periods.size {
+    periods[i].has_ended_by(periods[j].told_at)
+  }
+}
+
+pub spec fn no_work_is_done_in_storage(periods: [Period], log: [Entry]) -> Bool {
+  every entry in log, period in periods {
+    if entry.event is :work(_, _) and entry.at > period.told_at { period.has_ended_by(entry.at) }
+  }
+}
+
+pub spec fn nothing_is_later(as_of: Moment?, periods: [Period], log: [Entry]) -> Bool {
+  latest = as_of else return periods.is_empty() and log.is_empty()
+  (every entry in log { entry.at <= latest }) and every period in periods {
+    period.told_at <= latest and (period.until else latest) <= latest
   }
 }
 

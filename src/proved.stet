@@ -92,6 +92,15 @@ pub fn a_go_ahead_is_honored(take order: RepairOrder, entry: Entry, name: Text) 
   )
 }
 
+pub proof fn storage_stops_when_the_vehicle_is_collected(terms: Terms, log: [Entry], at: Moment) {
+  require log.has(Entry { at, event: :collected })
+
+  claim if replay(terms, log) returns order {
+    order.departure() == :collected(at)
+      and every period in order.storage.periods { period.has_ended_by(at) }
+  }
+}
+
 pub proof fn an_unsafe_vehicle_is_never_called_drivable(terms: Terms, log: [Entry], name: Text) {
   require is_logged(log, :unsafe(name)) and not is_logged(log, :done(name))
 

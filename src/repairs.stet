@@ -1,7 +1,9 @@
 // The library's front door. A RepairOrder is all that's known about one vehicle, and it changes
 // only by applying the next entry of the log.
+part proofs/repairs
+
 import ./calls { Call }
-import ./departure { Departure, departure_after }
+import ./departure { Departure, departure_after, way_out }
 import ./events { Entry, Event, Problem }
 import ./history {
   amount_accepted, any_cost, cap_in_force, cost_incurred, facts_in, highest_cap, is_logged,
@@ -88,6 +90,8 @@ pub fn replay(terms: Terms, log: [Entry]) -> RepairOrder {
     }
   }
 
+  claim if succeeds { result.storage_fits(log) }
+
   var order = RepairOrder.new(terms)
   for position, entry in log {
     invariant every party: Party, name: Text {
@@ -107,10 +111,30 @@ pub fn replay(terms: Terms, log: [Entry]) -> RepairOrder {
       needs(order.jobs, name, other) == is_logged(log[..position], :depends(name, other))
     }
 
+    invariant order.storage_fits(log[..position])
+
+    spec before = order
     order.apply(entry) catch problem { fail BadEntry { position, problem } }
+    proof storage_still_fits(before, order, log[..position], entry)
+    prove log[..position + 1] == log[..position] + [entry]
   }
 
   order
+}
+
+// The vehicle is collected when the log says so, and storage runs only while it's waiting to be.
+pub spec fn RepairOrder.storage_fits(self, log: [Entry]) -> Bool {
+  opaque
+  (every at: Moment {
+    (@collected_at == at) == log.has(Entry { at, event: :collected })
+  })
+    and (if @storage.has_notice() { @way_out() is :by_tow | :driven })
+    and (if @collected_at is some(at) {
+      every period in @storage.periods { period.has_ended_by(at) }
+    })
+    and promises.periods_never_overlap(@storage.periods)
+    and promises.no_work_is_done_in_storage(@storage.periods, log)
+    and promises.nothing_is_later(@as_of, @storage.periods, log)
 }
 
 // Fails with a Problem, and changes nothing, if the entry contradicts the log so far.
@@ -141,6 +165,28 @@ pub fn RepairOrder.apply(edit self, entry: Entry) {
       or (old @storage).was_told_at(period.told_at)
   }
 
+  claim if succeeds {
+    promises.storage_follows(
+      entry,
+      @terms.customer,
+      (old self).way_out(),
+      @way_out(),
+      old @storage,
+      @storage,
+    )
+  }
+
+  claim if succeeds {
+    @as_of == entry.at and (old @as_of else entry.at) <= entry.at
+  }
+
+  claim if succeeds {
+    @collected_at == if entry.event is :collected { entry.at } else { old @collected_at }
+  }
+
+  claim if old @collected_at is not none and entry.event is :collected | :work(_, _) { fails }
+  claim if succeeds and entry.event is :told(_) { @way_out() == (old self).way_out() }
+
   if @as_of is some(latest) and entry.at < latest { fail Problem.out_of_order }
   @check(entry.event)
 
@@ -166,6 +212,15 @@ fn RepairOrder.record(edit self, entry: Entry) {
   claim every party: Party { total_owed(@jobs, party) >= total_owed(old @jobs, party) }
   claim promises.facts_follow(entry.event, old @jobs, @jobs)
   claim promises.dependencies_follow(entry.event, old @jobs, @jobs)
+
+  claim @collected_at == if entry.event is :collected { entry.at } else { old @collected_at }
+  claim if entry.event is :told(_) { identical(@jobs, old @jobs) }
+  claim @storage.periods
+    == if entry.event == :told(@terms.customer) and (old self).way_out() is :by_tow | :driven {
+      (old @storage).periods_with_notice(entry.at)
+    } else {
+      old @storage.periods
+    }
 
   match entry.event {
     :estimate(name, amount) => @jobs[name] = Job.new(amount, @terms)
@@ -269,7 +324,11 @@ pub fn RepairOrder.status(self, name: Str) -> Status? {
   :go_ahead(job.room(:tolerance), waits_for(@jobs, name))
 }
 
+pub spec fn RepairOrder.way_out(self) -> Departure { way_out(@jobs, @collected_at) }
+
 pub fn RepairOrder.departure(self) -> Departure {
+  claim result == @way_out()
+
   if @collected_at is some(at) { :collected(at) } else { departure_after(@jobs) }
 }
 

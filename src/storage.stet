@@ -4,8 +4,12 @@ import ./terms { Grace }
 // `until` is none if the notice still stands, and then `from` may be in the future.
 pub data Period { told_at: Moment, from: Moment, until: Moment? }
 
+pub spec fn Period.has_ended_by(self, at: Moment) -> Bool { @until is some(end) and end <= at }
+
 pub type Storage { pub readonly grace: Grace, pub readonly periods: List<Period> = [] }
   claim every period in @periods { period.told_at <= period.from == period.told_at + @grace }
+  // Only the latest notice can still stand.
+  claim every i in 0..@periods.size - 1 { @periods[i].until is not none }
 
 pub fn Storage.new(grace: Grace) -> Storage { Storage { grace } }
 
@@ -15,9 +19,22 @@ pub spec fn Storage.was_told_at(self, at: Moment) -> Bool {
   any period in @periods { period.told_at == at }
 }
 
+pub spec fn Storage.periods_with_notice(self, at: Moment) -> [Period] {
+  if @has_notice() { return @periods }
+  @periods + [Period { told_at: at, from: at + @grace, until: none }]
+}
+
+pub spec fn Storage.periods_ended(self, at: Moment) -> [Period] {
+  if not @has_notice() { return @periods }
+  earlier = @periods[..@periods.size - 1]
+  last = @periods[@periods.size - 1]
+  if at <= last.from { earlier } else { earlier + [Period { ..last, until: at }] }
+}
+
 // A reminder doesn't move the start, while the first notice stands.
 pub fn Storage.give_notice(edit self, at: Moment) {
   claim @grace == old @grace
+  claim @periods == (old self).periods_with_notice(at)
   claim every period in @periods {
     period.told_at == at or (old self).was_told_at(period.told_at)
   }
@@ -29,6 +46,7 @@ pub fn Storage.give_notice(edit self, at: Moment) {
 // A notice that lapses within its grace period leaves nothing to charge.
 pub fn Storage.end_notice(edit self, at: Moment) {
   claim @grace == old @grace
+  claim @periods == (old self).periods_ended(at) and not @has_notice()
   claim every period in @periods { (old self).was_told_at(period.told_at) }
 
   if not @has_notice() { return }

@@ -1,0 +1,21 @@
+// Why what holds of a log still holds after one more entry.
+part of repairs
+
+proof fn storage_still_fits(before: RepairOrder, after: RepairOrder, log: [Entry], entry: Entry) {
+  require before.storage_fits(log)
+  require promises.storage_follows(
+    entry,
+    after.terms.customer,
+    before.way_out(),
+    after.way_out(),
+    before.storage,
+    after.storage,
+  )
+  require after.as_of == entry.at and (before.as_of else entry.at) <= entry.at
+  require after.collected_at
+    == if entry.event is :collected { entry.at } else { before.collected_at }
+  require if entry.event is :collected { before.collected_at is none }
+  require if entry.event is :told(_) { after.way_out() == before.way_out() }
+
+  claim after.storage_fits(log + [entry])
+}

@@ -108,6 +108,8 @@ These hold for every log that the library accepts, whether it's replayed whole o
   can leave changes, and at no other time. No two periods overlap.
 - The vehicle is never called drivable while a job that was logged as unsafe isn't done, or while
   work that was logged hasn't been followed by `reassembled` or `done`.
+- The calls to make are exactly those that NOTES.md gives. Only the customer is told to collect, and
+  only when the vehicle can leave, no notice stands and no other call is left.
 - An entry that's refused changes nothing.
 
 ## What's only tested

@@ -1,6 +1,6 @@
 // Whom the mechanic should phone, and what about.
 import ./job { Gap, Job }
-import ./permission { Jobs, prerequisites }
+import ./permission { Jobs, depends_on, prerequisites }
 import ./terms { Party }
 
 pub data Call { party: Party, about: Topic }
@@ -10,9 +10,63 @@ pub type Topic =
   | approve(job: Text, gap: Gap)
   | collect
 
+spec fn Call.job(self) -> Text? {
+  if @about is :confirm(job) | :approve(job, _) { job } else { none }
+}
+
+// The party might pay for the job, and hasn't said yes or no at its present price.
+pub spec fn is_yet_to_answer(job: Job, customer: Party, party: Party) -> Bool {
+  (job.approval(party).cap is not none or job.referred_to == party or party == customer)
+    and job.reply(party) != :answered(max(job.estimate, job.spent))
+}
+
+// Parties are asked from the lowest place to the highest.
+pub spec fn place_in_line(job: Job, party: Party) -> Int {
+  if job.approval(party).cap is not none { return Int(party) }
+  if job.referred_to == party { 3 } else { 4 }
+}
+
+pub spec fn is_next(job: Job, customer: Party, party: Party) -> Bool {
+  opaque
+  is_yet_to_answer(job, customer, party) and every other: Party {
+    if is_yet_to_answer(job, customer, other) {
+      place_in_line(job, party) <= place_in_line(job, other)
+    }
+  }
+}
+
+pub spec fn is_refused(job: Job, customer: Party) -> Bool {
+  opaque
+  not job.is_done and not job.is_funded() and every party: Party {
+    not is_yet_to_answer(job, customer, party) and job.reply(party) != :unclear
+  }
+}
+
+// Whether a call would settle an open question about a job.
+pub spec fn is_question(jobs: Jobs, customer: Party, call: Call) -> Bool {
+  match call.about {
+    :confirm(name) =>
+      jobs.get(name) is some(job) and not job.is_done and job.reply(call.party) == :unclear
+    :approve(name, gap) => jobs.get(name) is some(job)
+      and not job.is_done
+      and job.gap() == gap
+      and is_next(job, customer, call.party)
+      and job.reply(call.party) != :unclear
+      and not any other: Text {
+        depends_on(jobs, name, other)
+          and jobs.get(other) is some(needed)
+          and is_refused(needed, customer)
+      }
+    :collect => false
+  }
+}
+
 // Who to ask next for the money that a job lacks: those who have approved part of it, then the
-// party that it was referred to, and then the customer. Nobody is asked twice about one price.
+// party that it was referred to, and then the customer. An answer stands while the price does.
 fn next_to_ask(job: Job, customer: Party) -> Party? {
+  claim every party: Party { (result == party) == is_next(job, customer, party) }
+  claim (result is none) == every party: Party { not is_yet_to_answer(job, customer, party) }
+
   approvers = Party.all.filter(party => job.approval(party).cap is not none)
   candidates = approvers + [job.referred_to else customer, customer]
   candidates.first_where(party => not job.has_answered(party))
@@ -20,6 +74,8 @@ fn next_to_ask(job: Job, customer: Party) -> Party? {
 
 // The job can't go ahead, and everyone who might have paid for it has had their say.
 fn is_turned_down(job: Job, customer: Party) -> Bool {
+  claim result == is_refused(job, customer)
+
   not job.is_done
     and job.gap() is not none
     and next_to_ask(job, customer) is none
@@ -28,21 +84,48 @@ fn is_turned_down(job: Job, customer: Party) -> Bool {
 
 // The calls that would settle the open questions about the jobs, in the order of the jobs.
 pub fn about_jobs(jobs: Jobs, customer: Party) -> List<Call> {
+  claim every call: Call { result.has(call) == is_question(jobs, customer, call) }
+
   var calls = List<Call>()
   for name, job in jobs {
-    if job.is_done { continue }
-    for party in Party.all {
-      if job.reply(party) is :unclear { calls.push(Call { party, about: :confirm(name) }) }
+    invariant every call: Call {
+      calls.has(call)
+        == (is_question(jobs, customer, call)
+          and call.job() is some(about)
+          and not _rest.has(about))
     }
 
-    gap = job.gap() else continue
-    party = next_to_ask(job, customer) else continue
-    if job.reply(party) is :unclear { continue }
-
-    // There's no point in asking for a job that couldn't go ahead whatever the answer.
-    if prerequisites(jobs, name).any(other => is_turned_down(jobs[other], customer)) { continue }
-    calls.push(Call { party, about: :approve(name, gap) })
+    if not job.is_done { calls.append(about_job(jobs, name, customer)) }
   }
 
   calls
+}
+
+fn about_job(jobs: Jobs, name: Text, customer: Party) -> List<Call> {
+  proved require jobs.get(name) is some(job) and not job.is_done
+
+  claim every call: Call {
+    result.has(call) == (is_question(jobs, customer, call) and call.job() == name)
+  }
+
+  job = jobs[name]
+  var calls = List<Call>()
+  for position, party in Party.all {
+    invariant every call: Call {
+      calls.has(call)
+        == (call.about == :confirm(name)
+          and job.reply(call.party) == :unclear
+          and Int(call.party) < position)
+    }
+
+    if job.reply(party) is :unclear { calls.push(Call { party, about: :confirm(name) }) }
+  }
+
+  gap = job.gap() else return calls
+  party = next_to_ask(job, customer) else return calls
+  if job.reply(party) is :unclear { return calls }
+
+  // There's no point in asking for a job that couldn't go ahead whatever the answer.
+  if prerequisites(jobs, name).any(other => is_turned_down(jobs[other], customer)) { return calls }
+  calls + [Call { party, about: :approve(name, gap) }]
 }

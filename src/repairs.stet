@@ -2,7 +2,7 @@
 // only by applying the next entry of the log.
 part proofs/repairs
 
-import ./calls { Call }
+import ./calls { Call, is_question }
 import ./departure { Departure, departure_after, way_out }
 import ./events { Entry, Event, Problem }
 import ./history {
@@ -336,6 +336,18 @@ fn RepairOrder.can_leave(self) -> Bool { @departure() is :by_tow | :driven }
 
 // The customer is to be told to collect once there's nothing left to ask anyone.
 pub fn RepairOrder.calls(self) -> List<Call> {
+  claim every call: Call {
+    result.has(call)
+      == if call.about is :collect {
+        call.party == @terms.customer
+          and @way_out() is :by_tow | :driven
+          and not @storage.has_notice()
+          and every other: Call { not is_question(@jobs, @terms.customer, other) }
+      } else {
+        @collected_at is none and is_question(@jobs, @terms.customer, call)
+      }
+  }
+
   if @collected_at is not none { return [] }
   questions = calls.about_jobs(@jobs, @terms.customer)
   if questions.is_empty() and @can_leave() and not @storage.has_notice() {

@@ -97,7 +97,8 @@ These hold for every log that the library accepts, whether it's replayed whole o
   estimates. Tolerances count only once a job has been charged for. A stop gives a true reason.
 - The room that comes with a go-ahead is what's left of the caps and tolerances. The next cost is
   billed up to that room, to the cent, and the garage carries the rest.
-- The estimates, dependencies, referrals and finished jobs that these rules go by are the log's.
+- The estimates, dependencies, referrals, replies and finished jobs that these rules go by are the
+  log's.
 - Every cent that's logged for a job is billed to one party or carried by the garage. The three
   bills and what the garage carries add up to all the parts and work in the log.
 - A cost on a shared job uses every cap before any tolerance, and goes to the insurer, then the
@@ -110,6 +111,9 @@ These hold for every log that the library accepts, whether it's replayed whole o
   work that was logged hasn't been followed by `reassembled` or `done`.
 - The calls to make are exactly those that NOTES.md gives. Only the customer is told to collect, and
   only when the vehicle can leave, no notice stands and no other call is left.
+- Nobody is asked for money unless they're the customer, have an approval on the job or are the party
+  that it was last referred to. The call to collect never comes while a job lacks money that the
+  customer hasn't answered about at its present price, unless it depends on one that's turned down.
 - An entry that's refused changes nothing.
 
 ## What's only tested

@@ -42,8 +42,15 @@ pub spec fn is_refused(job: Job, customer: Party) -> Bool {
   }
 }
 
+pub spec fn is_hopeless(jobs: Jobs, customer: Party, name: Str) -> Bool {
+  any other: Text {
+    depends_on(jobs, name, other) and jobs.get(other) is some(job) and is_refused(job, customer)
+  }
+}
+
 // Whether a call would settle an open question about a job.
 pub spec fn is_question(jobs: Jobs, customer: Party, call: Call) -> Bool {
+  opaque
   match call.about {
     :confirm(name) =>
       jobs.get(name) is some(job) and not job.is_done and job.reply(call.party) == :unclear
@@ -52,11 +59,7 @@ pub spec fn is_question(jobs: Jobs, customer: Party, call: Call) -> Bool {
       and job.gap() == gap
       and is_next(job, customer, call.party)
       and job.reply(call.party) != :unclear
-      and not any other: Text {
-        depends_on(jobs, name, other)
-          and jobs.get(other) is some(needed)
-          and is_refused(needed, customer)
-      }
+      and not is_hopeless(jobs, customer, name)
     :collect => false
   }
 }

@@ -39,6 +39,28 @@ pub spec fn facts_after(event: Event, name: Str, before: Facts) -> Facts {
   }
 }
 
+// What a party last said about a job, and what the job was then expected to cost.
+pub spec type Said = nothing | unclear | answered(price: Int)
+
+pub spec fn last_said(log: [Entry], party: Party, name: Text) -> Said {
+  last = log.last() else return :nothing
+  earlier = log[..log.size - 1]
+  said_after(last.event, party, name, price_in(earlier, name), last_said(earlier, party, name))
+}
+
+pub spec fn said_after(event: Event, party: Party, name: Str, price: Int, before: Said) -> Said {
+  match event {
+    :approve(who, job, _) | :withdraw(who, job) if who == party and job == name => :answered(price)
+    :unclear(who, job) if who == party and job == name => :unclear
+    :refer(who, job) if who == party and job == name and before is :answered(_) => :nothing
+    else => before
+  }
+}
+
+pub spec fn price_in(log: [Entry], name: Text) -> Int {
+  max(facts_in(log, name).estimate else 0, log.sum(entry => cost_incurred(entry.event, name)))
+}
+
 // The most that a party has agreed to pay for a job.
 pub spec fn most_agreed(terms: Terms, log: [Entry], party: Party, name: Str) -> Int {
   terms.tolerance(party).most(highest_cap(log, party, name))

@@ -2,7 +2,9 @@
 import ./approval { Approval }
 import ./departure { Departure }
 import ./events { Entry, Event }
-import ./history { Facts, amount_accepted, cap_after, cap_given, cost_incurred, facts_after }
+import ./history {
+  Facts, Said, amount_accepted, cap_after, cap_given, cost_incurred, facts_after, said_after,
+}
 import ./permission { Jobs, is_permitted, needs }
 import ./storage { Period, Storage }
 import ./terms { Party, Terms }
@@ -55,6 +57,14 @@ pub spec fn authorized_cost_is_billed(event: Event, before: Jobs, after: Jobs) -
 pub spec fn facts_follow(event: Event, before: Jobs, after: Jobs) -> Bool {
   every name: Text {
     facts_of(after, name) == facts_after(event, name, facts_of(before, name))
+  }
+}
+
+pub spec fn replies_follow(event: Event, before: Jobs, after: Jobs) -> Bool {
+  every party: Party, name: Text {
+    price = max(facts_of(before, name).estimate else 0, spent_on(before, name))
+    said_in(after, party, name)
+      == said_after(event, party, name, price, said_in(before, party, name))
   }
 }
 
@@ -119,6 +129,15 @@ pub spec fn facts_of(jobs: Jobs, name: Str) -> Facts {
     is_unsafe: job.is_unsafe,
     is_apart: job.is_apart,
     referred_to: job.referred_to,
+  }
+}
+
+pub spec fn said_in(jobs: Jobs, party: Party, name: Str) -> Said {
+  job = jobs.get(name) else return :nothing
+  match job.reply(party) {
+    :unasked => :nothing
+    :unclear => :unclear
+    :answered(price) => :answered(price.units)
   }
 }
 

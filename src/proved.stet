@@ -1,11 +1,14 @@
 // What must never happen to the people who rely on the library, stated from a log to the answer
 // that the library gives for it.
+import ./calls { Call, is_hopeless, is_next, is_question, is_yet_to_answer }
 import ./events { Entry }
-import ./history { any_cost, cap_in_force, cost_incurred, facts_in, is_logged, most_agreed }
+import ./history {
+  any_cost, cap_in_force, cost_incurred, facts_in, is_logged, last_said, most_agreed, price_in,
+}
 import ./money { Amount }
 import ./permission { Chain, Jobs, depends_on, is_covered, needs }
 import ./promises {
-  approval_in, cap_of, facts_of, spent_on, total_carried, total_owed, total_spent,
+  approval_in, cap_of, facts_of, said_in, spent_on, total_carried, total_owed, total_spent,
 }
 import ./repairs { RepairOrder, replay }
 import ./terms { Party, Terms }
@@ -90,6 +93,74 @@ pub fn a_go_ahead_is_honored(take order: RepairOrder, entry: Entry, name: Text) 
     order.jobs[name].unbilled.units
       == carried.units + max(cost_incurred(entry.event, name) - room.units, 0)
   )
+}
+
+// Nobody is asked for money unless they're the customer, have approved the job or were referred it.
+pub proof fn no_stranger_is_asked_to_pay(terms: Terms, log: [Entry], call: Call, name: Text) {
+  require call.about is :approve(job, _) and job == name
+
+  claim if replay(terms, log) returns order and order.calls() returns calls and calls.has(call) {
+    (call.party == terms.customer
+        or cap_in_force(log, call.party, name) is not none
+        or facts_in(log, name).referred_to == call.party)
+      and last_said(log, call.party, name) != :answered(price_in(log, name))
+  }
+
+  if replay(terms, log) returns order {
+    prove facts_of(order.jobs, name) == facts_in(log, name)
+    prove spent_on(order.jobs, name) == log.sum(entry => cost_incurred(entry.event, name))
+    prove if is_question(order.jobs, terms.customer, call) {
+      is_yet_to_answer(order.jobs[name], terms.customer, call.party)
+    }
+
+    prove said_in(order.jobs, call.party, name) == last_said(log, call.party, name)
+    prove cap_of(approval_in(order.jobs, terms, call.party, name))
+      == cap_in_force(log, call.party, name)
+  }
+}
+
+// The customer isn't sent away with a job unpaid for that they haven't answered about, unless it
+// depends on one that they've turned down.
+pub proof fn no_job_is_dropped_unasked(terms: Terms, log: [Entry], name: Text) {
+  claim if replay(terms, log) returns order
+      and order.calls() returns calls
+      and calls.has(Call { party: terms.customer, about: :collect })
+      and order.jobs.has(name)
+      and not is_covered(order.jobs, name) {
+    last_said(log, terms.customer, name) == :answered(price_in(log, name))
+      or is_hopeless(order.jobs, terms.customer, name)
+  }
+
+  if replay(terms, log) returns order and order.jobs.get(name) is some(job) {
+    prove facts_of(order.jobs, name) == facts_in(log, name)
+    prove spent_on(order.jobs, name) == log.sum(entry => cost_incurred(entry.event, name))
+    prove said_in(order.jobs, terms.customer, name) == last_said(log, terms.customer, name)
+    an_open_job_has_a_question(order.jobs, terms.customer, name)
+  }
+}
+
+proof fn an_open_job_has_a_question(jobs: Jobs, customer: Party, name: Text) {
+  require jobs.has(name)
+
+  claim if not is_covered(jobs, name)
+      and is_yet_to_answer(jobs[name], customer, customer)
+      and not is_hopeless(jobs, customer, name) {
+    any call: Call { is_question(jobs, customer, call) }
+  }
+
+  if not is_covered(jobs, name)
+      and is_yet_to_answer(jobs[name], customer, customer)
+      and jobs[name].gap() is some(gap) {
+    prove is_next(jobs[name], customer, :insurer)
+      or is_next(jobs[name], customer, :rental)
+      or is_next(jobs[name], customer, :owner)
+    prove every party: Party {
+      if is_next(jobs[name], customer, party) and not is_hopeless(jobs, customer, name) {
+        is_question(jobs, customer, Call { party, about: :confirm(name) })
+          or is_question(jobs, customer, Call { party, about: :approve(name, gap) })
+      }
+    }
+  }
 }
 
 pub proof fn storage_stops_when_the_vehicle_is_collected(terms: Terms, log: [Entry], at: Moment) {

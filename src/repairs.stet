@@ -7,6 +7,7 @@ import ./departure { Departure, departure_after, way_out }
 import ./events { Entry, Event, Problem }
 import ./history {
   amount_accepted, any_cost, cap_in_force, cost_incurred, facts_in, highest_cap, is_logged,
+  last_said,
 }
 import ./job { Job }
 import ./money { Amount, Dollars, max_amount }
@@ -14,7 +15,7 @@ import ./permission {
   Hold, Jobs, hold_on, is_finished, is_permitted, needs, prerequisites, waits_for,
 }
 import ./promises {
-  approval_in, cap_of, facts_of, spent_on, total_carried, total_owed, total_spent,
+  approval_in, cap_of, facts_of, said_in, spent_on, total_carried, total_owed, total_spent,
 }
 import ./storage { Storage }
 import ./terms { Party, Terms }
@@ -43,6 +44,8 @@ pub fn RepairOrder.new(take terms: Terms) -> RepairOrder {
 pub data BadEntry { position: Int, problem: Problem }
 
 pub fn replay(terms: Terms, log: [Entry]) -> RepairOrder {
+  claim if succeeds { identical(result.terms, terms) }
+
   // Nobody is billed beyond what the log shows that they approved, plus their tolerance.
   claim if succeeds {
     every party: Party, name: Text {
@@ -71,7 +74,7 @@ pub fn replay(terms: Terms, log: [Entry]) -> RepairOrder {
     total_spent(result.jobs) == log.sum(entry => any_cost(entry.event))
   }
 
-  // The estimates, marks and dependencies that the rules go by are the ones in the log.
+  // The estimates, marks, dependencies and replies that the rules go by are the ones in the log.
   claim if succeeds {
     every name: Text { facts_of(result.jobs, name) == facts_in(log, name) }
   }
@@ -79,6 +82,12 @@ pub fn replay(terms: Terms, log: [Entry]) -> RepairOrder {
   claim if succeeds {
     every name: Text, other: Text {
       needs(result.jobs, name, other) == is_logged(log, :depends(name, other))
+    }
+  }
+
+  claim if succeeds {
+    every party: Party, name: Text {
+      said_in(result.jobs, party, name) == last_said(log, party, name)
     }
   }
 
@@ -109,6 +118,14 @@ pub fn replay(terms: Terms, log: [Entry]) -> RepairOrder {
 
     invariant every name: Text, other: Text {
       needs(order.jobs, name, other) == is_logged(log[..position], :depends(name, other))
+    }
+
+    invariant every name: Text {
+      spent_on(order.jobs, name) == log[..position].sum(done => cost_incurred(done.event, name))
+    }
+
+    invariant every party: Party, name: Text {
+      said_in(order.jobs, party, name) == last_said(log[..position], party, name)
     }
 
     invariant order.storage_fits(log[..position])
@@ -158,6 +175,7 @@ pub fn RepairOrder.apply(edit self, entry: Entry) {
 
   claim every party: Party { total_owed(@jobs, party) >= total_owed(old @jobs, party) }
   claim if succeeds { promises.facts_follow(entry.event, old @jobs, @jobs) }
+  claim if succeeds { promises.replies_follow(entry.event, old @jobs, @jobs) }
   claim if succeeds { promises.dependencies_follow(entry.event, old @jobs, @jobs) }
 
   claim every period in @storage.periods {
@@ -211,6 +229,7 @@ fn RepairOrder.record(edit self, entry: Entry) {
   claim total_spent(@jobs) == total_spent(old @jobs) + any_cost(entry.event)
   claim every party: Party { total_owed(@jobs, party) >= total_owed(old @jobs, party) }
   claim promises.facts_follow(entry.event, old @jobs, @jobs)
+  claim promises.replies_follow(entry.event, old @jobs, @jobs)
   claim promises.dependencies_follow(entry.event, old @jobs, @jobs)
 
   claim @collected_at == if entry.event is :collected { entry.at } else { old @collected_at }

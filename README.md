@@ -114,7 +114,8 @@ These hold for every log that the library accepts, whether it's replayed whole o
 - Nobody is asked for money unless they're the customer, have an approval on the job or are the party
   that it was last referred to. The call to collect never comes while a job lacks money that the
   customer hasn't answered about at its present price, unless it depends on one that's turned down.
-- An entry that's refused changes nothing.
+- An entry is refused only for a reason that NOTES.md lists, always is for those, and then changes
+  nothing.
 
 ## What's only tested
 A slow model is compared with the library on random terms and logs. It checks which entries are

@@ -5,9 +5,42 @@ import ./events { Entry, Event }
 import ./history {
   Facts, Said, amount_accepted, cap_after, cap_given, cost_incurred, facts_after, said_after,
 }
-import ./permission { Jobs, is_permitted, needs }
+import ./money { max_amount }
+import ./permission { Jobs, depends_on, is_finished, is_permitted, needs }
 import ./storage { Period, Storage }
 import ./terms { Party, Terms }
+
+// Whether an event could be true of a vehicle that's still at the garage.
+pub spec fn fits_jobs(event: Event, jobs: Jobs, spent: Int) -> Bool {
+  match event {
+    :estimate(name, _) => not jobs.has(name)
+    :revise(name, _) | :unsafe(name) | :reassembled(name) => is_open(jobs, name)
+    :depends(name, other) => is_open(jobs, name)
+      and jobs.has(other)
+      and other != name
+      and not depends_on(jobs, other, name)
+    :refer(_, name) | :unclear(_, name) | :approve(_, name, _) | :withdraw(_, name) =>
+      jobs.has(name)
+    :accept(_, name, amount) => jobs.get(name) is some(job) and amount <= job.unbilled
+    :parts(name, cost) | :work(name, cost) =>
+      is_open(jobs, name) and spent + cost.units <= max_amount.units
+    :done(name) => is_open(jobs, name) and every other: Text {
+      if needs(jobs, name, other) { is_finished(jobs, other) }
+    }
+    :missed(_) | :told(_) | :collected => true
+  }
+}
+
+spec fn is_open(jobs: Jobs, name: Str) -> Bool { jobs.has(name) and not is_finished(jobs, name) }
+
+pub spec fn may_follow_collection(event: Event) -> Bool {
+  event is :missed(_)
+    | :told(_)
+    | :unclear(_, _)
+    | :approve(_, _, _)
+    | :withdraw(_, _)
+    | :accept(_, _, _)
+}
 
 // A party's approval changes only by what that party says about that job.
 pub spec fn approvals_follow(event: Event, before: Jobs, after: Jobs, terms: Terms) -> Bool {

@@ -5,7 +5,7 @@ import ./events { Entry }
 import ./history {
   any_cost, cap_in_force, cost_incurred, facts_in, is_logged, last_said, most_agreed, price_in,
 }
-import ./money { Amount }
+import ./money { max_amount }
 import ./permission { Chain, Jobs, depends_on, is_covered, needs }
 import ./promises {
   approval_in, cap_of, facts_of, said_in, spent_on, total_carried, total_owed, total_spent,
@@ -88,7 +88,9 @@ pub fn a_go_ahead_is_honored(take order: RepairOrder, entry: Entry, name: Text) 
 
   some(:go_ahead(room, _)) = order.status(name) else return proof_only(true)
   carried = order.jobs[name].unbilled
-  order.apply(entry) catch _ { return proof_only(true) }
+  spec is_valid = (order.as_of else entry.at) <= entry.at
+    and order.spent.units + any_cost(entry.event) <= max_amount.units
+  order.apply(entry) catch _ { return proof_only(not is_valid) }
   proof_only(
     order.jobs[name].unbilled.units
       == carried.units + max(cost_incurred(entry.event, name) - room.units, 0)

@@ -71,7 +71,7 @@ pub fn replay(terms: Terms, log: [Entry]) -> RepairOrder {
   }
 
   claim if succeeds {
-    total_spent(result.jobs) == log.sum(entry => any_cost(entry.event))
+    result.spent.units == total_spent(result.jobs) == log.sum(entry => any_cost(entry.event))
   }
 
   // The estimates, marks, dependencies and replies that the rules go by are the ones in the log.
@@ -154,8 +154,15 @@ pub spec fn RepairOrder.storage_fits(self, log: [Entry]) -> Bool {
     and promises.nothing_is_later(@as_of, @storage.periods, log)
 }
 
+pub spec fn RepairOrder.can_take(self, entry: Entry) -> Bool {
+  (@as_of else entry.at) <= entry.at
+    and (@collected_at is none or promises.may_follow_collection(entry.event))
+    and promises.fits_jobs(entry.event, @jobs, @spent.units)
+}
+
 // Fails with a Problem, and changes nothing, if the entry contradicts the log so far.
 pub fn RepairOrder.apply(edit self, entry: Entry) {
+  claim succeeds == (old self).can_take(entry)
   claim if fails { identical(self, old self) }
   claim identical(@terms, old @terms) and @storage.grace == old @storage.grace
 
@@ -195,14 +202,13 @@ pub fn RepairOrder.apply(edit self, entry: Entry) {
   }
 
   claim if succeeds {
-    @as_of == entry.at and (old @as_of else entry.at) <= entry.at
+    @as_of == entry.at and @spent.units == old @spent.units + any_cost(entry.event)
   }
 
   claim if succeeds {
     @collected_at == if entry.event is :collected { entry.at } else { old @collected_at }
   }
 
-  claim if old @collected_at is not none and entry.event is :collected | :work(_, _) { fails }
   claim if succeeds and entry.event is :told(_) { @way_out() == (old self).way_out() }
 
   if @as_of is some(latest) and entry.at < latest { fail Problem.out_of_order }
@@ -228,6 +234,7 @@ fn RepairOrder.record(edit self, entry: Entry) {
   claim promises.authorized_cost_is_billed(entry.event, old @jobs, @jobs)
   claim total_spent(@jobs) == total_spent(old @jobs) + any_cost(entry.event)
   claim every party: Party { total_owed(@jobs, party) >= total_owed(old @jobs, party) }
+  claim @spent.units == old @spent.units + any_cost(entry.event)
   claim promises.facts_follow(entry.event, old @jobs, @jobs)
   claim promises.replies_follow(entry.event, old @jobs, @jobs)
   claim promises.dependencies_follow(entry.event, old @jobs, @jobs)
@@ -265,6 +272,10 @@ fn RepairOrder.record(edit self, entry: Entry) {
 }
 
 fn RepairOrder.check(self, event: Event) {
+  claim succeeds
+    == ((@collected_at is none or promises.may_follow_collection(event))
+      and promises.fits_jobs(event, @jobs, @spent.units))
+
   if @collected_at is not none and not event.is_call() { fail Problem.already_collected }
 
   match event {

@@ -107,6 +107,7 @@ These hold for every log that the library accepts, whether it's replayed whole o
   the vehicle could leave. Such an entry always starts it, unless an earlier notice still stands.
 - Storage stops when the vehicle is collected, when work is logged, or when the way that the vehicle
   can leave changes, and at no other time. No two periods overlap.
+- Until it's collected, the vehicle is held exactly when some job has the go-ahead.
 - The vehicle is never called drivable while a job that was logged as unsafe isn't done, or while
   work that was logged hasn't been followed by `reassembled` or `done`.
 - The calls to make are exactly those that NOTES.md gives. Only the customer is told to collect, and

@@ -29,6 +29,16 @@ pub spec fn depends_on(jobs: Jobs, name: Str, other: Str) -> Bool {
   any chain: Chain { chain.leads(jobs, name, other) }
 }
 
+// No job depends on itself or on one that's unknown, and none is finished before one that it needs.
+pub spec fn are_in_order(jobs: Jobs) -> Bool {
+  opaque
+  (every name: Text { not depends_on(jobs, name, name) }) and every name: Text, other: Text {
+    if needs(jobs, name, other) {
+      jobs.has(other) and (is_finished(jobs, other) or not is_finished(jobs, name))
+    }
+  }
+}
+
 // Every job that `name` depends on, directly or through others, nearest first.
 pub fn prerequisites(jobs: Jobs, name: Str) -> Set<Text> {
   claim result.has_all(jobs[name].needs)

@@ -1,12 +1,15 @@
 // What must never happen to the people who rely on the library, stated from a log to the answer
 // that the library gives for it.
 import ./calls { Call, is_hopeless, is_next, is_question, is_yet_to_answer }
+import ./departure { is_ready }
 import ./events { Entry }
 import ./history {
   any_cost, cap_in_force, cost_incurred, facts_in, is_logged, last_said, most_agreed, price_in,
 }
 import ./money { max_amount }
-import ./permission { Chain, Jobs, depends_on, is_covered, needs }
+import ./permission {
+  Chain, Jobs, are_in_order, depends_on, is_covered, is_finished, is_permitted, needs,
+}
 import ./promises {
   approval_in, cap_of, facts_of, said_in, spent_on, total_carried, total_owed, total_spent,
 }
@@ -162,6 +165,55 @@ proof fn an_open_job_has_a_question(jobs: Jobs, customer: Party, name: Text) {
           or is_question(jobs, customer, Call { party, about: :approve(name, gap) })
       }
     }
+  }
+}
+
+// So storage never runs while approved work is waiting, and a stopped job never strands the
+// vehicle.
+pub proof fn only_a_go_ahead_holds_the_vehicle(terms: Terms, log: [Entry]) {
+  claim if replay(terms, log) returns order
+      and order.departure() returns departure
+      and departure is not :collected(_) {
+    (departure is :not_yet) == any name: Text {
+      is_permitted(order.jobs, name) and not is_finished(order.jobs, name)
+    }
+  }
+
+  if replay(terms, log) returns order {
+    prove every name: Text {
+      if is_ready(order.jobs, name) {
+        is_permitted(order.jobs, name) and not is_finished(order.jobs, name)
+      }
+    } by {
+      permission.all_before_a_ready_job_are_finished(order.jobs, name)
+    }
+
+    prove every name: Text {
+      if is_permitted(order.jobs, name) and not is_finished(order.jobs, name) {
+        any first, _ in order.jobs { is_ready(order.jobs, first) }
+      }
+    } by {
+      some_job_is_ready(order.jobs, name)
+    }
+  }
+}
+
+proof fn some_job_is_ready(jobs: Jobs, name: Text) {
+  require are_in_order(jobs) and is_permitted(jobs, name) and not is_finished(jobs, name)
+  decreases jobs.keys().count(other => depends_on(jobs, name, other))
+
+  claim any first, _ in jobs { is_ready(jobs, first) }
+
+  if jobs.keys().first_where(other => needs(jobs, name, other) and not is_finished(jobs, other))
+      is some(next) {
+    permission.direct_needs_are_dependencies(jobs, name)
+    permission.dependencies_are_transitive(jobs, name, next)
+    prove not depends_on(jobs, next, next)
+    prove jobs.keys().count(other => depends_on(jobs, next, other))
+      < jobs.keys().count(other => depends_on(jobs, name, other))
+    some_job_is_ready(jobs, next)
+  } else {
+    prove is_ready(jobs, name)
   }
 }
 

@@ -12,7 +12,7 @@ import ./history {
 import ./job { Job }
 import ./money { Amount, Dollars, max_amount }
 import ./permission {
-  Hold, Jobs, hold_on, is_finished, is_permitted, needs, prerequisites, waits_for,
+  Hold, Jobs, are_in_order, hold_on, is_finished, is_permitted, needs, prerequisites, waits_for,
 }
 import ./promises {
   approval_in, cap_of, facts_of, said_in, spent_on, total_carried, total_owed, total_spent,
@@ -100,6 +100,7 @@ pub fn replay(terms: Terms, log: [Entry]) -> RepairOrder {
   }
 
   claim if succeeds { result.storage_fits(log) }
+  claim if succeeds { are_in_order(result.jobs) }
 
   var order = RepairOrder.new(terms)
   for position, entry in log {
@@ -129,9 +130,11 @@ pub fn replay(terms: Terms, log: [Entry]) -> RepairOrder {
     }
 
     invariant order.storage_fits(log[..position])
+    invariant are_in_order(order.jobs)
 
     spec before = order
     order.apply(entry) catch problem { fail BadEntry { position, problem } }
+    proof jobs_stay_in_order(before.jobs, order.jobs, entry.event, before.spent.units)
     proof storage_still_fits(before, order, log[..position], entry)
     prove log[..position + 1] == log[..position] + [entry]
   }

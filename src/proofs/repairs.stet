@@ -19,3 +19,30 @@ proof fn storage_still_fits(before: RepairOrder, after: RepairOrder, log: [Entry
 
   claim after.storage_fits(log + [entry])
 }
+
+proof fn jobs_stay_in_order(before: Jobs, after: Jobs, event: Event, spent: Int) {
+  require are_in_order(before) and promises.fits_jobs(event, before, spent)
+  require promises.facts_follow(event, before, after)
+  require promises.dependencies_follow(event, before, after)
+
+  claim are_in_order(after)
+
+  if event is :depends(from, to) {
+    permission.no_cycle_appears(before, after, from, to)
+  } else {
+    prove not needs(before, "", "") by { permission.direct_needs_are_dependencies(before, "") }
+    permission.no_cycle_appears(before, after, "", "")
+  }
+
+  prove every name: Text {
+    if before.has(name) { after.has(name) }
+  } by {
+    prove facts_of(after, name) == history.facts_after(event, name, facts_of(before, name))
+  }
+
+  prove every name: Text {
+    is_finished(after, name) == (is_finished(before, name) or event == :done(name))
+  } by {
+    prove facts_of(after, name) == history.facts_after(event, name, facts_of(before, name))
+  }
+}

@@ -48,6 +48,11 @@ test "entries keep their times and lines, past a byte-order mark, comments and b
   expect book.line_numbers == [3]
 }
 
+test "any amount is read to the cent" (amount: Amount) {
+  word = "{amount.units / 100}.{(amount.units % 100).zero_pad(2)}"
+  expect event_of("approve owner tyre {word}") == :approve(:owner, "tyre", amount)
+}
+
 test "an amount is never rounded or guessed at" {
   word = each("1.005", "-5", "+5", "1e3", "1,200", "$", ".", "1.2.3", "99999999999999999999")
   expect complaint("2027-01-04 08:30 work tyre {word}")

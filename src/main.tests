@@ -54,6 +54,75 @@ test "--until includes the entries of that minute, and no later ones" with scena
   })
 }
 
+test "a rented vehicle is refused its repair, stored twice and towed away" with scenarios {
+  log = """
+    customer rental
+    grace 1d
+    2027-02-01 08:00 estimate axle 900
+    2027-02-01 08:00 unsafe axle
+    2027-02-01 09:00 decline rental axle
+    2027-02-01 09:00 told owner
+    2027-02-01 10:00 told rental
+    2027-02-03 07:00 work axle 40
+    2027-02-04 11:00 told rental
+    2027-02-07 16:00 collected
+    2027-02-07 16:00 told rental
+    """
+
+  waiting = """
+    As of 2027-02-01 09:00
+
+    Jobs
+      axle ($0.00 spent of $900.00): STOP, no approval in force
+
+    Calls to make
+      rental
+        tell them to collect the vehicle
+
+    Bills
+      insurer owes $0.00
+      rental owes $0.00
+      owner owes $0.00
+
+    Vehicle
+      can leave by tow only: axle is unsafe
+
+    Storage
+      can't begin until the vehicle can leave and the rental is then told to collect it
+
+    """
+
+  gone = """
+    As of 2027-02-07 16:00
+
+    Jobs
+      axle ($40.00 spent of $900.00): left undone
+
+    Bills
+      insurer owes $0.00
+      rental owes $0.00
+      owner owes $0.00
+      the garage carries $40.00
+
+    Spent without authority
+      2027-02-03 07:00 axle, $40.00: no approval in force
+
+    Vehicle
+      was collected at 2027-02-07 16:00
+
+    Storage
+      may be charged from 2027-02-02 10:00 until 2027-02-03 07:00 (told at 2027-02-01 10:00)
+      may be charged from 2027-02-05 11:00 until 2027-02-07 16:00 (told at 2027-02-04 11:00)
+
+    """
+
+  with_tool(() => {
+    expect run_command(`--until "2027-02-01 09:59"`, input: log)
+      == CommandResult { stdout: waiting }
+    expect run_command("", input: log) == CommandResult { stdout: gone }
+  })
+}
+
 test "a mistake in the log gives its line, and no report" with scenarios {
   with_tool(() => {
     expect run_command("", input: "# A ute\n2027-01-04 08:00 work tyre 5")
@@ -74,11 +143,36 @@ test "a mistake in the log gives its line, and no report" with scenarios {
   })
 }
 
+// Why the last of these events is refused, when the hub depends on the tyre.
+fn refusal(events: List<Text>) -> Text {
+  lines = ["estimate tyre 200", "estimate hub 90", "depends hub on tyre"] + events
+  _ = report_on(lines.map(line => "2027-01-04 08:00 {line}\n").join(""), none) catch bad {
+    expect bad.number == lines.size
+    return bad.message
+  }
+
+  "none"
+}
+
+test "a refusal says which job is at fault, and why" {
+  expect refusal(["finding tyre 5"]) == "tyre already has an estimate, which revise can change"
+  expect refusal(["done tyre", "work tyre 5"]) == "tyre is already done"
+  expect refusal(["depends tyre on hub"]) == "if tyre depended on hub, it would depend on itself"
+  expect refusal(["done hub"]) == "hub can't be done before tyre, which it depends on"
+  expect refusal(["parts hub 5", "accept owner hub 5.01"])
+    == "only $5.00 of what was spent on hub is unbilled"
+  expect refusal(["collected", "collected"])
+    == "the vehicle has been collected, so only calls can be logged"
+  expect refusal(["work hub 1000000000000000", "parts tyre 0.01"])
+    == "the total cost is too large to add up"
+}
+
 test "a missing file or a wrong option exits with 2" with scenarios {
   with_tool(() => {
     expect run_command("x")
       == CommandResult { exit_code: 2, stderr: "repairs: \"x\": no such file or folder\n" }
     expect run_command("stranded --until 2027-01-06").exit_code == 2
+    expect run_command("stranded --since").exit_code == 2
   })
 }
 

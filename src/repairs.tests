@@ -1,4 +1,5 @@
 import ./helpers { after, hour }
+import ./money { Tolerance }
 
 test "each party owes for the jobs that it approved" {
   order = after([
@@ -88,6 +89,21 @@ test "an entry that contradicts the log is refused" {
     :work("a", max_amount),
     :work("b", 0.01),
   ]) fails Problem.total_too_large
+}
+
+test "the largest caps and tolerances add up without overflow" {
+  var order = RepairOrder.new(Terms {
+    tolerances: Map.of(Party.all, party => (party, Tolerance { percent: 100 })),
+  })
+
+  order.apply(Entry { at: hour(0), event: :estimate("engine", max_amount) })
+  for party in Party.all {
+    order.apply(Entry { at: hour(0), event: :approve(party, "engine", max_amount) })
+  }
+
+  expect order.status("engine") == :go_ahead(6_000_000_000_000_000, [])
+  order.apply(Entry { at: hour(0), event: :work("engine", max_amount) })
+  expect Party.all.map(party => order.owed_by(party)) == [max_amount, 0, 0]
 }
 
 test "a replay says which entry is out of order" {

@@ -46,6 +46,27 @@ test "a report gives each job, call and bill" {
     """
 }
 
+test "each kind of call is worded" {
+  order = after([
+    :estimate("tyre", 200),
+    :approve(:insurer, "tyre", 200),
+    :work("tyre", 250),
+    :unclear(:owner, "tyre"),
+  ])
+
+  expect call_lines(order, Map()) == [
+    "insurer",
+    "  ask for more on tyre, which has overrun",
+    "owner",
+    "  confirm their answer on tyre, which wasn't clear",
+  ]
+}
+
+test "a vehicle that's held isn't said to be free to go" {
+  expect departure_line(after([:estimate("tyre", 200), :approve(:owner, "tyre", 200)]))
+    == "can't leave until the approved work is done or withdrawn"
+}
+
 test "a bill says why a cost is still payable" {
   ordered: List<Event> = [
     :estimate("tyre", 200),

@@ -35,3 +35,10 @@ code=0
 echo '2027-01-04 08:00 done tyre' | "$PROGRAM" > out 2>&1 || code=$?
 [ "$code" = 1 ]
 expect_line "repairs: line 1: there's no estimate for tyre"
+
+# A report that's lost must not look like a success.
+if [ -w /dev/full ]; then
+  code=0
+  "$PROGRAM" < /dev/null > /dev/full 2> out || code=$?
+  [ "$code" = 3 ]
+fi

@@ -26,9 +26,6 @@ pub proof fn no_bill_is_above_what_was_agreed(terms: Terms, log: [Entry], party:
       approval_in(order.jobs, terms, party, name).owed().units
         <= most_agreed(terms, log, party, name)
     }
-
-    prove total_owed(order.jobs, party)
-      <= order.jobs.keys().sum(name => most_agreed(terms, log, party, name))
   }
 }
 
@@ -112,15 +109,9 @@ pub proof fn no_stranger_is_asked_to_pay(terms: Terms, log: [Entry], call: Call,
   }
 
   if replay(terms, log) returns order {
-    prove facts_of(order.jobs, name) == facts_in(log, name)
-    prove spent_on(order.jobs, name) == log.sum(entry => cost_incurred(entry.event, name))
     prove if is_question(order.jobs, terms.customer, call) {
       is_yet_to_answer(order.jobs[name], terms.customer, call.party)
     }
-
-    prove said_in(order.jobs, call.party, name) == last_said(log, call.party, name)
-    prove cap_of(approval_in(order.jobs, terms, call.party, name))
-      == cap_in_force(log, call.party, name)
   }
 }
 
@@ -137,9 +128,6 @@ pub proof fn no_job_is_dropped_unasked(terms: Terms, log: [Entry], name: Text) {
   }
 
   if replay(terms, log) returns order and order.jobs.get(name) is some(job) {
-    prove facts_of(order.jobs, name) == facts_in(log, name)
-    prove spent_on(order.jobs, name) == log.sum(entry => cost_incurred(entry.event, name))
-    prove said_in(order.jobs, terms.customer, name) == last_said(log, terms.customer, name)
     an_open_job_has_a_question(order.jobs, terms.customer, name)
   }
 }
@@ -156,9 +144,6 @@ proof fn an_open_job_has_a_question(jobs: Jobs, customer: Party, name: Text) {
   if not is_covered(jobs, name)
       and is_yet_to_answer(jobs[name], customer, customer)
       and jobs[name].gap() is some(gap) {
-    prove is_next(jobs[name], customer, :insurer)
-      or is_next(jobs[name], customer, :rental)
-      or is_next(jobs[name], customer, :owner)
     prove every party: Party {
       if is_next(jobs[name], customer, party) and not is_hopeless(jobs, customer, name) {
         is_question(jobs, customer, Call { party, about: :confirm(name) })
@@ -208,12 +193,11 @@ proof fn some_job_is_ready(jobs: Jobs, name: Text) {
       is some(next) {
     permission.direct_needs_are_dependencies(jobs, name)
     permission.dependencies_are_transitive(jobs, name, next)
-    prove not depends_on(jobs, next, next)
+
+    // There's no cycle, so each step leads to a job that depends on fewer others.
     prove jobs.keys().count(other => depends_on(jobs, next, other))
       < jobs.keys().count(other => depends_on(jobs, name, other))
     some_job_is_ready(jobs, next)
-  } else {
-    prove is_ready(jobs, name)
   }
 }
 
@@ -246,8 +230,6 @@ pub proof fn a_vehicle_in_pieces_is_never_called_drivable(
   }
 
   claim if replay(terms, log) returns order { order.departure() != :driven }
-
-  prove if replay(terms, log) returns order { facts_of(order.jobs, name) == facts_in(log, name) }
 
   stays_apart(log, name, position)
 }

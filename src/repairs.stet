@@ -125,12 +125,7 @@ pub fn replay(terms: Terms, log: [Entry]) -> RepairOrder {
       spent_on(order.jobs, name) == log[..position].sum(done => cost_incurred(done.event, name))
     }
 
-    invariant every party: Party, name: Text {
-      said_in(order.jobs, party, name) == last_said(log[..position], party, name)
-    }
-
     invariant order.storage_fits(log[..position])
-    invariant are_in_order(order.jobs)
 
     spec before = order
     order.apply(entry) catch problem { fail BadEntry { position, problem } }

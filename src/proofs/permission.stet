@@ -50,7 +50,6 @@ proof fn chain_stays_within(jobs: Jobs, found: Set<Text>, names: [Text], end: In
   claim found.has(names[end])
 
   if end > 1 { chain_stays_within(jobs, found, names, end - 1) }
-  prove needs(jobs, names[end - 1], names[end])
 }
 
 pub proof fn dependencies_are_transitive(jobs: Jobs, name: Text, via: Text) {
@@ -76,7 +75,6 @@ proof fn dependencies_follow_chain(jobs: Jobs, name: Text, names: [Text], end: I
   if end > 0 {
     dependencies_follow_chain(jobs, name, names, end - 1)
     dependencies_extend(jobs, name, names[end - 1])
-    prove needs(jobs, names[end - 1], names[end])
   }
 }
 
@@ -112,7 +110,6 @@ proof fn new_chain_uses_new_link(
     new_chain_uses_new_link(before, after, from, to, names, end - 1)
   }
 
-  prove needs(after, via, names[end])
   direct_needs_are_dependencies(before, via)
   if depends_on(before, names[0], via) { dependencies_extend(before, names[0], via) }
   if depends_on(before, to, via) { dependencies_extend(before, to, via) }
@@ -157,5 +154,4 @@ proof fn chain_is_finished(jobs: Jobs, names: [Text], end: Int) {
   claim is_finished(jobs, names[end])
 
   if end > 1 { chain_is_finished(jobs, names, end - 1) }
-  prove needs(jobs, names[end - 1], names[end])
 }

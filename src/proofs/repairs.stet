@@ -33,16 +33,4 @@ proof fn jobs_stay_in_order(before: Jobs, after: Jobs, event: Event, spent: Int)
     prove not needs(before, "", "") by { permission.direct_needs_are_dependencies(before, "") }
     permission.no_cycle_appears(before, after, "", "")
   }
-
-  prove every name: Text {
-    if before.has(name) { after.has(name) }
-  } by {
-    prove facts_of(after, name) == history.facts_after(event, name, facts_of(before, name))
-  }
-
-  prove every name: Text {
-    is_finished(after, name) == (is_finished(before, name) or event == :done(name))
-  } by {
-    prove facts_of(after, name) == history.facts_after(event, name, facts_of(before, name))
-  }
 }

@@ -1,5 +1,7 @@
 // What must never happen to the people who rely on the library, stated from a log to the answer
 // that the library gives for it.
+part proofs/proved
+
 import ./calls { Call, is_hopeless, is_next, is_question, is_yet_to_answer }
 import ./departure { is_ready }
 import ./events { Entry }
@@ -39,14 +41,6 @@ pub proof fn the_bills_add_up_to_what_was_spent(terms: Terms, log: [Entry]) {
   }
 
   if replay(terms, log) returns order { totals_add_up(order.jobs) }
-}
-
-proof fn totals_add_up(jobs: Jobs) {
-  claim total_spent(jobs)
-    == total_owed(jobs, :insurer)
-      + total_owed(jobs, :rental)
-      + total_owed(jobs, :owner)
-      + total_carried(jobs)
 }
 
 // Each job in `chain` depends on the next. The last is any unfinished job that the first leads to,
@@ -132,27 +126,6 @@ pub proof fn no_job_is_dropped_unasked(terms: Terms, log: [Entry], name: Text) {
   }
 }
 
-proof fn an_open_job_has_a_question(jobs: Jobs, customer: Party, name: Text) {
-  require jobs.has(name)
-
-  claim if not is_covered(jobs, name)
-      and is_yet_to_answer(jobs[name], customer, customer)
-      and not is_hopeless(jobs, customer, name) {
-    any call: Call { is_question(jobs, customer, call) }
-  }
-
-  if not is_covered(jobs, name)
-      and is_yet_to_answer(jobs[name], customer, customer)
-      and jobs[name].gap() is some(gap) {
-    prove every party: Party {
-      if is_next(jobs[name], customer, party) and not is_hopeless(jobs, customer, name) {
-        is_question(jobs, customer, Call { party, about: :confirm(name) })
-          or is_question(jobs, customer, Call { party, about: :approve(name, gap) })
-      }
-    }
-  }
-}
-
 // So storage never runs while approved work is waiting, and a stopped job never strands the
 // vehicle.
 pub proof fn only_a_go_ahead_holds_the_vehicle(terms: Terms, log: [Entry]) {
@@ -180,24 +153,6 @@ pub proof fn only_a_go_ahead_holds_the_vehicle(terms: Terms, log: [Entry]) {
     } by {
       some_job_is_ready(order.jobs, name)
     }
-  }
-}
-
-proof fn some_job_is_ready(jobs: Jobs, name: Text) {
-  require are_in_order(jobs) and is_permitted(jobs, name) and not is_finished(jobs, name)
-  decreases jobs.keys().count(other => depends_on(jobs, name, other))
-
-  claim any first, _ in jobs { is_ready(jobs, first) }
-
-  if jobs.keys().first_where(other => needs(jobs, name, other) and not is_finished(jobs, other))
-      is some(next) {
-    permission.direct_needs_are_dependencies(jobs, name)
-    permission.dependencies_are_transitive(jobs, name, next)
-
-    // There's no cycle, so each step leads to a job that depends on fewer others.
-    prove jobs.keys().count(other => depends_on(jobs, next, other))
-      < jobs.keys().count(other => depends_on(jobs, name, other))
-    some_job_is_ready(jobs, next)
   }
 }
 
@@ -232,15 +187,4 @@ pub proof fn a_vehicle_in_pieces_is_never_called_drivable(
   claim if replay(terms, log) returns order { order.departure() != :driven }
 
   stays_apart(log, name, position)
-}
-
-proof fn stays_apart(log: [Entry], name: Text, position: Int) {
-  require log.get(position) is some(entry) and entry.event is :work(job, _) and job == name
-  require every later in position..log.size {
-    log[later].event != :reassembled(name) and log[later].event != :done(name)
-  }
-
-  claim facts_in(log, name).is_apart
-
-  if position < log.size - 1 { stays_apart(log[..log.size - 1], name, position) }
 }

@@ -1,0 +1,60 @@
+// The lemmas behind the rules in proved.stet.
+part of proved
+
+proof fn totals_add_up(jobs: Jobs) {
+  claim total_spent(jobs)
+    == total_owed(jobs, :insurer)
+      + total_owed(jobs, :rental)
+      + total_owed(jobs, :owner)
+      + total_carried(jobs)
+}
+
+proof fn an_open_job_has_a_question(jobs: Jobs, customer: Party, name: Text) {
+  require jobs.has(name)
+
+  claim if not is_covered(jobs, name)
+      and is_yet_to_answer(jobs[name], customer, customer)
+      and not is_hopeless(jobs, customer, name) {
+    any call: Call { is_question(jobs, customer, call) }
+  }
+
+  if not is_covered(jobs, name)
+      and is_yet_to_answer(jobs[name], customer, customer)
+      and jobs[name].gap() is some(gap) {
+    prove every party: Party {
+      if is_next(jobs[name], customer, party) and not is_hopeless(jobs, customer, name) {
+        is_question(jobs, customer, Call { party, about: :confirm(name) })
+          or is_question(jobs, customer, Call { party, about: :approve(name, gap) })
+      }
+    }
+  }
+}
+
+proof fn some_job_is_ready(jobs: Jobs, name: Text) {
+  require are_in_order(jobs) and is_permitted(jobs, name) and not is_finished(jobs, name)
+  decreases jobs.keys().count(other => depends_on(jobs, name, other))
+
+  claim any first, _ in jobs { is_ready(jobs, first) }
+
+  if jobs.keys().first_where(other => needs(jobs, name, other) and not is_finished(jobs, other))
+      is some(next) {
+    permission.direct_needs_are_dependencies(jobs, name)
+    permission.dependencies_are_transitive(jobs, name, next)
+
+    // There's no cycle, so each step leads to a job that depends on fewer others.
+    prove jobs.keys().count(other => depends_on(jobs, next, other))
+      < jobs.keys().count(other => depends_on(jobs, name, other))
+    some_job_is_ready(jobs, next)
+  }
+}
+
+proof fn stays_apart(log: [Entry], name: Text, position: Int) {
+  require log.get(position) is some(entry) and entry.event is :work(job, _) and job == name
+  require every later in position..log.size {
+    log[later].event != :reassembled(name) and log[later].event != :done(name)
+  }
+
+  claim facts_in(log, name).is_apart
+
+  if position < log.size - 1 { stays_apart(log[..log.size - 1], name, position) }
+}

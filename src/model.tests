@@ -7,7 +7,7 @@ import ./events { Entry, Event }
 import ./helpers { hour }
 import ./job { Gap }
 import ./money { Amount, Dollars, Hundredths, Tolerance }
-import ./repairs { RepairOrder }
+import ./repairs { RepairOrder, replay }
 import ./terms { Party, Terms }
 
 const names: List<Text> = ["a", "b", "c", "d"]
@@ -324,7 +324,7 @@ fn expect_same_storage(order: RepairOrder, model: Model) {
 fn compare_on_a_log(seed: u64, draw: fn(edit random.Rng, Party) -> Event) {
   var rng = random.new(seed)
   terms = draw_terms(edit rng)
-  var order = RepairOrder.new(terms), model = Model { terms }
+  var order = RepairOrder.new(terms), model = Model { terms }, log = List<Entry>()
   for _ in 0..80 {
     // A third of the entries have the same time as the one before.
     for _ in 0..rng.below(3) { model.pass_an_hour() }
@@ -337,6 +337,7 @@ fn compare_on_a_log(seed: u64, draw: fn(edit random.Rng, Party) -> Event) {
     if model.allows(event) {
       order.apply(Entry { at: hour(model.now), event })
       model.apply(event)
+      log.push(Entry { at: hour(model.now), event })
     } else {
       expect order.apply(Entry { at: hour(model.now), event }) fails _
     }
@@ -345,6 +346,7 @@ fn compare_on_a_log(seed: u64, draw: fn(edit random.Rng, Party) -> Event) {
   }
 
   expect_same_storage(order, model)
+  expect replay(terms, log) == order
 }
 
 test "the library agrees with a slow model" (seed: u64) { compare_on_a_log(seed, draw_event) }

@@ -13,7 +13,11 @@ pub type Storage { pub readonly grace: Grace, pub readonly periods: List<Period>
 
 pub fn Storage.new(grace: Grace) -> Storage { Storage { grace } }
 
-pub fn Storage.has_notice(self) -> Bool { @periods.last() is some(period) and period.until is none }
+pub fn Storage.has_notice(self) -> Bool {
+  claim result == any period in @periods { period.until is none }
+
+  @periods.last() is some(period) and period.until is none
+}
 
 pub spec fn Storage.was_told_at(self, at: Moment) -> Bool {
   any period in @periods { period.told_at == at }

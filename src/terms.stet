@@ -15,4 +15,8 @@ pub data Terms {
   grace: Grace = 0s,
 }
 
-pub fn Terms.tolerance(self, party: Party) -> Tolerance { @tolerances.get(party) else Tolerance {} }
+pub fn Terms.tolerance(self, party: Party) -> Tolerance {
+  claim if @tolerances.get(party) is some(given) { result == given } else { result.percent == 0 }
+
+  @tolerances.get(party) else Tolerance {}
+}

@@ -83,44 +83,62 @@ fn main() {
 
 ## What's proved
 These hold for every log that the library accepts, whether it's replayed whole or an entry at a time.
+src/proved.stet states the main ones from the log to the answer.
 
+**Bills**
 - On each job, nobody is billed more than the highest cap that they gave, plus the tolerance on it,
   plus what they accepted afterwards. This is exact to the cent, and a party's whole bill is within
   the sum of those limits.
 - Each new charge fits the party's latest cap and its tolerance. After a withdrawal, the party is
   charged nothing more on that job, unless it approves again or accepts a cost.
 - What a party owes never goes down, for a job or in all.
-- A cost is charged only if the job, and every unfinished job that it depends on, has approvals
-  whose caps and tolerances cover the rest of its estimate.
-- A job gets the go-ahead exactly when it's unfinished, the vehicle hasn't been collected, and it
-  and every unfinished job that it depends on, however indirectly, are approved for the rest of their
-  estimates. Tolerances count only once a job has been charged for. A stop gives a true reason.
-- The room that comes with a go-ahead is what's left of the caps and tolerances. The next cost is
-  billed up to that room, to the cent, and the garage carries the rest.
-- The estimates, dependencies, referrals, replies and finished jobs that these rules go by are the
-  log's.
 - Every cent that's logged for a job is billed to one party or carried by the garage. The three
   bills and what the garage carries add up to all the parts and work in the log.
 - A cost on a shared job uses every cap before any tolerance, and goes to the insurer, then the
   rental company, then the owner.
-- Storage starts only a full grace period after a `told` entry for the customer that was made while
-  the vehicle could leave. Such an entry always starts it, unless an earlier notice still stands.
-- Storage stops when the vehicle is collected, when work is logged, or when the way that the vehicle
-  can leave changes, and at no other time. No two periods overlap.
-- Until it's collected, the vehicle is held exactly when some job has the go-ahead.
-- The vehicle is never called drivable while a job that was logged as unsafe isn't done, or while
-  work that was logged hasn't been followed by `reassembled` or `done`.
+
+**Going ahead**
+- A job gets the go-ahead exactly when it's unfinished, the vehicle hasn't been collected, and it
+  and every unfinished job that it depends on, however indirectly, are funded. A job is funded if
+  an approval is in force, the rest of its estimate fits, and any overrun has room to go on.
+  Tolerances count once it has been charged for. A stop gives a true reason.
+- A cost is charged only on a job that has the go-ahead.
+- The room that comes with a go-ahead is what's left of the caps and tolerances. The next cost is
+  billed up to that room, to the cent, and the garage carries the rest.
+
+**Calls**
 - The calls to make are exactly those that NOTES.md gives. Only the customer is told to collect, and
   only when the vehicle can leave, no notice stands and no other call is left.
-- Nobody is asked for money unless they're the customer, have an approval on the job or are the party
-  that it was last referred to. The call to collect never comes while a job lacks money that the
-  customer hasn't answered about at its present price, unless it depends on one that's turned down.
-- An entry is refused only for a reason that NOTES.md lists, always is for those, and then changes
-  nothing.
+- Nobody is asked for money unless they're the customer, have an approval on the job or are the
+  party that it was last referred to.
+- The call to collect never comes while a job lacks money that the customer hasn't answered about at
+  its present price, unless it depends on one that's turned down.
+
+**Leaving and storage**
+- Until it's collected, the vehicle is held exactly when some job has the go-ahead.
+- It's never called drivable while a job that was logged as unsafe isn't done, or while work that
+  was logged hasn't been followed by `reassembled` or `done`.
+- Storage starts only a full grace period after a `told` entry for the customer that was made while
+  the vehicle could leave. Such an entry always counts, unless an earlier notice still stands.
+- Storage stops when the vehicle is collected, when work is logged, or when the way that the vehicle
+  can leave changes, and at no other time. No two periods overlap.
+
+**The log**
+- The caps, estimates, dependencies, marks, referrals, replies and finished jobs that these rules go
+  by are the log's.
+- `apply` refuses an entry exactly when NOTES.md says that it can't be true, and then changes nothing.
 
 ## What's only tested
-A slow model is compared with the library on random terms and logs. It checks which entries are
-refused, each job's status, how a cost is shared, each party's total, whom to call, when the vehicle
-can leave and when storage runs. Examples check reading the log, the report and the command. A
-script runs a million entries, and a chain of 2,000 jobs. That nothing overflows is checked at run
-time.
+The proofs start at the terms and entries, and stop at the library's answers. So reading the log's
+text, `--until`, the report and the exit codes are only tested, by examples and on damaged logs. A
+script runs a million entries, and a chain of 2,000 jobs.
+
+A slow model is compared with the library on random terms and logs, in which entries often have the
+same time. It checks the proved answers again, and also what has no proof: the order of the calls and
+that none is repeated, the count of missed calls, the total spent without authority, and that
+`replay` takes every log that `apply` does. Examples check the time and reason on each unauthorized
+cost, and which problem and position a refusal gives.
+
+## What's checked at run time
+The proofs are about calls that return. That nothing overflows, and that each job that's looked up
+exists, is checked as the program runs, and a failed check stops it.

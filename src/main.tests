@@ -176,6 +176,10 @@ test "a missing file or a wrong option exits with 2" with scenarios {
   })
 }
 
+test "a log whose lines end with a carriage return alone gives the same report" {
+  expect report_on(stranded.replace("\n", "\r"), none) == report_on(stranded, none)
+}
+
 test "a log that isn't UTF-8 is refused" {
   expect report_on(['\n', 0xff], none) fails BadLine { number: 2, message: "this isn't UTF-8 text" }
 }

@@ -1,3 +1,5 @@
+import random
+
 fn event_of(text: Str) -> Event { parse("2027-01-04 08:30 {text}").entries[0].event }
 
 fn complaint(text: Str) -> Text {
@@ -46,6 +48,25 @@ test "entries keep their times and lines, past a byte-order mark, comments and b
   book = parse("\u{feff}# A ute\r\n\r\n  1970-01-02\t01:30 collected\r\n")
   expect book.entries == [Entry { at: Moment.epoch() + 25h + 30m, event: :collected }]
   expect book.line_numbers == [3]
+}
+
+test "no line is lost, however the one before it ends" (seed: u64) {
+  // These are all of Unicode's line breaks.
+  breaks = ["\n", "\r\n", "\r", "\u{b}", "\u{c}", "\u{85}", "\u{2028}", "\u{2029}"]
+  remarks = ["", " ", " # a remark", " #"]
+  var rng = random.new(seed)
+  var text = "contact owner Zoë", entry_lines = List<Int>()
+  for number in 2..12 {
+    text += "{remarks[rng.below(remarks.size)]}{breaks[rng.below(breaks.size)]} "
+    if rng.below(3) == 0 { continue }
+    text += "2027-01-04 08:30 work tyre {number}"
+    entry_lines.push(number)
+  }
+
+  book = parse(text)
+  expect book.contacts.get(:owner) == "Zoë" and book.line_numbers == entry_lines
+  expect book.entries.map(entry => entry.event)
+    == entry_lines.map(number => event_of("work tyre {number}"))
 }
 
 test "any amount is read to the cent" (amount: Amount) {

@@ -32,6 +32,7 @@
 - Only a job that may go ahead holds the vehicle. One that's refused or unanswered doesn't, but the vehicle needs a tow if that job is unsafe, or has had work logged and hasn't been reassembled.
 - The call to collect is suggested once no other call is left. A notice counts whenever it's given to the customer while the vehicle can leave, and a reminder doesn't move it.
 - A notice lapses when work is logged, or when the way that the vehicle can leave changes. Storage up to then stays chargeable, and starting it again takes a new notice and a new grace period.
+- A line of the log ends at LF, CR LF, CR or any other of Unicode's line breaks.
 - Entries in the same minute count in the order that they're written. Times have no zone, so a grace period ignores daylight saving.
 - An entry that can't be true stops the replay: one that's out of order, an unknown or repeated job, a circular dependency, a cost or a change for a finished job, accepting more than is unbilled, or anything but a call after the vehicle is collected.
 - An amount, and the total spent on a vehicle, can be at most $1,000,000,000,000,000, so that sums fit in 64 bits.

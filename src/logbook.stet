@@ -19,7 +19,8 @@ type Mistake { message: Text }
 
 pub fn parse(bytes: [u8]) -> Logbook {
   var book = Logbook {}, settings_seen = Set<Text>(), number = 0
-  for raw_line in (bytes.strip_prefix("\u{feff}") else bytes).split('\n') {
+  text = with_line_feeds(bytes.strip_prefix("\u{feff}") else bytes)
+  for raw_line in text.split('\n') {
     number += 1
     line = raw_line.utf8() else fail BadLine { number, message: "this isn't UTF-8 text" }
     all_words = line.words().list()
@@ -46,6 +47,16 @@ pub fn parse(bytes: [u8]) -> Logbook {
   }
 
   book
+}
+
+// Every kind of line break has to count, or a comment or a contact would swallow the next entry.
+fn with_line_feeds(bytes: [u8]) -> List<u8> {
+  var text = bytes.replace("\r\n", "\n")
+  for line_break in ["\r", "\u{b}", "\u{c}", "\u{85}", "\u{2028}", "\u{2029}"] {
+    text = text.replace(line_break, "\n")
+  }
+
+  text
 }
 
 // Returns the name of the term that was set.

@@ -30,6 +30,17 @@ test "when the price rises, whoever is paying is asked first" {
     == [(:rental, :approve("radiator", :used_up))]
 }
 
+test "a referral comes before the customer, even one who has approved part of the job" {
+  order = after([
+    :estimate("radiator", 1000),
+    :approve(:owner, "radiator", 1000),
+    :revise("radiator", 1800),
+    :refer(:insurer, "radiator"),
+  ])
+
+  expect order.calls() == [Call { party: :insurer, about: :approve("radiator", :short(800)) }]
+}
+
 test "a party that said no is asked again if the job is referred to it again" {
   expect calls_after([:withdraw(:insurer, "radiator"), :refer(:insurer, "radiator")])
     == [(:insurer, :approve("radiator", :unapproved))]

@@ -109,6 +109,29 @@ pub proof fn no_stranger_is_asked_to_pay(terms: Terms, log: [Entry], call: Call,
   }
 }
 
+// The customer isn't asked for money that another party might still put up.
+pub proof fn the_customer_is_asked_last(
+  terms: Terms,
+  log: [Entry],
+  call: Call,
+  name: Text,
+  other: Party,
+) {
+  require call.party == terms.customer and call.about is :approve(job, _) and job == name
+  require other != terms.customer
+  require facts_in(log, name).referred_to == other or cap_in_force(log, other, name) is not none
+
+  claim if replay(terms, log) returns order and order.calls() returns calls and calls.has(call) {
+    last_said(log, other, name) == :answered(price_in(log, name))
+  }
+
+  if replay(terms, log) returns order {
+    prove if is_question(order.jobs, terms.customer, call) {
+      not is_yet_to_answer(order.jobs[name], terms.customer, other)
+    }
+  }
+}
+
 // The customer isn't sent away with a job unpaid for that they haven't answered about, unless it
 // depends on one that they've turned down.
 pub proof fn no_job_is_dropped_unasked(terms: Terms, log: [Entry], name: Text) {

@@ -21,16 +21,16 @@ pub spec fn is_yet_to_answer(job: Job, customer: Party, party: Party) -> Bool {
 }
 
 // Parties are asked from the lowest place to the highest.
-pub spec fn place_in_line(job: Job, party: Party) -> Int {
-  if job.approval(party).cap is not none { return Int(party) }
-  if job.referred_to == party { 3 } else { 4 }
+pub spec fn place_in_line(job: Job, customer: Party, party: Party) -> Int {
+  if party == customer { return 4 }
+  if job.approval(party).cap is not none { Int(party) } else { 3 }
 }
 
 pub spec fn is_next(job: Job, customer: Party, party: Party) -> Bool {
   opaque
   is_yet_to_answer(job, customer, party) and every other: Party {
     if is_yet_to_answer(job, customer, other) {
-      place_in_line(job, party) <= place_in_line(job, other)
+      place_in_line(job, customer, party) <= place_in_line(job, customer, other)
     }
   }
 }
@@ -64,13 +64,13 @@ pub spec fn is_question(jobs: Jobs, customer: Party, call: Call) -> Bool {
   }
 }
 
-// Who to ask next for the money that a job lacks: those who have approved part of it, then the
-// party that it was referred to, and then the customer. An answer stands while the price does.
+// Who to ask next for the money that a job lacks: others who have approved part of it, then the
+// party that it was referred to, and last the customer. An answer stands while the price does.
 fn next_to_ask(job: Job, customer: Party) -> Party? {
   claim every party: Party { (result == party) == is_next(job, customer, party) }
   claim (result is none) == every party: Party { not is_yet_to_answer(job, customer, party) }
 
-  approvers = Party.all.filter(party => job.approval(party).cap is not none)
+  approvers = Party.all.filter(party => party != customer and job.approval(party).cap is not none)
   candidates = approvers + [job.referred_to else customer, customer]
   candidates.first_where(party => not job.has_answered(party))
 }

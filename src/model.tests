@@ -75,6 +75,7 @@ fn ModelJob.hear_answer(edit self, party: Party) {
 fn ModelJob.still_to_ask(self) -> List<Party> {
   var queue = payers.filter(party => @caps.has(party))
   if @referred_to is some(party) { queue.push(party) }
+  queue.retain(party => party != @terms.customer)
   queue.push(@terms.customer)
   queue.filter(party => @unclear.has(party) or @answered_at.get(party) != max(@estimate, @spent))
 }

@@ -46,6 +46,31 @@ test "a party that said no is asked again if the job is referred to it again" {
     == [(:insurer, :approve("radiator", :unapproved))]
 }
 
+test "a customer who agreed to a share is asked again when another party pulls out" {
+  insured: List<Event> = [:approve(:insurer, "radiator", 800)]
+  excess: List<Event> = [:approve(:owner, "radiator", 200)]
+  expect calls_after(insured + excess + [:withdraw(:insurer, "radiator")])
+    == [(:owner, :approve("radiator", :short(800)))]
+  expect calls_after(excess + [:withdraw(:insurer, "radiator")])
+    == [(:owner, :approve("radiator", :short(800)))]
+  expect calls_after(insured + excess + [:approve(:insurer, "radiator", 700)])
+    == [(:owner, :approve("radiator", :short(100)))]
+}
+
+test "a customer who refused the whole job is asked again when another party will pay for part" {
+  refused: List<Event> = [:withdraw(:insurer, "radiator"), :withdraw(:owner, "radiator")]
+  expect calls_after(refused + [:approve(:insurer, "radiator", 950)])
+    == [(:owner, :approve("radiator", :short(50)))]
+}
+
+test "a customer who said no isn't asked again because another party says no too" {
+  expect calls_after([
+    :approve(:insurer, "radiator", 800),
+    :withdraw(:owner, "radiator"),
+    :withdraw(:insurer, "radiator"),
+  ]) == [(:owner, :collect)]
+}
+
 test "an unclear answer asks for a call back, and changes no approval" {
   unclear: List<Event> = [:unclear(:insurer, "radiator")]
   expect calls_after(unclear) == [(:insurer, :confirm("radiator"))]

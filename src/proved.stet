@@ -4,7 +4,7 @@ part proofs/proved
 
 import ./calls { Call, is_hopeless, is_next, is_question, is_yet_to_answer }
 import ./departure { is_ready }
-import ./events { Entry }
+import ./events { Entry, Event }
 import ./history {
   any_cost, cap_in_force, cost_incurred, facts_in, is_logged, last_said, most_agreed, price_in,
 }
@@ -147,6 +147,32 @@ pub proof fn no_job_is_dropped_unasked(terms: Terms, log: [Entry], name: Text) {
   if replay(terms, log) returns order and order.jobs.get(name) is some(job) {
     an_open_job_has_a_question(order.jobs, terms.customer, name)
   }
+}
+
+// Nor on an answer that they gave before another party's, at `position`. Only a no still stands
+// after another no.
+pub proof fn the_customer_has_the_last_word(terms: Terms, log: [Entry], name: Text, position: Int) {
+  require is_news_to(terms.customer, log, name, position)
+
+  claim if replay(terms, log) returns order
+      and order.calls() returns calls
+      and calls.has(Call { party: terms.customer, about: :collect })
+      and order.jobs.has(name) {
+    is_covered(order.jobs, name) or is_hopeless(order.jobs, terms.customer, name)
+  }
+
+  no_job_is_dropped_unasked(terms, log, name)
+}
+
+spec fn is_news_to(customer: Party, log: [Entry], name: Text, position: Int) -> Bool {
+  log.get(position) is some(entry)
+    and (any other: Party { is_answer(entry.event, other, name) })
+    and (entry.event is :approve(_, _, _) or cap_in_force(log, customer, name) is not none)
+    and every later in position..log.size { not is_answer(log[later].event, customer, name) }
+}
+
+spec fn is_answer(event: Event, party: Party, name: Text) -> Bool {
+  event is :approve(who, job, _) | :withdraw(who, job) and who == party and job == name
 }
 
 // So storage never runs while approved work is waiting, and a stopped job never strands the

@@ -14,7 +14,7 @@ spec fn Call.job(self) -> Text? {
   if @about is :confirm(job) | :approve(job, _) { job } else { none }
 }
 
-// The party might pay for the job, and hasn't said yes or no at its present price.
+// The party might pay for the job, and has no yes or no that stands at its present price.
 pub spec fn is_yet_to_answer(job: Job, customer: Party, party: Party) -> Bool {
   (job.approval(party).cap is not none or job.referred_to == party or party == customer)
     and job.reply(party) != :answered(max(job.estimate, job.spent))
@@ -65,7 +65,7 @@ pub spec fn is_question(jobs: Jobs, customer: Party, call: Call) -> Bool {
 }
 
 // Who to ask next for the money that a job lacks: others who have approved part of it, then the
-// party that it was referred to, and last the customer. An answer stands while the price does.
+// party that it was referred to, and last the customer.
 fn next_to_ask(job: Job, customer: Party) -> Party? {
   claim every party: Party { (result == party) == is_next(job, customer, party) }
   claim (result is none) == every party: Party { not is_yet_to_answer(job, customer, party) }

@@ -42,18 +42,37 @@ pub spec fn facts_after(event: Event, name: Str, before: Facts) -> Facts {
 // What a party last said about a job, and what the job was then expected to cost.
 pub spec type Said = nothing | unclear | answered(price: Int)
 
-pub spec fn last_said(log: [Entry], party: Party, name: Text) -> Said {
+pub spec fn last_said(terms: Terms, log: [Entry], party: Party, name: Text) -> Said {
   last = log.last() else return :nothing
   earlier = log[..log.size - 1]
-  said_after(last.event, party, name, price_in(earlier, name), last_said(earlier, party, name))
+  has_cap = cap_in_force(earlier, party, name) is not none
+  is_reopened = reopens(last.event, terms.customer, party, name, has_cap)
+  before = last_said(terms, earlier, party, name)
+  said_after(last.event, party, name, price_in(earlier, name), is_reopened, before)
 }
 
-pub spec fn said_after(event: Event, party: Party, name: Str, price: Int, before: Said) -> Said {
+// Whether an event puts a job to a party afresh, though its price is the same.
+pub spec fn reopens(event: Event, customer: Party, party: Party, name: Str, has_cap: Bool) -> Bool {
+  match event {
+    :refer(who, job) => job == name and who == party
+    :approve(who, job, _) => job == name and who != party and party == customer
+    :withdraw(who, job) => job == name and who != party and party == customer and has_cap
+    else => false
+  }
+}
+
+pub spec fn said_after(
+  event: Event,
+  party: Party,
+  name: Str,
+  price: Int,
+  is_reopened: Bool,
+  before: Said,
+) -> Said {
   match event {
     :approve(who, job, _) | :withdraw(who, job) if who == party and job == name => :answered(price)
     :unclear(who, job) if who == party and job == name => :unclear
-    :refer(who, job) if who == party and job == name and before is :answered(_) => :nothing
-    else => before
+    else => if is_reopened and before is :answered(_) { :nothing } else { before }
   }
 }
 

@@ -78,6 +78,11 @@ pub fn Job.finish(edit self) {
 // Puts the job to a party, even one that has answered before.
 pub fn Job.refer_to(edit self, party: Party) {
   @referred_to = party
+  @ask_again(party)
+}
+
+// Sets aside the party's last answer, but not its approval. A call back that's due stays due.
+pub fn Job.ask_again(edit self, party: Party) {
   if @reply(party) is :answered(_) { @replies[Int(party)] = :unasked }
 }
 

@@ -67,6 +67,10 @@ fn ModelJob.lack(self) -> Gap {
 }
 
 fn ModelJob.hear_answer(edit self, party: Party) {
+  if @caps.has(party) or @caps.has(@terms.customer) {
+    _ = @answered_at.swap_remove(@terms.customer)
+  }
+
   @answered_at[party] = max(@estimate, @spent)
   _ = @unclear.swap_remove(party)
 }

@@ -3,7 +3,8 @@ import ./approval { Approval }
 import ./departure { Departure }
 import ./events { Entry, Event }
 import ./history {
-  Facts, Said, amount_accepted, cap_after, cap_given, cost_incurred, facts_after, said_after,
+  Facts, Said, amount_accepted, cap_after, cap_given, cost_incurred, facts_after, reopens,
+  said_after,
 }
 import ./money { max_amount }
 import ./permission { Jobs, depends_on, is_finished, is_permitted, needs }
@@ -93,11 +94,13 @@ pub spec fn facts_follow(event: Event, before: Jobs, after: Jobs) -> Bool {
   }
 }
 
-pub spec fn replies_follow(event: Event, before: Jobs, after: Jobs) -> Bool {
+pub spec fn replies_follow(event: Event, before: Jobs, after: Jobs, terms: Terms) -> Bool {
   every party: Party, name: Text {
     price = max(facts_of(before, name).estimate else 0, spent_on(before, name))
+    has_cap = approval_in(before, terms, party, name).cap is not none
+    is_reopened = reopens(event, terms.customer, party, name, has_cap)
     said_in(after, party, name)
-      == said_after(event, party, name, price, said_in(before, party, name))
+      == said_after(event, party, name, price, is_reopened, said_in(before, party, name))
   }
 }
 

@@ -99,7 +99,7 @@ pub proof fn no_stranger_is_asked_to_pay(terms: Terms, log: [Entry], call: Call,
     (call.party == terms.customer
         or cap_in_force(log, call.party, name) is not none
         or facts_in(log, name).referred_to == call.party)
-      and last_said(log, call.party, name) != :answered(price_in(log, name))
+      and last_said(terms, log, call.party, name) != :answered(price_in(log, name))
   }
 
   if replay(terms, log) returns order {
@@ -122,7 +122,7 @@ pub proof fn the_customer_is_asked_last(
   require facts_in(log, name).referred_to == other or cap_in_force(log, other, name) is not none
 
   claim if replay(terms, log) returns order and order.calls() returns calls and calls.has(call) {
-    last_said(log, other, name) == :answered(price_in(log, name))
+    last_said(terms, log, other, name) == :answered(price_in(log, name))
   }
 
   if replay(terms, log) returns order {
@@ -140,7 +140,7 @@ pub proof fn no_job_is_dropped_unasked(terms: Terms, log: [Entry], name: Text) {
       and calls.has(Call { party: terms.customer, about: :collect })
       and order.jobs.has(name)
       and not is_covered(order.jobs, name) {
-    last_said(log, terms.customer, name) == :answered(price_in(log, name))
+    last_said(terms, log, terms.customer, name) == :answered(price_in(log, name))
       or is_hopeless(order.jobs, terms.customer, name)
   }
 
@@ -162,6 +162,7 @@ pub proof fn the_customer_has_the_last_word(terms: Terms, log: [Entry], name: Te
   }
 
   no_job_is_dropped_unasked(terms, log, name)
+  news_stays_unanswered(terms, log, name, position)
 }
 
 spec fn is_news_to(customer: Party, log: [Entry], name: Text, position: Int) -> Bool {

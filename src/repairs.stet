@@ -87,7 +87,7 @@ pub fn replay(terms: Terms, log: [Entry]) -> RepairOrder {
 
   claim if succeeds {
     every party: Party, name: Text {
-      said_in(result.jobs, party, name) == last_said(log, party, name)
+      said_in(result.jobs, party, name) == last_said(terms, log, party, name)
     }
   }
 
@@ -123,6 +123,10 @@ pub fn replay(terms: Terms, log: [Entry]) -> RepairOrder {
 
     invariant every name: Text {
       spent_on(order.jobs, name) == log[..position].sum(done => cost_incurred(done.event, name))
+    }
+
+    invariant every party: Party, name: Text {
+      said_in(order.jobs, party, name) == last_said(terms, log[..position], party, name)
     }
 
     invariant order.storage_fits(log[..position])
@@ -180,7 +184,10 @@ pub fn RepairOrder.apply(edit self, entry: Entry) {
 
   claim every party: Party { total_owed(@jobs, party) >= total_owed(old @jobs, party) }
   claim if succeeds { promises.facts_follow(entry.event, old @jobs, @jobs) }
-  claim if succeeds { promises.replies_follow(entry.event, old @jobs, @jobs) }
+  claim if succeeds {
+    promises.replies_follow(entry.event, old @jobs, @jobs, @terms)
+  }
+
   claim if succeeds { promises.dependencies_follow(entry.event, old @jobs, @jobs) }
 
   claim every period in @storage.periods {
@@ -234,7 +241,7 @@ fn RepairOrder.record(edit self, entry: Entry) {
   claim every party: Party { total_owed(@jobs, party) >= total_owed(old @jobs, party) }
   claim @spent.units == old @spent.units + any_cost(entry.event)
   claim promises.facts_follow(entry.event, old @jobs, @jobs)
-  claim promises.replies_follow(entry.event, old @jobs, @jobs)
+  claim promises.replies_follow(entry.event, old @jobs, @jobs, @terms)
   claim promises.dependencies_follow(entry.event, old @jobs, @jobs)
 
   claim @collected_at == if entry.event is :collected { entry.at } else { old @collected_at }
@@ -254,8 +261,8 @@ fn RepairOrder.record(edit self, entry: Entry) {
     :refer(party, name) => @jobs[name].refer_to(party)
     :missed(party) => @missed[Int(party)] += 1
     :unclear(party, name) => @jobs[name].note_unclear(party)
-    :approve(party, name, cap) => @jobs[name].approve(party, cap)
-    :withdraw(party, name) => @jobs[name].withdraw(party)
+    :approve(party, name, cap) => @approve(party, name, cap)
+    :withdraw(party, name) => @withdraw(party, name)
     :accept(party, name, amount) => @jobs[name].accept(party, amount)
     :parts(name, cost) => @spend(entry.at, name, cost)
     :work(name, cost) => {
@@ -312,6 +319,20 @@ fn RepairOrder.check_known(self, name: Str) {
 fn RepairOrder.check_unfinished(self, name: Str) {
   @check_known(name)
   if @jobs[name].is_done { fail Problem.already_done(name) }
+}
+
+// What another party will pay decides what's left to the customer, so that's a new question.
+fn RepairOrder.approve(edit self, party: Party, name: Str, cap: Amount) {
+  edit job = @jobs[name]
+  job.approve(party, cap)
+  if party != @terms.customer { job.ask_again(@terms.customer) }
+}
+
+// A customer who agreed to a share may take on more. One who said no has no reason to reconsider.
+fn RepairOrder.withdraw(edit self, party: Party, name: Str) {
+  edit job = @jobs[name]
+  job.withdraw(party)
+  if job.approval(@terms.customer).cap is not none { job.ask_again(@terms.customer) }
 }
 
 // Who pays for a cost is settled when it's incurred, so no later withdrawal can move it.

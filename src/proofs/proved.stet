@@ -30,6 +30,16 @@ proof fn an_open_job_has_a_question(jobs: Jobs, customer: Party, name: Text) {
   }
 }
 
+proof fn news_stays_unanswered(terms: Terms, log: [Entry], name: Text, position: Int) {
+  require is_news_to(terms.customer, log, name, position)
+
+  claim last_said(terms, log, terms.customer, name) is not :answered(_)
+
+  if position < log.size - 1 {
+    news_stays_unanswered(terms, log[..log.size - 1], name, position)
+  }
+}
+
 proof fn some_job_is_ready(jobs: Jobs, name: Text) {
   require are_in_order(jobs) and is_permitted(jobs, name) and not is_finished(jobs, name)
   decreases jobs.keys().count(other => depends_on(jobs, name, other))

@@ -62,6 +62,19 @@ test "each kind of call is worded" {
   ]
 }
 
+test "a call gives the cap to ask for if the party's cap is below what it has been billed" {
+  order = after([
+    :estimate("tyre", 1000),
+    :approve(:owner, "tyre", 1000),
+    :parts("tyre", 600),
+    :approve(:owner, "tyre", 500),
+    :revise("tyre", 900),
+  ])
+
+  expect call_lines(order, Map())
+    == ["owner", "  ask for $300.00 more on tyre, for a cap of $900.00 in all"]
+}
+
 test "a vehicle that's held isn't said to be free to go" {
   expect departure_line(after([:estimate("tyre", 200), :approve(:owner, "tyre", 200)]))
     == "can't leave until the approved work is done or withdrawn"

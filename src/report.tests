@@ -1,5 +1,7 @@
+import random
 import ./events { Entry, Event }
 import ./helpers { after, hour }
+import ./money { Amount }
 import ./repairs { replay }
 import ./terms { Terms }
 
@@ -73,6 +75,38 @@ test "a call gives the cap to ask for if the party's cap is below what it has be
 
   expect call_lines(order, Map())
     == ["owner", "  ask for $300.00 more on tyre, for a cap of $900.00 in all"]
+}
+
+// The cap that a mechanic would log after a yes to a call for more money.
+fn cap_agreed(call: Str, cap_before: Amount) -> Amount {
+  figures =
+    call.words().filter_map(word => Dollars.read((try word.strip_prefix("$")).replace(",", "")))
+  if figures is [_, total] { total } else { cap_before + figures[0] }
+}
+
+test "a yes to what a call asks for lets the job go ahead" (seed: u64) {
+  var rng = random.new(seed)
+  var order = after([:estimate("tyre", 1000)])
+  for _ in 0..40 {
+    party = Party.all[rng.below(Party.all.size)]
+    amount: Amount = Dollars.units(rng.below(100_000))
+    events: List<Event> = [
+      :approve(party, "tyre", amount),
+      :withdraw(party, "tyre"),
+      :refer(party, "tyre"),
+      :parts("tyre", amount),
+      :revise("tyre", order.spent + amount),
+    ]
+
+    order.apply(Entry { at: hour(1), event: events[rng.below(events.size)] })
+    if order.calls() is [call] and call.about is :approve(_, :short(_)) {
+      cap_before = order.jobs["tyre"].approval(call.party).cap else 0
+      cap = cap_agreed(call_lines(order, Map())[1], cap_before)
+      var answered = copy order
+      answered.apply(Entry { at: hour(1), event: :approve(call.party, "tyre", cap) })
+      expect answered.status("tyre") is some(:go_ahead(_, _))
+    }
+  }
 }
 
 test "a vehicle that's held isn't said to be free to go" {

@@ -30,6 +30,7 @@
 - No call is suggested about a finished job, or once the vehicle is collected.
 - For a job that lacks money, the calls go to those who have approved part of it, then to the party that it was last referred to. The customer is always asked last, even one who has approved part.
 - Nobody is asked about the price that they last answered about, unless the job is referred to them again. But the customer has the last word: if another party answers after them and the job still lacks money, they're asked again. Only their no stands after another no.
+- A call for more money also gives the total cap to ask for, if adding the shortfall to the party's cap wouldn't cover what it was charged before it lowered or withdrew that cap.
 - Nobody is asked for money on a job that depends on one that everyone has turned down, with no answer left unclear.
 - Only a job that may go ahead holds the vehicle. One that's refused or unanswered doesn't, but the vehicle needs a tow if that job is unsafe, or has had work logged and hasn't been reassembled.
 - The call to collect is suggested once no other call is left. A notice counts whenever it's given to the customer while the vehicle can leave, and a reminder doesn't move it.

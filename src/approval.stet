@@ -51,6 +51,15 @@ pub fn Approval.room(self, reach: Reach) -> Dollars {
   max(limit - @charged, 0)
 }
 
+// A cap that gives at least `more` extra room. One that was lowered or withdrawn first has to cover
+// what was charged before.
+pub fn Approval.cap_for(self, more: Amount) -> Dollars {
+  claim @tolerance.permits(result.units, @charged.units + @room(:tolerance).units + more.units)
+  claim result >= (@cap else 0) + more
+
+  if @cap is some(cap) and @charged <= @tolerance.limit(cap) { cap + more } else { @charged + more }
+}
+
 pub spec fn Approval.has_room_for(self, cents: Int, reach: Reach) -> Bool {
   cap = @cap else return false
   match reach {

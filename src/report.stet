@@ -2,7 +2,7 @@
 import printf
 import time
 import ./approval { Approval }
-import ./calls { Topic }
+import ./calls { Call }
 import ./money { Dollars }
 import ./permission { Hold }
 import ./repairs { RepairOrder, Status }
@@ -62,7 +62,7 @@ fn call_lines(order: RepairOrder, contacts: Map<Party, Text>) -> List<Text> {
   calls = order.calls()
   var lines = List<Text>()
   for party in Party.all {
-    topics = calls.filter(call => call.party == party).map(call => "  {describe_topic(call.about)}")
+    topics = calls.filter(call => call.party == party).map(call => "  {describe_call(order, call)}")
     if topics.is_empty() { continue }
 
     var heading = "{party.name}"
@@ -78,11 +78,17 @@ fn call_lines(order: RepairOrder, contacts: Map<Party, Text>) -> List<Text> {
   lines
 }
 
-fn describe_topic(topic: Topic) -> Text {
-  match topic {
+fn describe_call(order: RepairOrder, call: Call) -> Text {
+  match call.about {
     :confirm(job) => "confirm their answer on {job}, which wasn't clear"
     :approve(job, :unapproved) => "ask them to approve {job}"
-    :approve(job, :short(amount)) => "ask for {dollars(amount)} more on {job}"
+    :approve(job, :short(amount)) => {
+      request = "ask for {dollars(amount)} more on {job}"
+      approval = order.jobs[job].approval(call.party)
+      cap = approval.cap_for(amount)
+      if cap == (approval.cap else 0) + amount { return request }
+      "{request}, for a cap of {dollars(cap)} in all"
+    }
     :approve(job, :used_up) => "ask for more on {job}, which has overrun"
     :collect => "tell them to collect the vehicle"
   }

@@ -3,10 +3,15 @@
 ## Open questions about the spec
 - **Is storage part of the bill?** The spec asks when storage charges may begin, and also that nobody is billed beyond what they approved. So the program gives the periods that may be charged, and puts no storage fee on anyone's bill.
 - **Who is "the customer"?** The owner, unless the terms name the insurer or the rental company.
-- **Does a later approval pay for work that was done without one?** No. The garage carries that cost, unless a party accepts it in so many words.
-- **Can one party's withdrawal stop work that another is paying for?** No. It ends that party's approval alone, and the job goes on if the other approvals cover the rest of it.
+- **Does a later approval pay for work that was done without one?** No. The garage carries that cost, unless a party accepts it in so many words. What it accepts is on top of its cap, so one that accepts a $150 overrun and also raises its cap by $150 can be billed for both.
+- **Can one party's withdrawal stop work that another is paying for?** No. It ends that party's approval alone, and the job goes on if the other approvals cover the rest of it. So an owner's no doesn't free the vehicle from a job that the insurer is paying for.
 - **Can one cap cover several jobs?** No. A cap, and the tolerance on it, belong to one party and one job.
 - **Is a party asked again when a price comes back?** Yes, if it has answered about another price in between. Only its latest answer stands, since it may have lowered its cap for the cheaper job.
+- **Can storage start while a party has yet to answer?** Yes, if the customer is told to collect, though that call isn't suggested. The alternative is that such a notice wouldn't count.
+- **Can a job be referred to two parties at once?** No. A second referral replaces the first, even if that party hasn't answered.
+- **Is `1.200` an amount?** Yes, $1.20, since nothing has to be rounded. It could be refused as a likely slip for 1,200.
+- **Can a contact have a word that begins with `#`?** No. That starts a comment there too, so `claim #88213` shows as `claim`.
+- **Do other projects need the library?** It's taken that they don't. Programs in src/ can import it, but it isn't laid out as a package that `stet add` takes.
 - **Does an unpaid bill hold the vehicle?** No. The spec's log has no payments, so what a party owes is its whole bill.
 
 ## Rules that must always hold
@@ -37,5 +42,5 @@
 - A notice lapses when work is logged, or when the way that the vehicle can leave changes. Storage up to then stays chargeable, and starting it again takes a new notice and a new grace period.
 - A line of the log ends at LF, CR LF, CR or any other of Unicode's line breaks.
 - Entries in the same minute count in the order that they're written. Times have no zone, so a grace period ignores daylight saving.
-- An entry that can't be true stops the replay: one that's out of order, an unknown or repeated job, a circular dependency, a cost or a change for a finished job, accepting more than is unbilled, or anything but a call after the vehicle is collected.
+- An entry that can't be true stops the replay: one that's out of order, an unknown or repeated job, a circular dependency, a cost or a change for a finished job (calls and referrals are still taken), accepting more than is unbilled, or anything but a call after the vehicle is collected.
 - An amount, and the total spent on a vehicle, can be at most $1,000,000,000,000,000, so that sums fit in 64 bits.

@@ -110,9 +110,10 @@ src/proved.stet states the main ones from the log to the answer.
 - The calls to make are exactly those that NOTES.md gives. Only the customer is told to collect, and
   only when the vehicle can leave, no notice stands and no other call is left.
 - Nobody is asked for money unless they're the customer, have an approval on the job or are the
-  party that it was last referred to.
-- The call to collect never comes while a job lacks money that the customer hasn't answered about at
-  its present price, unless it depends on one that's turned down.
+  party that it was last referred to. The customer is asked only once those others have answered.
+- The call to collect never comes while a job lacks money, unless the customer has had the last word
+  on it or it depends on one that's turned down. The last word is an answer at the job's present
+  price, after every other party's answer, though a no still stands after another no.
 
 **Leaving and storage**
 - Until it's collected, the vehicle is held exactly when some job has the go-ahead.
@@ -130,8 +131,9 @@ src/proved.stet states the main ones from the log to the answer.
 
 ## What's only tested
 The proofs start at the terms and entries, and stop at the library's answers. So reading the log's
-text, `--until`, the report and the exit codes are only tested, by examples and on damaged logs. A
-script runs a million entries, and a chain of 2,000 jobs.
+text, `--until`, the report and the exit codes are only tested, by examples and on damaged logs.
+Random logs check that no line is lost at any kind of line break, and that a yes to the amount in a
+call funds the job. A script runs a million entries, and a chain of 2,000 jobs.
 
 A slow model is compared with the library on random terms and logs, in which entries often have the
 same time. It checks the proved answers again, and also what has no proof: the order of the calls and

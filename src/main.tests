@@ -143,6 +143,52 @@ test "a mistake in the log gives its line, and no report" with scenarios {
   })
 }
 
+// The report on these terms and events, all of which are logged in one minute.
+fn report_after(events: List<Text>, terms: Str = "") -> Text {
+  report_on("{terms}\n" + events.map(event => "2027-01-04 08:00 {event}\n").join(""), none)
+}
+
+// The lines under one of a report's headings, without their indents.
+fn section_of(report: Str, title: Str) -> List<Text> {
+  (_, rest) = report.cut_text("\n{title}\n")
+  (body, _) = (rest else "").cut_text("\n\n")
+  body.lines().map(line => "{line.trim()}")
+}
+
+test "an overrun that's accepted, and added to the cap too, is billed once" {
+  overrun: List<Text> = ["estimate a 1000", "approve owner a 1000", "work a 1250"]
+  answers: List<Text> = ["accept owner a 150", "approve owner a 1250"]
+  events = overrun + each(answers, answers.reversed())
+  expect section_of(report_after(events, "tolerance owner 10%"), "Jobs")
+    == ["a ($1,250.00 spent of $1,000.00): GO AHEAD for up to $125.00 more"]
+  expect section_of(report_after(events + ["work a 400"], "tolerance owner 10%"), "Bills") == [
+    "insurer owes $0.00",
+    "rental owes $0.00",
+    "owner owes $1,375.00",
+    "a: $1,375.00 (cap $1,250.00, $1,375.00 with tolerance, $150.00 accepted afterwards)",
+    "the garage carries $275.00",
+  ]
+}
+
+test "accepting a cost can leave a job short, and then the party is asked again" {
+  events: List<Text> = [
+    "estimate a 1000",
+    "approve owner a 1000",
+    "work a 1200",
+    "revise a 1500",
+    "approve owner a 1300",
+  ]
+
+  expect section_of(report_after(events), "Jobs")
+    == ["a ($1,200.00 spent of $1,500.00): GO AHEAD for up to $300.00 more"]
+
+  report = report_after(events + ["accept owner a 200"])
+  expect section_of(report, "Bills").has("owner owes $1,200.00")
+  expect section_of(report, "Jobs")
+    == ["a ($1,200.00 spent of $1,500.00): STOP, approvals are $200.00 short"]
+  expect section_of(report, "Calls to make") == ["owner", "ask for $200.00 more on a"]
+}
+
 // Why the last of these events is refused, when the hub depends on the tyre.
 fn refusal(events: List<Text>) -> Text {
   lines = ["estimate tyre 200", "estimate hub 90", "depends hub on tyre"] + events

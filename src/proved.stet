@@ -6,7 +6,8 @@ import ./calls { Call, is_hopeless, is_next, is_question, is_yet_to_answer }
 import ./departure { is_ready }
 import ./events { Entry, Event }
 import ./history {
-  any_cost, cap_in_force, cost_incurred, facts_in, is_logged, last_said, most_agreed, price_in,
+  amount_accepted, any_cost, cap_in_force, cost_incurred, facts_in, is_logged, last_said,
+  most_agreed, price_in,
 }
 import ./money { max_amount }
 import ./permission {
@@ -29,6 +30,30 @@ pub proof fn no_bill_is_above_what_was_agreed(terms: Terms, log: [Entry], party:
         <= most_agreed(terms, log, party, name)
     }
   }
+}
+
+// Unless a party accepts a cost, its bill for a job changes only within its latest cap and the
+// tolerance on it. That's the whole bill, with all that it has accepted before.
+pub fn no_charge_takes_a_bill_past_the_cap(
+  terms: Terms,
+  log: [Entry],
+  entry: Entry,
+  party: Party,
+  name: Text,
+) -> ProofOnly<Bool> {
+  proved require amount_accepted(entry.event, party, name) == 0
+
+  claim result
+
+  var order = replay(terms, log) catch _ { return proof_only(true) }
+  spec was = approval_in(order.jobs, terms, party, name).owed()
+  order.apply(entry) catch _ { return proof_only(true) }
+  spec bill = approval_in(order.jobs, terms, party, name).owed()
+  proof_only(
+    bill == was
+      or (cap_in_force(log, party, name) is some(cap)
+        and terms.tolerance(party).permits(cap, bill.units))
+  )
 }
 
 pub proof fn the_bills_add_up_to_what_was_spent(terms: Terms, log: [Entry]) {

@@ -59,7 +59,9 @@ pub fn replay(terms: Terms, log: [Entry]) -> RepairOrder {
 
   claim if succeeds {
     every party: Party, name: Text {
-      cap_of(approval_in(result.jobs, terms, party, name)) == cap_in_force(log, party, name)
+      approval = approval_in(result.jobs, terms, party, name)
+      cap_of(approval) == cap_in_force(log, party, name)
+        and approval.tolerance == terms.tolerance(party)
     }
   }
 

@@ -3,7 +3,7 @@
 ## Open questions about the spec
 - **Is storage part of the bill?** The spec asks when storage charges may begin, and also that nobody is billed beyond what they approved. So the program gives the periods that may be charged, and puts no storage fee on anyone's bill.
 - **Who is "the customer"?** The owner, unless the terms name the insurer or the rental company.
-- **Does a later approval pay for work that was done without one?** No. The garage carries that cost, unless a party accepts it in so many words. What it accepts is on top of its cap, so one that accepts a $150 overrun and also raises its cap by $150 can be billed for both.
+- **Does a later approval pay for work that was done without one?** No. The garage carries that cost, unless a party accepts it in so many words.
 - **Can one party's withdrawal stop work that another is paying for?** No. It ends that party's approval alone, and the job goes on if the other approvals cover the rest of it. So an owner's no doesn't free the vehicle from a job that the insurer is paying for.
 - **Can one cap cover several jobs?** No. A cap, and the tolerance on it, belong to one party and one job.
 - **Is a party asked again when a price comes back?** Yes, if it has answered about another price in between. Only its latest answer stands, since it may have lowered its cap for the cheaper job.
@@ -22,11 +22,13 @@
 5. Every cent spent is billed to one party or carried by the garage. None is lost or billed twice.
 6. Storage charges never start before the customer has been told to collect the vehicle.
 7. Nobody is told that the vehicle can be driven away while it's unsafe or in pieces.
+8. No new charge takes my bill for a job, counting what I've accepted, past my latest cap and its tolerance.
 
 ## Other rules
 - A tolerance is at most 100%, and is rounded down to the cent.
+- What a party has accepted on a job, before or after approving, uses up its cap and tolerance as a charge does. An `accept` is taken whatever the cap, and isn't a charge.
 - A job can start only if the caps alone cover what's left of its estimate. Once anything has been charged for it, the tolerances count too.
-- A job stops when what's left of its estimate no longer fits, or when it has overrun its estimate and nobody may be billed any more. While it's stopped, the garage carries all that's spent on it, even what would fit a cap.
+- A job stops when what's left of its estimate no longer fits, or when it has overrun its estimate and nobody may be billed any more. That's reported as "caps and tolerances are used up", even where the tolerances don't count yet. While it's stopped, the garage carries all that's spent on it, even what would fit a cap.
 - A cost that runs past the limit is billed up to the limit, and the garage carries the rest.
 - Where several parties approve one job, the insurer pays first, then the rental company, then the owner. Every cap is used before any tolerance. A cost isn't moved to a party that approves later.
 - Parts are payable from when they're ordered. There are no returns or credits.
@@ -34,8 +36,8 @@
 - An unclear call gives no approval and ends none. It asks for a call back, and while the party that's next to be asked is unclear, nobody is asked in its place.
 - No call is suggested about a finished job, or once the vehicle is collected.
 - For a job that lacks money, the calls go to those who have approved part of it, then to the party that it was last referred to. The customer is always asked last, even one who has approved part.
-- Nobody is asked about the price that they last answered about, unless the job is referred to them again. But the customer has the last word: if another party answers after them and the job still lacks money, they're asked again. Only their no stands after another no.
-- A call for more money also gives the total cap to ask for, if adding the shortfall to the party's cap wouldn't cover what it was charged before it lowered or withdrew that cap.
+- Nobody is asked about the price that they last answered about, unless the job is referred to them again, or they accept a cost on it while their approval is in force. But the customer has the last word: if another party answers after them and the job still lacks money, they're asked again. Only their no stands after another no.
+- A call for more money also gives the total cap to ask for, if adding the shortfall to the party's cap wouldn't cover what it already owes.
 - Nobody is asked for money on a job that depends on one that everyone has turned down, with no answer left unclear.
 - Only a job that may go ahead holds the vehicle. One that's refused or unanswered doesn't, but the vehicle needs a tow if that job is unsafe, or has had work logged and hasn't been reassembled.
 - The call to collect is suggested once no other call is left. A notice counts whenever it's given to the customer while the vehicle can leave, and a reminder doesn't move it.

@@ -53,7 +53,7 @@ time. NOTES.md has the finer rules.
 | `approve PARTY JOB AMOUNT` | The party's total cap for the job. It replaces any earlier one. |
 | `decline PARTY JOB`, `withdraw PARTY JOB` | The party says no. Either ends any approval that it gave. |
 | `parts JOB AMOUNT`, `work JOB AMOUNT` | Parts were ordered, or work was done, at this price. |
-| `accept PARTY JOB AMOUNT` | The party will pay this much of what was spent without authority, on top of any cap. |
+| `accept PARTY JOB AMOUNT` | The party will pay this much of what was spent without authority. It counts towards any cap. |
 | `reassembled JOB` | The vehicle is back together, though the job isn't done. |
 | `done JOB` | The job is finished. |
 | `told PARTY` | The party was reached, and told to collect the vehicle. |
@@ -89,8 +89,9 @@ src/proved.stet states the main ones from the log to the answer.
 - On each job, nobody is billed more than the highest cap that they gave, plus the tolerance on it,
   plus what they accepted afterwards. This is exact to the cent, and a party's whole bill is within
   the sum of those limits.
-- Each new charge fits the party's latest cap and its tolerance. After a withdrawal, the party is
-  charged nothing more on that job, unless it approves again or accepts a cost.
+- No new charge takes a party's bill for a job, counting what it has accepted, past its latest cap
+  and the tolerance on that. After a withdrawal, the party is billed nothing more on that job, unless
+  it approves again or accepts a cost.
 - What a party owes never goes down, for a job or in all.
 - Every cent that's logged for a job is billed to one party or carried by the garage. The three
   bills and what the garage carries add up to all the parts and work in the log.

@@ -11,7 +11,8 @@ pub type Approval {
   // A cap that was lowered or withdrawn still accounts for the costs that were charged under it.
   pub readonly highest_cap: Amount = 0,
   pub readonly charged: Amount = 0,
-  // Unauthorized costs that the party agreed to afterwards. They're outside the cap.
+  // Unauthorized costs that the party agreed to afterwards. They use up the cap as charges do, but
+  // may also go past it.
   pub readonly accepted: Amount = 0,
 }
   claim @tolerance.permits(@highest_cap.units, @charged.units)
@@ -48,28 +49,29 @@ pub fn Approval.room(self, reach: Reach) -> Dollars {
     :tolerance => @tolerance.limit(cap)
   }
 
-  max(limit - @charged, 0)
+  max(limit - @owed(), 0)
 }
 
 // A cap that gives at least `more` extra room. One that was lowered or withdrawn first has to cover
-// what was charged before.
+// what's owed already.
 pub fn Approval.cap_for(self, more: Amount) -> Dollars {
-  claim @tolerance.permits(result.units, @charged.units + @room(:tolerance).units + more.units)
+  claim @tolerance.permits(result.units, @owed().units + @room(:tolerance).units + more.units)
   claim result >= (@cap else 0) + more
 
-  if @cap is some(cap) and @charged <= @tolerance.limit(cap) { cap + more } else { @charged + more }
+  if @cap is some(cap) and @owed() <= @tolerance.limit(cap) { cap + more } else { @owed() + more }
 }
 
 pub spec fn Approval.has_room_for(self, cents: Int, reach: Reach) -> Bool {
   cap = @cap else return false
+  bill = @charged.units + @accepted.units + cents
   match reach {
-    :cap => @charged.units + cents <= cap.units
-    :tolerance => @tolerance.permits(cap.units, @charged.units + cents)
+    :cap => bill <= cap.units
+    :tolerance => @tolerance.permits(cap.units, bill)
   }
 }
 
-// All that differs from `was` is a higher charge, which is within the cap in force and its
-// tolerance.
+// All that differs from `was` is a higher charge, which leaves the bill within the cap in force and
+// its tolerance.
 pub spec fn Approval.is_charged_since(self, was: Approval) -> Bool {
   @tolerance == was.tolerance
     and @cap == was.cap
@@ -77,7 +79,7 @@ pub spec fn Approval.is_charged_since(self, was: Approval) -> Bool {
     and @accepted == was.accepted
     and @charged > was.charged
     and @cap is some(cap)
-    and @tolerance.permits(cap.units, @charged.units)
+    and @tolerance.permits(cap.units, @charged.units + @accepted.units)
 }
 
 // Charges as much of the cost as there's room for, and returns the rest.

@@ -71,6 +71,17 @@ test "a customer who said no isn't asked again because another party says no too
   ]) == [(:owner, :collect)]
 }
 
+test "accepting a cost sets aside an approval's answer, but not a no or a call back" {
+  spent: List<Event> = [:parts("radiator", 300)]
+  accepted: List<Event> = [:accept(:insurer, "radiator", 300)]
+  approved: List<Event> = [:approve(:insurer, "radiator", 700)]
+  expect calls_after(spent + approved + accepted) == [(:insurer, :approve("radiator", :short(300)))]
+  expect calls_after(spent + [:withdraw(:insurer, "radiator")] + accepted)
+    == [(:owner, :approve("radiator", :unapproved))]
+  expect calls_after(spent + approved + [:unclear(:insurer, "radiator")] + accepted)
+    == [(:insurer, :confirm("radiator"))]
+}
+
 test "an unclear answer asks for a call back, and changes no approval" {
   unclear: List<Event> = [:unclear(:insurer, "radiator")]
   expect calls_after(unclear) == [(:insurer, :confirm("radiator"))]

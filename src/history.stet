@@ -55,6 +55,7 @@ pub spec fn last_said(terms: Terms, log: [Entry], party: Party, name: Text) -> S
 pub spec fn reopens(event: Event, customer: Party, party: Party, name: Str, has_cap: Bool) -> Bool {
   match event {
     :refer(who, job) => job == name and who == party
+    :accept(who, job, _) => job == name and who == party and has_cap
     :approve(who, job, _) => job == name and who != party and party == customer
     :withdraw(who, job) => job == name and who != party and party == customer and has_cap
     else => false

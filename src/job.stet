@@ -133,7 +133,7 @@ pub fn Job.gap(self) -> Gap? {
     0 < amount.units == @estimate.units - @spent.units - @funds()
   }
 
-  claim if result is some(:used_up) { @spent > @estimate and @room(:tolerance) == 0 }
+  claim if result is some(:used_up) { @spent > @estimate and @funds() == 0 }
 
   if @approvals.all(approval => approval.cap is none) { return :unapproved }
 
@@ -161,7 +161,7 @@ pub fn Job.bill(edit self, cost: Amount) -> Amount {
   // Nobody's tolerance is touched while a cap has room, and nobody pays out of turn.
   claim every party: Party, other: Party {
     if @approval(party).charged > (old self).approval(party).charged {
-      is_past_cap = @approval(party).cap is some(cap) and @approval(party).charged > cap
+      is_past_cap = @approval(party).cap is some(cap) and @owed_by(party) > cap
       (if is_past_cap or Int(other) < Int(party) { @approval(other).room(:cap) == 0 })
         and (if is_past_cap and Int(other) < Int(party) { @approval(other).room(:tolerance) == 0 })
     }
@@ -189,9 +189,11 @@ pub fn Job.carry(edit self, cost: Amount) {
 }
 
 // Moves a cost that the garage was carrying to the bill of a party that has agreed to pay it.
+// That leaves less of its cap for the rest of the job, which makes its approval a new question.
 pub fn Job.accept(edit self, party: Party, amount: Amount) {
   require amount <= @unbilled
 
   @approvals[Int(party)].accept(amount)
   @unbilled -= amount
+  if @approval(party).cap is not none { @ask_again(party) }
 }

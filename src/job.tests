@@ -71,3 +71,29 @@ test "a later approval doesn't pay for a cost that the garage carried" {
   expect job.bill(750) == 0
   expect job.owed_by(:owner) == 750 and job.unbilled == 250
 }
+
+test "an accepted cost uses up the cap, but doesn't make the tolerance count" {
+  var job = job_of(1000)
+  job.carry(200)
+  job.accept(:owner, 200)
+  job.approve(:owner, 950)
+  expect job.gap() == :short(50)
+}
+
+test "an overrun whose cap has all gone on accepted costs doesn't start on the tolerance" {
+  var job = job_of(100)
+  job.carry(200)
+  job.accept(:owner, 200)
+  job.approve(:owner, 200)
+  expect job.gap() == :used_up
+  job.approve(:owner, 200.01)
+  expect job.gap() is none
+}
+
+test "a cost can be accepted past the cap and its tolerance" {
+  var job = job_of(100)
+  job.approve(:owner, 100)
+  expect job.bill(500) == 390
+  job.accept(:owner, 390)
+  expect job.owed_by(:owner) == 500 and job.room(:tolerance) == 0
+}

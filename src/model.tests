@@ -49,7 +49,7 @@ fn ModelJob.room(self, party: Party, with_tolerance: Bool) -> Int {
     if tolerance.ceiling is some(ceiling) { overrun = min(overrun, ceiling.units) }
   }
 
-  max(cap + overrun - @charged.count(p => p == party), 0)
+  max(cap + overrun - (@charged + @accepted).count(p => p == party), 0)
 }
 
 fn ModelJob.unbilled(self) -> Int { @spent - @charged.size - @accepted.size }
@@ -182,7 +182,11 @@ fn Model.apply(edit self, event: Event) {
       _ = @jobs[name].caps.swap_remove(party)
       @jobs[name].hear_answer(party)
     }
-    :accept(party, name, amount) => @jobs[name].accepted.grow_by(amount.units, party)
+    :accept(party, name, amount) => {
+      edit job = @jobs[name]
+      job.accepted.grow_by(amount.units, party)
+      if job.caps.has(party) { _ = job.answered_at.swap_remove(party) }
+    }
     :parts(name, cost) => @spend(name, cost.units)
     :work(name, cost) => {
       @spend(name, cost.units)

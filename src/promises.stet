@@ -66,7 +66,7 @@ pub spec fn charges_are_authorized(event: Event, before: Jobs, after: Jobs, term
         and cost_incurred(event, name) > 0
         and is_permitted(before, name)
         and was.cap is some(cap)
-        and was.tolerance.permits(cap.units, now.charged.units))
+        and was.tolerance.permits(cap.units, now.charged.units + now.accepted.units))
   }
 }
 

@@ -186,7 +186,34 @@ test "accepting a cost can leave a job short, and then the party is asked again"
   expect section_of(report, "Bills").has("owner owes $1,200.00")
   expect section_of(report, "Jobs")
     == ["a ($1,200.00 spent of $1,500.00): STOP, approvals are $200.00 short"]
-  expect section_of(report, "Calls to make") == ["owner", "ask for $200.00 more on a"]
+  expect section_of(report, "Calls to make")
+    == ["owner", "ask for $200.00 more on a, for a cap of $1,500.00 in all"]
+}
+
+test "a shortfall is what the caps lack, though the tolerance can restart the job" {
+  events: List<Text> = ["estimate a 1000", "approve owner a 1000", "parts a 400", "revise a 1300"]
+  report = report_after(events, "tolerance owner 10%")
+  expect section_of(report, "Jobs")
+    == ["a ($400.00 spent of $1,300.00): STOP, approvals are $300.00 short"]
+  expect section_of(report, "Calls to make")
+    == ["owner", "ask for $300.00 more on a, for a cap of $1,300.00 in all"]
+  expect section_of(report_after(events + ["approve owner a 1200"], "tolerance owner 10%"), "Jobs")
+    == ["a ($400.00 spent of $1,300.00): GO AHEAD for up to $920.00 more"]
+  expect section_of(
+    report_after(events + ["work a 10"], "tolerance owner 10%"),
+    "Spent without authority",
+  ) == ["2027-01-04 08:00 a, $10.00: approvals are $300.00 short"]
+}
+
+test "the total in a call covers what was billed to the tolerance" {
+  report = report_after(
+    ["estimate a 1000", "approve owner a 1000", "work a 1050", "revise a 1300"],
+    "tolerance owner 10%",
+  )
+
+  expect section_of(report, "Bills").has("owner owes $1,050.00")
+  expect section_of(report, "Calls to make")
+    == ["owner", "ask for $250.00 more on a, for a cap of $1,300.00 in all"]
 }
 
 // Why the last of these events is refused, when the hub depends on the tyre.

@@ -9,7 +9,7 @@ import ./history {
   amount_accepted, any_cost, cap_in_force, cost_incurred, facts_in, is_logged, last_said,
   most_agreed, price_in,
 }
-import ./money { max_amount }
+import ./money { Amount, max_amount }
 import ./permission {
   Chain, Jobs, are_in_order, depends_on, is_covered, is_finished, is_permitted, needs,
 }
@@ -113,6 +113,31 @@ pub fn a_go_ahead_is_honored(take order: RepairOrder, entry: Entry, name: Text) 
   proof_only(
     order.jobs[name].unbilled.units
       == carried.units + max(cost_incurred(entry.event, name) - room.units, 0)
+  )
+}
+
+// Approving the total in a call funds the job, and lowers no cap. The caps then cover the rest of
+// the estimate exactly, so none of it is left to a tolerance and nobody has been asked for too
+// much.
+pub fn the_total_in_a_call_is_enough(
+  take order: RepairOrder,
+  call: Call,
+  at: Moment,
+) -> ProofOnly<Bool> {
+  claim result
+
+  :approve(name, :short(amount)) = call.about else return proof_only(true)
+  if not order.calls().has(call) { return proof_only(true) }
+  approval = order.jobs[name].approval(call.party)
+  total = Amount.of(approval.cap_for(amount)) else return proof_only(false)
+  spec is_in_order = (order.as_of else at) <= at
+  order.apply(Entry { at, event: :approve(call.party, name, total) }) catch _ {
+    return proof_only(not is_in_order)
+  }
+
+  job = order.jobs[name]
+  proof_only(
+    job.is_funded() and job.room(:cap) == job.estimate - job.spent and total > (approval.cap else 0)
   )
 }
 

@@ -77,14 +77,15 @@ test "a call gives the cap to ask for if the party's cap is below what it has be
     == ["owner", "  ask for $300.00 more on tyre, for a cap of $900.00 in all"]
 }
 
-// The cap that a mechanic would log after a yes to a call for more money.
-fn cap_agreed(call: Str, cap_before: Amount) -> Amount {
+// The cap that a mechanic would log after a yes to a call for a sum, which is the call's last
+// figure.
+fn cap_agreed(call: Str) -> Amount {
   figures =
     call.words().filter_map(word => Dollars.read((try word.strip_prefix("$")).replace(",", "")))
-  if figures is [_, total] { total } else { cap_before + figures[0] }
+  figures[figures.size - 1]
 }
 
-test "a yes to what a call asks for lets the job go ahead" (seed: u64) {
+test "a yes to what a call asks for lets the job go ahead, on its caps alone" (seed: u64) {
   var rng = random.new(seed)
   var order = after([:estimate("tyre", 1000)])
   for _ in 0..40 {
@@ -95,16 +96,18 @@ test "a yes to what a call asks for lets the job go ahead" (seed: u64) {
       :withdraw(party, "tyre"),
       :refer(party, "tyre"),
       :parts("tyre", amount),
+      :accept(party, "tyre", min(amount, order.jobs["tyre"].unbilled)),
       :revise("tyre", order.spent + amount),
     ]
 
     order.apply(Entry { at: hour(1), event: events[rng.below(events.size)] })
     if order.calls() is [call] and call.about is :approve(_, :short(_)) {
-      cap_before = order.jobs["tyre"].approval(call.party).cap else 0
-      cap = cap_agreed(call_lines(order, Map())[1], cap_before)
+      cap = cap_agreed(call_lines(order, Map())[1])
       var answered = copy order
       answered.apply(Entry { at: hour(1), event: :approve(call.party, "tyre", cap) })
       expect answered.status("tyre") is some(:go_ahead(_, _))
+      job = answered.jobs["tyre"]
+      expect job.room(:cap) == job.estimate - job.spent
     }
   }
 }

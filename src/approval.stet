@@ -52,13 +52,14 @@ pub fn Approval.room(self, reach: Reach) -> Dollars {
   max(limit - @owed(), 0)
 }
 
-// A cap that gives at least `more` extra room. One that was lowered or withdrawn first has to cover
-// what's owed already.
+// The total to approve, for the cap alone to have `more` extra room. It first has to cover what's
+// owed already.
 pub fn Approval.cap_for(self, more: Amount) -> Dollars {
+  claim result - @owed() == @room(:cap) + more
   claim @tolerance.permits(result.units, @owed().units + @room(:tolerance).units + more.units)
   claim result >= (@cap else 0) + more
 
-  if @cap is some(cap) and @owed() <= @tolerance.limit(cap) { cap + more } else { @owed() + more }
+  max(@cap else 0, @owed()) + more
 }
 
 pub spec fn Approval.has_room_for(self, cents: Int, reach: Reach) -> Bool {

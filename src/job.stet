@@ -6,7 +6,7 @@ import ./terms { Party, Terms }
 // Why a job's own approvals don't let it go on.
 pub type Gap =
   | unapproved
-  | short(Dollars)  // The approvals leave this much of the estimate uncovered.
+  | short(Dollars)  // The caps alone leave this much of the estimate uncovered.
   | used_up         // The job has overrun its estimate, and nobody may be billed any more.
 
 // What a party last said about a job.
@@ -121,6 +121,7 @@ pub spec fn Job.funds(self) -> Int {
 
 // Returns none if the approvals cover what's left of the estimate. A tolerance is for overruns, so
 // it doesn't count until something has been charged: a job has to fit within the caps to start.
+// Nor does it make a shortfall any smaller.
 pub fn Job.gap(self) -> Gap? {
   claim if result is none {
     any party: Party { @approval(party).cap is not none }
@@ -130,7 +131,7 @@ pub fn Job.gap(self) -> Gap? {
   claim (result is none) == @is_funded()
   claim (result is some(:unapproved)) == every party: Party { @approval(party).cap is none }
   claim if result is some(:short(amount)) {
-    0 < amount.units == @estimate.units - @spent.units - @funds()
+    @estimate.units - @spent.units > @funds() and 0 < amount == @estimate - @spent - @room(:cap)
   }
 
   claim if result is some(:used_up) { @spent > @estimate and @funds() == 0 }
@@ -140,7 +141,7 @@ pub fn Job.gap(self) -> Gap? {
   has_started = @approvals.any(approval => approval.charged > 0)
   room = @room(if has_started { :tolerance } else { :cap })
   remaining = @estimate - @spent
-  if remaining > room { return :short(remaining - room) }
+  if remaining > room { return :short(remaining - @room(:cap)) }
   if remaining < 0 and room == 0 { return :used_up }
   none
 }

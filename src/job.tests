@@ -28,7 +28,7 @@ test "once a job has started, the tolerance covers a higher estimate" {
   job.revise(1100)
   expect job.gap() is none
   job.revise(1100.01)
-  expect job.gap() == :short(0.01)
+  expect job.gap() == :short(100.01)
 }
 
 test "an overrun is billed to the cent of the tolerance, and then the job stops" {

@@ -63,7 +63,7 @@ fn ModelJob.is_funded(self) -> Bool {
 fn ModelJob.lack(self) -> Gap {
   if @caps.size == 0 { return :unapproved }
   if @spent > @estimate { return :used_up }
-  :short(Dollars.units(@estimate - @spent - payers.sum(party => @room(party, @charged.size > 0))))
+  :short(Dollars.units(@estimate - @spent - payers.sum(party => @room(party, false))))
 }
 
 fn ModelJob.hear_answer(edit self, party: Party) {

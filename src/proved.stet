@@ -131,11 +131,21 @@ pub fn the_total_in_a_call_is_enough(
   approval = order.jobs[name].approval(call.party)
   total = Amount.of(approval.cap_for(amount)) else return proof_only(false)
   spec is_in_order = (order.as_of else at) <= at
+  spec was = order.jobs[name]
   order.apply(Entry { at, event: :approve(call.party, name, total) }) catch _ {
     return proof_only(not is_in_order)
   }
 
   job = order.jobs[name]
+  prove facts_of(order.jobs, name).estimate == was.estimate.units
+  prove spent_on(order.jobs, name) == was.spent.units
+  prove every party: Party {
+    now = approval_in(order.jobs, order.terms, party, name)
+    now.owed() == was.owed_by(party)
+      and now.cap == if party == call.party { total } else { was.approval(party).cap }
+  }
+
+  prove job.room(:cap) == was.room(:cap) + amount
   proof_only(
     job.is_funded() and job.room(:cap) == job.estimate - job.spent and total > (approval.cap else 0)
   )

@@ -42,7 +42,7 @@ test "an estimate that rises past the limit stops the job until the cap is raise
   ])
 
   expect order.owed_by(:owner) == 1400
-  expect order.unauthorized.map(cost => (cost.amount, cost.reason)) == [(100, :own(:short(400)))]
+  expect order.unauthorized.map(cost => (cost.amount, cost.reason)) == [(100, :own(:short(500)))]
 }
 
 test "a party can accept an unauthorized cost afterwards, but only once" {

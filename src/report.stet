@@ -83,11 +83,8 @@ fn describe_call(order: RepairOrder, call: Call) -> Text {
     :confirm(job) => "confirm their answer on {job}, which wasn't clear"
     :approve(job, :unapproved) => "ask them to approve {job}"
     :approve(job, :short(amount)) => {
-      request = "ask for {dollars(amount)} more on {job}"
-      approval = order.jobs[job].approval(call.party)
-      cap = approval.cap_for(amount)
-      if cap == (approval.cap else 0) + amount { return request }
-      "{request}, for a cap of {dollars(cap)} in all"
+      total = order.jobs[job].approval(call.party).cap_for(amount)
+      "ask for {dollars(amount)} more on {job}, for a cap of {dollars(total)} in all"
     }
     :approve(job, :used_up) => "ask for more on {job}, which has overrun"
     :collect => "tell them to collect the vehicle"

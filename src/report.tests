@@ -26,7 +26,7 @@ test "a report gives each job, call and bill" {
 
     Calls to make
       owner: Mia (1 missed call)
-        ask for $50.00 more on pump
+        ask for $50.00 more on pump, for a cap of $50.00 in all
 
     Bills
       insurer owes $600.00

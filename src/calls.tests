@@ -46,6 +46,14 @@ test "a party that said no is asked again if the job is referred to it again" {
     == [(:insurer, :approve("radiator", :unapproved))]
 }
 
+test "a no stands at every higher price, except the customer's" {
+  refused: List<Event> = [:withdraw(:insurer, "radiator"), :withdraw(:owner, "radiator")]
+  rise: List<Event> = each([Event.revise("radiator", 1000.01)], [Event.parts("radiator", 1200)])
+  expect calls_after(refused + rise) == [(:owner, :approve("radiator", :unapproved))]
+  expect calls_after(refused + [:revise("radiator", 900)] + rise)
+    == [(:owner, :approve("radiator", :unapproved))]
+}
+
 test "a customer who agreed to a share is asked again when another party pulls out" {
   insured: List<Event> = [:approve(:insurer, "radiator", 800)]
   excess: List<Event> = [:approve(:owner, "radiator", 200)]

@@ -216,6 +216,23 @@ test "the total in a call covers what was billed to the tolerance" {
     == ["owner", "ask for $250.00 more on a, for a cap of $1,300.00 in all"]
 }
 
+fn declined_by_insurer() -> List<Text> {
+  ["estimate rad 1800", "refer rad to insurer", "decline insurer rad"]
+}
+
+test "a party that has refused isn't asked about a higher price, unless it's referred again" {
+  events = declined_by_insurer() + ["approve owner rad 1800", "parts rad 1100", "revise rad 2000"]
+  expect section_of(report_after(events), "Calls to make")
+    == ["owner", "ask for $200.00 more on rad, for a cap of $2,000.00 in all"]
+  expect section_of(report_after(events + ["refer rad to insurer"]), "Calls to make")
+    == ["insurer", "ask for $200.00 more on rad, for a cap of $200.00 in all"]
+}
+
+test "a party that has refused is asked about a lower price" {
+  expect section_of(report_after(declined_by_insurer() + ["revise rad 1200"]), "Calls to make")
+    == ["insurer", "ask them to approve rad"]
+}
+
 // Why the last of these events is refused, when the hub depends on the tyre.
 fn refusal(events: List<Text>) -> Text {
   lines = ["estimate tyre 200", "estimate hub 90", "depends hub on tyre"] + events

@@ -169,6 +169,38 @@ pub proof fn no_stranger_is_asked_to_pay(terms: Terms, log: [Entry], call: Call,
   }
 }
 
+// A party other than the customer that said no, at `position`, is only asked about a lower price.
+pub proof fn a_refusal_stands_when_the_price_rises(
+  terms: Terms,
+  log: [Entry],
+  call: Call,
+  name: Text,
+  position: Int,
+) {
+  require call.party != terms.customer and call.about is :approve(job, _) and job == name
+  require is_latest_refusal(call.party, log, name, position)
+
+  claim if replay(terms, log) returns order and order.calls() returns calls and calls.has(call) {
+    price_in(log, name) < price_in(log[..position], name)
+  }
+
+  a_refusal_is_remembered(terms, log, call.party, name, position)
+  if replay(terms, log) returns order {
+    prove if is_question(order.jobs, terms.customer, call) {
+      is_yet_to_answer(order.jobs[name], terms.customer, call.party)
+    }
+  }
+}
+
+// The party hasn't answered since, and the job hasn't been referred to it again.
+spec fn is_latest_refusal(party: Party, log: [Entry], name: Text, position: Int) -> Bool {
+  log.get(position) is some(entry)
+    and entry.event == :withdraw(party, name)
+    and every later in position + 1..log.size {
+      not is_answer(log[later].event, party, name) and log[later].event != :refer(party, name)
+    }
+}
+
 // The customer isn't asked for money that another party might still put up.
 pub proof fn the_customer_is_asked_last(
   terms: Terms,

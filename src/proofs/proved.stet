@@ -40,6 +40,25 @@ proof fn news_stays_unanswered(terms: Terms, log: [Entry], name: Text, position:
   }
 }
 
+proof fn a_refusal_is_remembered(
+  terms: Terms,
+  log: [Entry],
+  party: Party,
+  name: Text,
+  position: Int,
+) {
+  require party != terms.customer and is_latest_refusal(party, log, name, position)
+
+  claim cap_in_force(log, party, name) is none
+  claim last_said(terms, log, party, name) == :answered(price_in(log[..position], name))
+    or last_said(terms, log, party, name) == :unclear
+
+  if position < log.size - 1 {
+    prove log[..log.size - 1][..position] == log[..position]
+    a_refusal_is_remembered(terms, log[..log.size - 1], party, name, position)
+  }
+}
+
 proof fn some_job_is_ready(jobs: Jobs, name: Text) {
   require are_in_order(jobs) and is_permitted(jobs, name) and not is_finished(jobs, name)
   decreases jobs.keys().count(other => depends_on(jobs, name, other))

@@ -24,6 +24,7 @@
 7. Nobody is told that the vehicle can be driven away while it's unsafe or in pieces.
 8. No new charge takes my bill for a job, counting what I've accepted, past my latest cap and its tolerance.
 9. If I approve the total that a call gives, the job is no longer short.
+10. Nobody but the customer is asked again just because a price that they refused has risen.
 
 ## Other rules
 - A tolerance is at most 100%, and is rounded down to the cent.
@@ -38,6 +39,7 @@
 - No call is suggested about a finished job, or once the vehicle is collected.
 - For a job that lacks money, the calls go to those who have approved part of it, then to the party that it was last referred to. The customer is always asked last, even one who has approved part.
 - Nobody is asked about the price that they last answered about, unless the job is referred to them again, or they accept a cost on it while their approval is in force. But the customer has the last word: if another party answers after them and the job still lacks money, they're asked again. Only their no stands after another no.
+- A party other than the customer, whose latest answer is a decline or a withdrawal, isn't asked while the price is at or above the one that it refused. It's asked again if the price falls below that while the job is referred to it, or if the job is referred to it again. An unclear call after its no still asks for a call back.
 - A shortfall, wherever it's shown, is what the caps alone lack to cover the rest of the estimate, even where a smaller sum would restart the job on its tolerances.
 - Every call for a sum also gives the total cap to approve: the shortfall, plus the larger of that party's cap (zero if none) and what it owes on the job.
 - Nobody is asked for money on a job that depends on one that everyone has turned down, with no answer left unclear.

@@ -113,7 +113,10 @@ src/proved.stet states the main ones from the log to the answer.
 - Approving the total cap for a call, which `Approval.cap_for` gives, funds the job and raises that
   party's cap. The caps alone then cover the rest of the estimate, to the cent.
 - Nobody is asked for money unless they're the customer, have an approval on the job or are the
-  party that it was last referred to. The customer is asked only once those others have answered.
+  party that it was last referred to. The customer is asked only once each of those others has
+  answered at the present price, or refused a lower one.
+- A party other than the customer, whose latest answer is a no, is asked for money only at a lower
+  price or after a new referral.
 - The call to collect never comes while a job lacks money, unless the customer has had the last word
   on it or it depends on one that's turned down. The last word is an answer at the job's present
   price, after every other party's answer, though a no still stands after another no.

@@ -16,8 +16,12 @@ spec fn Call.job(self) -> Text? {
 
 // The party might pay for the job, and has no yes or no that stands at its present price.
 pub spec fn is_yet_to_answer(job: Job, customer: Party, party: Party) -> Bool {
-  (job.approval(party).cap is not none or job.referred_to == party or party == customer)
-    and job.reply(party) != :answered(max(job.estimate, job.spent))
+  price = max(job.estimate, job.spent)
+  if party == customer or job.approval(party).cap is not none {
+    job.reply(party) != :answered(price)
+  } else {
+    job.referred_to == party and not (job.reply(party) is :answered(refused) and refused <= price)
+  }
 }
 
 // Parties are asked from the lowest place to the highest.
@@ -65,14 +69,17 @@ pub spec fn is_question(jobs: Jobs, customer: Party, call: Call) -> Bool {
 }
 
 // Who to ask next for the money that a job lacks: others who have approved part of it, then the
-// party that it was referred to, and last the customer.
+// party that it was referred to, and last the customer. Only the customer is asked about a higher
+// price than one that they refused.
 fn next_to_ask(job: Job, customer: Party) -> Party? {
   claim every party: Party { (result == party) == is_next(job, customer, party) }
   claim (result is none) == every party: Party { not is_yet_to_answer(job, customer, party) }
 
   approvers = Party.all.filter(party => party != customer and job.approval(party).cap is not none)
   candidates = approvers + [job.referred_to else customer, customer]
-  candidates.first_where(party => not job.has_answered(party))
+  candidates.first_where(
+    party => not job.has_answered(party) and (party == customer or not job.has_refused(party))
+  )
 }
 
 // The job can't go ahead, and everyone who might have paid for it has had their say.

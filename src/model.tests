@@ -26,6 +26,8 @@ type ModelJob {
   is_apart: Bool = false,
   referred_to: Party? = none,
   answered_at: Map<Party, Int> = Map(),  // The price that each party last answered about.
+  // The price that each party but the customer refused, if that's still its latest answer.
+  refused_at: Map<Party, Int> = Map(),
   unclear: Set<Party> = Set(),
 }
 
@@ -73,6 +75,10 @@ fn ModelJob.hear_answer(edit self, party: Party) {
 
   @answered_at[party] = max(@estimate, @spent)
   _ = @unclear.swap_remove(party)
+  _ = @refused_at.swap_remove(party)
+  if party != @terms.customer and not @caps.has(party) {
+    @refused_at[party] = max(@estimate, @spent)
+  }
 }
 
 // Those who might pay for the job and haven't answered at its present price, in order.
@@ -81,6 +87,12 @@ fn ModelJob.still_to_ask(self) -> List<Party> {
   if @referred_to is some(party) { queue.push(party) }
   queue.retain(party => party != @terms.customer)
   queue.push(@terms.customer)
+  for refuser, price in @refused_at {
+    if max(@estimate, @spent) >= price and not @unclear.has(refuser) {
+      queue.retain(party => party != refuser)
+    }
+  }
+
   queue.filter(party => @unclear.has(party) or @answered_at.get(party) != max(@estimate, @spent))
 }
 
@@ -171,6 +183,7 @@ fn Model.apply(edit self, event: Event) {
     :refer(party, name) => {
       @jobs[name].referred_to = party
       _ = @jobs[name].answered_at.swap_remove(party)
+      _ = @jobs[name].refused_at.swap_remove(party)
     }
     :missed(party) => @missed.push(party)
     :unclear(party, name) => @jobs[name].unclear.add(party)

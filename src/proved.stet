@@ -201,7 +201,8 @@ spec fn is_latest_refusal(party: Party, log: [Entry], name: Text, position: Int)
     }
 }
 
-// The customer isn't asked for money that another party might still put up.
+// The customer isn't asked for money that another party might still put up. That party has answered
+// about this price, or has refused a lower one.
 pub proof fn the_customer_is_asked_last(
   terms: Terms,
   log: [Entry],
@@ -214,7 +215,9 @@ pub proof fn the_customer_is_asked_last(
   require facts_in(log, name).referred_to == other or cap_in_force(log, other, name) is not none
 
   claim if replay(terms, log) returns order and order.calls() returns calls and calls.has(call) {
-    last_said(terms, log, other, name) == :answered(price_in(log, name))
+    last_said(terms, log, other, name) is :answered(price)
+      and (price == price_in(log, name)
+        or (price < price_in(log, name) and cap_in_force(log, other, name) is none))
   }
 
   if replay(terms, log) returns order {

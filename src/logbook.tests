@@ -74,6 +74,12 @@ test "any amount is read to the cent" (amount: Amount) {
   expect event_of("approve owner tyre {word}") == :approve(:owner, "tyre", amount)
 }
 
+expect event_of("estimate a 1.2") == :estimate("a", 1.20)
+expect event_of("estimate a 1.20") == :estimate("a", 1.20)
+
+// A percentage isn't an amount, and nobody means thousands by it.
+expect parse("tolerance owner 7.500%").terms.tolerance(:owner) == Tolerance { percent: 7.5 }
+
 test "an amount is never rounded or guessed at" {
   word = each("1.005", "-5", "+5", "1e3", "1,200", "$", ".", "1.2.3", "99999999999999999999")
   expect complaint("2027-01-04 08:30 work tyre {word}")

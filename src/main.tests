@@ -233,6 +233,22 @@ test "a party that has refused is asked about a lower price" {
     == ["insurer", "ask them to approve rad"]
 }
 
+test "an amount with three digits after the point is refused, not read as a small one"
+    with scenarios {
+  (line, amount) = each(
+    ("2027-01-04 08:00 estimate a", "1.200"),
+    ("2027-01-04 08:00 estimate a", "1200.000"),
+    ("tolerance owner 10% up to", "1.000"),
+  )
+
+  with_tool(() => {
+    expect run_command("", input: "# A ute\n{line} {amount}") == CommandResult {
+      exit_code: 1,
+      stderr: "repairs: line 2: expected an amount such as 1250.50, but found \"{amount}\"\n",
+    }
+  })
+}
+
 // Why the last of these events is refused, when the hub depends on the tyre.
 fn refusal(events: List<Text>) -> Text {
   lines = ["estimate tyre 200", "estimate hub 90", "depends hub on tyre"] + events

@@ -86,6 +86,30 @@ test "an amount is never rounded or guessed at" {
     == "1: expected an amount such as 1250.50, but found \"{word}\""
 }
 
+test "wherever an amount goes, it can have two digits after the point and no more" (
+  whole: u32,
+  cents: u8,
+  zeros: u8,
+) {
+  start = each(
+    "tolerance owner 10% up to",
+    "2027-01-04 08:30 estimate tyre",
+    "2027-01-04 08:30 finding tyre",
+    "2027-01-04 08:30 revise tyre",
+    "2027-01-04 08:30 approve owner tyre",
+    "2027-01-04 08:30 accept owner tyre",
+    "2027-01-04 08:30 parts tyre",
+    "2027-01-04 08:30 work tyre",
+  )
+
+  exact = "{each("", "$")}{whole}.{(cents % 100).zero_pad(2)}"
+  expect complaint("{start} {exact}") == "none"
+
+  too_fine = exact + "0".repeat(1 + Int(zeros) % 20)
+  expect complaint("{start} {too_fine}")
+    == "1: expected an amount such as 1250.50, but found \"{too_fine}\""
+}
+
 test "a mistake is reported with its line" {
   expect complaint("\n2027-01-04 08:30 approve owner tyre")
     == `2: expected approve PARTY JOB AMOUNT, but found "approve owner tyre"`

@@ -28,7 +28,8 @@ With no file, it reads standard input. It exits with 1 for a mistake in the log,
 option or a file that can't be read, and with 3 if the report couldn't be written.
 
 ## The log
-A PARTY is `owner`, `insurer` or `rental`. A JOB is any one word, and an AMOUNT is like `1250.50`.
+A PARTY is `owner`, `insurer` or `rental`. A JOB is any one word, and an AMOUNT is like `1250.50`,
+with at most two digits after the point.
 A word that begins with `#` starts a comment. The terms come first, and each is optional.
 
 | Term | Meaning |

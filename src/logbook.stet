@@ -144,9 +144,15 @@ fn parse_decimal(word: Str) -> Hundredths? {
   if word.bytes.all(byte => byte is '0'..='9' | '.') { Hundredths.read(word) } else { none }
 }
 
+// A third digit after the point is refused even if it's a zero, since 1.100 is a slip for 1,100.
+fn parse_dollars(word: Str) -> Hundredths? {
+  (_, cents) = word.cut('.')
+  if cents is some(digits) and digits.size > 2 { return none }
+  parse_decimal(word.trim_prefix("$"))
+}
+
 fn parse_amount(word: Str) -> Amount {
-  number =
-    parse_decimal(word.trim_prefix("$")) else fail expected("an amount such as 1250.50", word)
+  number = parse_dollars(word) else fail expected("an amount such as 1250.50", word)
   Amount.of(Dollars.units(number.units)) else fail expected("at most {max_amount}", word)
 }
 

@@ -23,6 +23,12 @@ test "the terms are read" {
   expect book.terms.tolerance(:rental) == Tolerance {}
 }
 
+test "outside a contact's details, any word that begins with # starts a comment" {
+  expect parse("#contact owner Mia\ngrace 2d #agreed") == parse("grace 2d")
+  expect event_of("estimate contact 5 #front") == :estimate("contact", 5)
+  expect complaint("contact #owner Mia") == `1: expected contact PARTY DETAILS, but found "contact"`
+}
+
 test "each kind of event is read" {
   expect event_of("estimate tyre 200") == :estimate("tyre", 200)
   expect event_of("finding cyl#2 $90.5 # cracked") == :estimate("cyl#2", 90.50)

@@ -249,6 +249,16 @@ test "an amount with three digits after the point is refused, not read as a smal
   })
 }
 
+test "a contact keeps its claim and phone numbers" {
+  report = report_after(
+    ["estimate rad 1800 #front", "refer rad to insurer"],
+    "contact insurer Claim #88213, 1300 555 010 # weekdays",
+  )
+
+  expect section_of(report, "Calls to make")
+    == ["insurer: Claim #88213, 1300 555 010", "ask them to approve rad"]
+}
+
 // Why the last of these events is refused, when the hub depends on the tyre.
 fn refusal(events: List<Text>) -> Text {
   lines = ["estimate tyre 200", "estimate hub 90", "depends hub on tyre"] + events

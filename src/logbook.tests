@@ -23,6 +23,14 @@ test "the terms are read" {
   expect book.terms.tolerance(:rental) == Tolerance {}
 }
 
+test "a contact keeps every word up to a # that stands alone" (seed: u64) {
+  samples = ["Mia", "0491", "#88213,", "#a", "##", "#,", "no.#2", "desk#", "contact"]
+  var rng = random.new(seed)
+  details = List.filled_by(1 + rng.below(5), _ => "{samples[rng.below(samples.size)]}").join(" ")
+  comment = each("", " #", " # weekdays", "\t#\t#2 # too")
+  expect parse("contact rental {details}{comment}").contacts.get(:rental) == details
+}
+
 test "outside a contact's details, any word that begins with # starts a comment" {
   expect parse("#contact owner Mia\ngrace 2d #agreed") == parse("grace 2d")
   expect event_of("estimate contact 5 #front") == :estimate("contact", 5)

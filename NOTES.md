@@ -9,7 +9,6 @@
 - **Is a party asked again when a price comes back?** Yes, if it has answered about another price in between. Only its latest answer stands, since it may have lowered its cap for the cheaper job.
 - **Can storage start while a party has yet to answer?** Yes, if the customer is told to collect, though that call isn't suggested. The alternative is that such a notice wouldn't count.
 - **Can a job be referred to two parties at once?** No. A second referral replaces the first, even if that party hasn't answered.
-- **Can a contact have a word that begins with `#`?** No. That starts a comment there too, so `claim #88213` shows as `claim`.
 - **Do other projects need the library?** It's taken that they don't. Programs in src/ can import it, but it isn't laid out as a package that `stet add` takes.
 - **Does an unpaid bill hold the vehicle?** No. The spec's log has no payments, so what a party owes is its whole bill.
 

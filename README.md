@@ -29,8 +29,8 @@ option or a file that can't be read, and with 3 if the report couldn't be writte
 
 ## The log
 A PARTY is `owner`, `insurer` or `rental`. A JOB is any one word, and an AMOUNT is like `1250.50`,
-with at most two digits after the point.
-A word that begins with `#` starts a comment. The terms come first, and each is optional.
+with at most two digits after the point. A word that begins with `#` starts a comment, but in a
+contact's details only a `#` that stands alone does. The terms come first, and each is optional.
 
 | Term | Meaning |
 |-|-|

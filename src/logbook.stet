@@ -24,7 +24,7 @@ pub fn parse(bytes: [u8]) -> Logbook {
     number += 1
     line = raw_line.utf8() else fail BadLine { number, message: "this isn't UTF-8 text" }
     all_words = line.words().list()
-    words = all_words[..all_words.find_where(word => word.starts_with("#")) else all_words.size]
+    words = without_comment(all_words)
     if words.is_empty() { continue }
 
     {
@@ -57,6 +57,17 @@ fn with_line_feeds(bytes: [u8]) -> List<u8> {
   }
 
   text
+}
+
+// A contact's details may have a number such as #88213, so there only a # by itself starts a
+// comment.
+fn without_comment(words: [Str]) -> [Str] {
+  for position, word in words {
+    is_detail = position >= 2 and words[0] == "contact"
+    if word == "#" or (word.starts_with("#") and not is_detail) { return words[..position] }
+  }
+
+  words
 }
 
 // Returns the name of the term that was set.

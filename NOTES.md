@@ -1,16 +1,7 @@
 # Notes
 
 ## Open questions about the spec
-- **Is storage part of the bill?** The spec asks when storage charges may begin, and also that nobody is billed beyond what they approved. So the program gives the periods that may be charged, and puts no storage fee on anyone's bill.
-- **Who is "the customer"?** The owner, unless the terms name the insurer or the rental company.
-- **Does a later approval pay for work that was done without one?** No. The garage carries that cost, unless a party accepts it in so many words.
-- **Can one party's withdrawal stop work that another is paying for?** No. It ends that party's approval alone, and the job goes on if the other approvals cover the rest of it. So an owner's no doesn't free the vehicle from a job that the insurer is paying for.
-- **Can one cap cover several jobs?** No. A cap, and the tolerance on it, belong to one party and one job.
-- **Is a party asked again when a price comes back?** Yes, if it has answered about another price in between. Only its latest answer stands, since it may have lowered its cap for the cheaper job.
-- **Can storage start while a party has yet to answer?** Yes, if the customer is told to collect, though that call isn't suggested. The alternative is that such a notice wouldn't count.
-- **Can a job be referred to two parties at once?** No. A second referral replaces the first, even if that party hasn't answered.
-- **Do other projects need the library?** It's taken that they don't. Programs in src/ can import it, but it isn't laid out as a package that `stet add` takes.
-- **Does an unpaid bill hold the vehicle?** No. The spec's log has no payments, so what a party owes is its whole bill.
+- **When the price falls, is a party that said no asked again if the job isn't referred to it?** It's taken that it isn't, whether it was never referred the job or a later referral replaced it. A `refer` puts the job to it again.
 
 ## Rules that must always hold
 1. Nobody is billed beyond what they approved plus the allowed tolerance, to the cent.
@@ -26,24 +17,31 @@
 
 ## Other rules
 - A tolerance is at most 100%, and is rounded down to the cent.
+- A cap, and the tolerance on it, belong to one party and one job.
+- A later approval doesn't pay for work that was done without one. The garage carries that cost, unless a party accepts it.
 - What a party has accepted on a job, before or after approving, uses up its cap and tolerance as a charge does. An `accept` is taken whatever the cap, and isn't a charge.
 - A job can start only if the caps alone cover what's left of its estimate. Once anything has been charged for it, the tolerances count too.
 - A job stops when what's left of its estimate no longer fits, or when it has overrun its estimate and nobody may be billed any more. That's reported as "caps and tolerances are used up", even where the tolerances don't count yet. While it's stopped, the garage carries all that's spent on it, even what would fit a cap.
 - A cost that runs past the limit is billed up to the limit, and the garage carries the rest.
 - Where several parties approve one job, the insurer pays first, then the rental company, then the owner. Every cap is used before any tolerance. A cost isn't moved to a party that approves later.
+- A party's no ends its own approval alone, and the job goes on if the other approvals cover the rest of it. So an owner's no doesn't free the vehicle from a job that the insurer is paying for.
 - Parts are payable from when they're ordered. There are no returns or credits.
 - A job may start once the jobs that it depends on are approved, but can't be logged as done before them.
 - An unclear call gives no approval and ends none. It asks for a call back, and while the party that's next to be asked is unclear, nobody is asked in its place.
 - No call is suggested about a finished job, or once the vehicle is collected.
 - For a job that lacks money, the calls go to those who have approved part of it, then to the party that it was last referred to. The customer is always asked last, even one who has approved part.
+- A second referral replaces the first, even if that party hasn't answered.
+- Only a party's latest answer stands. So it's asked again when a price comes back, if it has answered about another in between, unless that answer is a no that still stands.
 - Nobody is asked about the price that they last answered about, unless the job is referred to them again, or they accept a cost on it while their approval is in force. But the customer has the last word: if another party answers after them and the job still lacks money, they're asked again. Only their no stands after another no.
 - A party other than the customer, whose latest answer is a decline or a withdrawal, isn't asked while the price is at or above the one that it refused. It's asked again if the price falls below that while the job is referred to it, or if the job is referred to it again. An unclear call after its no still asks for a call back.
 - A shortfall, wherever it's shown, is what the caps alone lack to cover the rest of the estimate, even where a smaller sum would restart the job on its tolerances.
 - Every call for a sum also gives the total cap to approve: the shortfall, plus the larger of that party's cap (zero if none) and what it owes on the job.
 - Nobody is asked for money on a job that depends on one that everyone has turned down, with no answer left unclear.
 - Only a job that may go ahead holds the vehicle. One that's refused or unanswered doesn't, but the vehicle needs a tow if that job is unsafe, or has had work logged and hasn't been reassembled.
-- The call to collect is suggested once no other call is left. A notice counts whenever it's given to the customer while the vehicle can leave, and a reminder doesn't move it.
+- An unpaid bill doesn't hold the vehicle. The log has no payments, so what a party owes is its whole bill.
+- The call to collect is suggested once no other call is left. A notice counts whenever it's given to the customer while the vehicle can leave, even if a party has yet to answer, and a reminder doesn't move it.
 - A notice lapses when work is logged, or when the way that the vehicle can leave changes. Storage up to then stays chargeable, and starting it again takes a new notice and a new grace period.
+- The program gives the periods for which storage may be charged, and puts no storage fee on anyone's bill.
 - A line of the log ends at LF, CR LF, CR or any other of Unicode's line breaks.
 - Entries in the same minute count in the order that they're written. Times have no zone, so a grace period ignores daylight saving.
 - An entry that can't be true stops the replay: one that's out of order, an unknown or repeated job, a circular dependency, a cost or a change for a finished job (calls and referrals are still taken), accepting more than is unbilled, or anything but a call after the vehicle is collected.

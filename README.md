@@ -63,7 +63,7 @@ time. NOTES.md has the finer rules.
 ## The library
 src/repairs.stet is the way in, and uses no files or clock. `replay` takes a whole log, and `apply`
 takes one more entry. A RepairOrder then has `status`, `calls`, `owed_by`, `departure` and
-`storage.periods`. This is a whole program, for a file in src/:
+`storage.periods`. It isn't a package for `stet add`. This is a whole program, for a file in src/:
 
 ```stet
 import ./events { Entry }

@@ -54,7 +54,6 @@ proof fn a_refusal_is_remembered(
     or last_said(terms, log, party, name) == :unclear
 
   if position < log.size - 1 {
-    prove log[..log.size - 1][..position] == log[..position]
     a_refusal_is_remembered(terms, log[..log.size - 1], party, name, position)
   }
 }

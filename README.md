@@ -111,8 +111,8 @@ src/proved.stet states the main ones from the log to the answer.
 **Calls**
 - The calls to make are exactly those that NOTES.md gives. Only the customer is told to collect, and
   only when the vehicle can leave, no notice stands and no other call is left.
-- Approving the total cap for a call, which `Approval.cap_for` gives, funds the job and raises that
-  party's cap. The caps alone then cover the rest of the estimate, to the cent.
+- In a call for a sum, approving the total that `Approval.cap_for` gives funds the job and raises
+  that party's cap. The caps alone then cover the rest of the estimate, to the cent.
 - Nobody is asked for money unless they're the customer, have an approval on the job or are the
   party that it was last referred to. The customer is asked only once each of those others has
   answered at the present price, or refused a lower one.
@@ -139,8 +139,9 @@ src/proved.stet states the main ones from the log to the answer.
 ## What's only tested
 The proofs start at the terms and entries, and stop at the library's answers. So reading the log's
 text, `--until`, the report and the exit codes are only tested, by examples and on damaged logs.
-Random logs check that no line is lost at any kind of line break, and that a yes to the total that's
-printed in a call funds the job. A script runs a million entries, and a chain of 2,000 jobs.
+Random logs check that no line is lost at any kind of line break, that an amount with extra digits is
+refused, that a contact keeps its words, and that a yes to the total that's printed in a call funds
+the job. A script runs a million entries, and a chain of 2,000 jobs.
 
 A slow model is compared with the library on random terms and logs, in which entries often have the
 same time. It checks the proved answers again, and also what has no proof: the order of the calls and

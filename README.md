@@ -10,7 +10,7 @@ the vehicle can leave and when storage may be charged.
 
 The last of those stops just after a surprise finding. Its report begins:
 
-    As of 2027-01-06 11:15
+    As of 2027-01-06 12:00
 
     Jobs
       radiator ($1,300.00 spent of $1,800.00): STOP, depends on water-pump, which is stopped

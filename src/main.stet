@@ -31,7 +31,7 @@ fn report_on(bytes: [u8], until: Moment?) -> Text {
     }
   }
 
-  report.write(order, book.contacts)
+  report.write(order, book.contacts, until)
 }
 
 fn main() -> u8 {

@@ -54,6 +54,18 @@ test "--until includes the entries of that minute, and no later ones" with scena
   })
 }
 
+test "the report is as of --until, even past the last entry, unless nothing is logged by then"
+    with scenarios {
+  with_tool(() => {
+    expect run_command(`stranded --until "2027-03-01 00:00"`).stdout
+      == run_command("stranded").stdout.replace("As of 2027-01-08 08:15", "As of 2027-03-01 00:00")
+
+    early = run_command(`--until "2027-01-04 07:59"`, input: "2027-01-04 08:00 told owner").stdout
+    expect early.starts_with("Nothing is logged yet.\n")
+    expect early == run_command("", input: "").stdout
+  })
+}
+
 test "a rented vehicle is refused its repair, stored twice and towed away" with scenarios {
   log = """
     customer rental
@@ -70,7 +82,7 @@ test "a rented vehicle is refused its repair, stored twice and towed away" with 
     """
 
   waiting = """
-    As of 2027-02-01 09:00
+    As of 2027-02-01 09:59
 
     Jobs
       axle ($0.00 spent of $900.00): STOP, no approval in force

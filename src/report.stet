@@ -9,13 +9,11 @@ import ./repairs { RepairOrder, Status }
 import ./storage { Period }
 import ./terms { Party }
 
-pub fn write(order: RepairOrder, contacts: Map<Party, Text>) -> Text {
-  var report = if order.as_of is some(at) {
-    "As of {when(at)}\n"
-  } else {
-    "Nothing is logged yet.\n"
-  }
-
+// The report is as of `until`, if that's given, and otherwise as of the last entry.
+pub fn write(order: RepairOrder, contacts: Map<Party, Text>, until: Moment? = none) -> Text {
+  // An empty log has the same report at any time.
+  at = until else order.as_of else Moment.epoch()
+  var report = if order.as_of is none { "Nothing is logged yet.\n" } else { "As of {when(at)}\n" }
   report += section("Jobs", job_lines(order))
   report += section("Calls to make", call_lines(order, contacts))
   report += section("Bills", bill_lines(order))

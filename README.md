@@ -36,7 +36,8 @@ contact's details only a `#` that stands alone does. The terms come first, and e
 |-|-|
 | `tolerance PARTY 10%`, `tolerance PARTY 10% up to AMOUNT` | How far past a cap the party may be billed. The default is 0%. |
 | `grace 48h`, `grace 3d` | How long storage is free after the notice to collect. The default is 0h. |
-| `customer PARTY` | Who collects the vehicle. The default is the owner. |
+| `storage AMOUNT a day`, `storage AMOUNT a day up to AMOUNT` | The fee for each full 24 hours of storage, and a ceiling on the whole fee. The default is no fee. |
+| `customer PARTY` | Who collects the vehicle, and pays for storage. The default is the owner. |
 | `contact PARTY DETAILS` | What to show in the list of calls. |
 
 Each later line has a date, a time and an event, as in `2027-01-04 08:30 missed owner`, in order of

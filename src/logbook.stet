@@ -3,7 +3,7 @@
 import time
 import ./events { Entry, Event }
 import ./money { Amount, Dollars, Hundredths, Percent, Tolerance, max_amount }
-import ./terms { Grace, Party, Terms }
+import ./terms { Grace, Party, StorageRate, Terms }
 
 pub data Logbook {
   terms: Terms = Terms {},
@@ -75,6 +75,13 @@ fn Logbook.set_term(edit self, words: [Str]) -> Text {
   match words {
     ["customer", party] => @terms.customer = parse_party(party)
     ["grace", length] => @terms.grace = parse_grace(length)
+    ["storage", daily, "a", "day"] => @terms.storage_rate = StorageRate {
+      daily: parse_amount(daily),
+    }
+    ["storage", daily, "a", "day", "up", "to", ceiling] => @terms.storage_rate = StorageRate {
+      daily: parse_amount(daily),
+      ceiling: parse_amount(ceiling),
+    }
     ["contact", party, _, ..] => @contacts[parse_party(party)] = words[2..].join(" ")
     ["tolerance", party, percent] => @terms.tolerances[parse_party(party)] = Tolerance {
       percent: parse_percent(percent),
@@ -91,9 +98,10 @@ fn Logbook.set_term(edit self, words: [Str]) -> Text {
 table term_form(word: Str) -> Str {
   "customer"  => "customer PARTY"
   "grace"     => "grace LENGTH"
+  "storage"   => "storage AMOUNT a day [up to AMOUNT]"
   "contact"   => "contact PARTY DETAILS"
   "tolerance" => "tolerance PARTY PERCENT [up to AMOUNT]"
-  else        => "a date, or customer, contact, tolerance or grace"
+  else        => "a date, or customer, contact, tolerance, grace or storage"
 }
 
 fn parse_entry(words: [Str]) -> Entry {

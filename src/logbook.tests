@@ -23,6 +23,19 @@ test "the terms are read" {
   expect book.terms.tolerance(:rental) == Tolerance {}
 }
 
+test "a storage rate is read, with or without a ceiling" {
+  expect parse("").terms.storage_rate is none
+  expect parse("storage $45.50 a day").terms.storage_rate
+    == StorageRate { daily: 45.50, ceiling: 1_000_000_000_000_000 }
+  expect parse("storage 40 a day up to 200").terms.storage_rate
+    == StorageRate { daily: 40, ceiling: 200 }
+  expect complaint("storage 45 a week")
+    == `1: expected storage AMOUNT a day [up to AMOUNT], but found "storage 45 a week"`
+  expect complaint("storage 1.200 a day")
+    == `1: expected an amount such as 1250.50, but found "1.200"`
+  expect complaint("storage 4 a day\nstorage 5 a day up to 9") == "2: storage is set twice"
+}
+
 test "a contact keeps every word up to a # that stands alone" (seed: u64) {
   samples = ["Mia", "0491", "#88213,", "#a", "##", "#,", "no.#2", "desk#", "contact"]
   var rng = random.new(seed)
@@ -107,6 +120,7 @@ test "wherever an amount goes, it can have two digits after the point and no mor
 ) {
   start = each(
     "tolerance owner 10% up to",
+    "storage 45 a day up to",
     "2027-01-04 08:30 estimate tyre",
     "2027-01-04 08:30 finding tyre",
     "2027-01-04 08:30 revise tyre",

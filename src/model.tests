@@ -8,7 +8,7 @@ import ./helpers { hour }
 import ./job { Gap }
 import ./money { Amount, Dollars, Hundredths, Tolerance }
 import ./repairs { RepairOrder, replay }
-import ./terms { Party, Terms }
+import ./terms { Party, StorageRate, Terms }
 
 const names: List<Text> = ["a", "b", "c", "d"]
 const payers: List<Party> = [:insurer, :rental, :owner]
@@ -41,6 +41,7 @@ type Model {
   missed: List<Party> = [],
   // Each past hour for which storage may be charged, and the hour of the notice that allows it.
   stored_hours: Map<Int, Int> = Map(),
+  storage_fee: Int = 0,
 }
 
 fn ModelJob.room(self, party: Party, with_tolerance: Bool) -> Int {
@@ -226,8 +227,25 @@ fn Model.apply(edit self, event: Event) {
 }
 
 fn Model.pass_an_hour(edit self) {
-  if @told is some(told) and hour(@now) >= hour(told) + @terms.grace { @stored_hours[@now] = told }
+  if @told is some(told) and hour(@now) >= hour(told) + @terms.grace {
+    @stored_hours[@now] = told
+
+    // A day is billed as every 24th hour under one notice ends.
+    if @stored_hours.count((_, notice) => notice == told) % 24 == 0
+        and @terms.storage_rate is some(rate) {
+      @storage_fee = min(@storage_fee + rate.daily.units, rate.ceiling.units)
+    }
+  }
+
   @now += 1
+}
+
+fn Model.repair_bill(self, party: Party) -> Int {
+  @jobs.values().sum(job => (job.charged + job.accepted).count(p => p == party))
+}
+
+fn Model.balance(self, party: Party) -> Int {
+  @repair_bill(party) + if party == @terms.customer { @storage_fee } else { 0 }
 }
 
 fn cents_below(edit rng: random.Rng, limit: Int) -> Amount { Dollars.units(rng.below(limit)) }
@@ -239,6 +257,13 @@ fn draw_terms(edit rng: random.Rng) -> Terms {
     percent = Hundredths.units([0, 1000, 2500, 10_000, rng.below(10_001)][rng.below(5)])
     ceiling: Amount? = if rng.below(2) == 0 { cents_below(edit rng, 10) } else { none }
     terms.tolerances[party] = Tolerance { percent, ceiling }
+  }
+
+  daily = cents_below(edit rng, 10)
+  terms.storage_rate = match rng.below(4) {
+    0 => none
+    1 => StorageRate { daily }
+    else => StorageRate { daily, ceiling: cents_below(edit rng, 30) }
   }
 
   terms
@@ -313,8 +338,8 @@ fn expect_same_status(order: RepairOrder, model: Model, name: Str) {
 
 fn expect_agreement(order: RepairOrder, model: Model) {
   for party in payers {
-    owed = model.jobs.values().sum(job => (job.charged + job.accepted).count(p => p == party))
-    expect order.owed_by(party).units == owed
+    expect order.owed_by(party).units == model.repair_bill(party)
+    expect order.balance(party, hour(model.now)).units == model.balance(party)
     expect order.missed_calls(party) == model.missed.count(p => p == party)
   }
 
@@ -350,6 +375,11 @@ fn compare_on_a_log(seed: u64, draw: fn(edit random.Rng, Party) -> Event) {
   for _ in 0..80 {
     // A third of the entries have the same time as the one before.
     for _ in 0..rng.below(3) { model.pass_an_hour() }
+
+    // Now and then, a vehicle that's waiting to be collected is left for days.
+    if model.told is not none and rng.below(4) == 0 {
+      for _ in 0..rng.below(60) { model.pass_an_hour() }
+    }
 
     event = draw(edit rng, terms.customer)
     if model.latest_entry is some(latest) {

@@ -17,7 +17,7 @@ import ./permission {
 import ./promises {
   approval_in, cap_of, facts_of, said_in, spent_on, total_carried, total_owed, total_spent,
 }
-import ./storage { Storage }
+import ./storage { Fee, Storage }
 import ./terms { Party, Terms }
 
 // A cost that the garage couldn't bill when it was incurred.
@@ -411,10 +411,22 @@ pub fn RepairOrder.calls(self) -> List<Call> {
 // How many calls have failed since the party was last reached.
 pub fn RepairOrder.missed_calls(self, party: Party) -> Int { @missed[Int(party)] }
 
+// The party's bill for repairs alone.
 pub fn RepairOrder.owed_by(self, party: Party) -> Dollars {
   claim result.units == total_owed(@jobs, party)
 
   @jobs.values().sum(job => job.owed_by(party))
+}
+
+// Only the customer has a fee, and only if the terms give a rate. An open period runs to `at`.
+pub fn RepairOrder.storage_fee(self, party: Party, at: Moment) -> Fee? {
+  if party != @terms.customer { return none }
+  Fee.new(try @terms.storage_rate, @storage.days(at))
+}
+
+// What the party owes in all. Every entry so far counts, and an open storage period runs to `at`.
+pub fn RepairOrder.balance(self, party: Party, at: Moment) -> Dollars {
+  @owed_by(party) + (@storage_fee(party, at)?.amount else 0)
 }
 
 // What the garage has spent and can't bill to anyone.

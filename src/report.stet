@@ -6,7 +6,7 @@ import ./calls { Call }
 import ./money { Dollars }
 import ./permission { Hold }
 import ./repairs { RepairOrder, Status }
-import ./storage { Period }
+import ./storage { Fee, Period }
 import ./terms { Party }
 
 // The report is as of `until`, if that's given, and otherwise as of the last entry.
@@ -16,7 +16,7 @@ pub fn write(order: RepairOrder, contacts: Map<Party, Text>, until: Moment? = no
   var report = if order.as_of is none { "Nothing is logged yet.\n" } else { "As of {when(at)}\n" }
   report += section("Jobs", job_lines(order))
   report += section("Calls to make", call_lines(order, contacts))
-  report += section("Bills", bill_lines(order))
+  report += section("Bills", bill_lines(order, at))
   report += section("Spent without authority", unauthorized_lines(order))
   report += section("Vehicle", [departure_line(order)])
   report + section("Storage", storage_lines(order))
@@ -89,14 +89,18 @@ fn describe_call(order: RepairOrder, call: Call) -> Text {
   }
 }
 
-fn bill_lines(order: RepairOrder) -> List<Text> {
+fn bill_lines(order: RepairOrder, at: Moment) -> List<Text> {
   var lines = List<Text>()
   for party in Party.all {
-    lines.push("{party.name} owes {dollars(order.owed_by(party))}")
+    lines.push("{party.name} owes {dollars(order.balance(party, at))}")
     for name, job in order.jobs {
       approval = job.approval(party)
       if approval.cap is none and approval.owed() == 0 { continue }
       lines.push("  {name}: {dollars(approval.owed())} ({describe_approval(approval)})")
+    }
+
+    if order.storage_fee(party, at) is some(fee) and fee.days > 0 {
+      lines.push("  storage fee: {dollars(fee.amount)} ({describe_fee(fee)})")
     }
   }
 
@@ -121,6 +125,11 @@ fn describe_approval(approval: Approval) -> Text {
   }
 
   grounds.join(", ")
+}
+
+fn describe_fee(fee: Fee) -> Text {
+  limit = if fee.is_limited { ", limited to {dollars(fee.amount)}" } else { "" }
+  "{fee.days.with_noun("day")} at {dollars(fee.daily)}{limit}"
 }
 
 fn unauthorized_lines(order: RepairOrder) -> List<Text> {

@@ -124,10 +124,11 @@ test "a bill says why a cost is still payable" {
     :parts("tyre", 150),
   ]
   expect bill_lines(
-    after(ordered + [:withdraw(:owner, "tyre"), :work("tyre", 20), :accept(:owner, "tyre", 20)])
+    after(ordered + [:withdraw(:owner, "tyre"), :work("tyre", 20), :accept(:owner, "tyre", 20)]),
+    hour(5),
   ).last()
     == "  tyre: $170.00 ($150.00 authorized before the withdrawal, $20.00 accepted afterwards)"
-  expect bill_lines(after(ordered + [:approve(:owner, "tyre", 100)])).last()
+  expect bill_lines(after(ordered + [:approve(:owner, "tyre", 100)]), hour(3)).last()
     == "  tyre: $150.00 (cap $100.00, $110.00 with tolerance, lowered from $200.00)"
 }
 

@@ -1,10 +1,15 @@
 // When storage may be charged: from a grace period after a notice to collect, until it lapses.
-import ./terms { Grace }
+// And the fee for that time.
+import ./money { Amount, Dollars }
+import ./terms { Grace, StorageRate }
 
 // `until` is none if the notice still stands, and then `from` may be in the future.
 pub data Period { told_at: Moment, from: Moment, until: Moment? }
 
 pub spec fn Period.has_ended_by(self, at: Moment) -> Bool { @until is some(end) and end <= at }
+
+// A period that's still open runs to `at`. A part day doesn't count.
+pub fn Period.days(self, at: Moment) -> Size { max((@until else at) - @from, 0s) / 24h }
 
 pub type Storage { pub readonly grace: Grace, pub readonly periods: List<Period> = [] }
   claim every period in @periods { period.told_at <= period.from == period.told_at + @grace }
@@ -56,4 +61,18 @@ pub fn Storage.end_notice(edit self, at: Moment) {
   if not @has_notice() { return }
   period = @periods.pop() else never
   if period.from < at { @periods.push(Period { ..period, until: at }) }
+}
+
+// Part days aren't added together across periods.
+pub fn Storage.days(self, at: Moment) -> Size { @periods.sum(period => period.days(at)) }
+
+// `is_limited` is true if the ceiling has cut the amount.
+pub data Fee { days: Size, daily: Amount, amount: Amount, is_limited: Bool }
+
+pub fn Fee.new(rate: StorageRate, days: Size) -> Fee {
+  // Before the ceiling, the cents needn't fit in 64 bits.
+  cents = i128(rate.daily.units) * days
+  is_limited = cents > rate.ceiling.units
+  amount: Amount = if is_limited { rate.ceiling } else { Dollars.units(Int(cents)) }
+  Fee { days, daily: rate.daily, amount, is_limited }
 }

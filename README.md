@@ -60,6 +60,8 @@ time. NOTES.md has the finer rules.
 | `done JOB` | The job is finished. |
 | `told PARTY` | The party was reached, and told to collect the vehicle. |
 | `collected` | The vehicle has left. |
+| `paid PARTY AMOUNT` | Money was received, perhaps as a deposit. |
+| `refunded PARTY AMOUNT` | Money was given back. It can't be more than the party is owed at that time. |
 
 ## The library
 src/repairs.stet is the way in, and uses no files or clock. `replay` takes a whole log, and `apply`

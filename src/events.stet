@@ -21,6 +21,8 @@ pub type Event =
   | done(job: Text)
   | told(party: Party)  // The party was reached, and told to collect the vehicle.
   | collected
+  | paid(party: Party, amount: Amount)      // Money was received, perhaps as a deposit.
+  | refunded(party: Party, amount: Amount)  // Money was given back.
 
 // The party that the mechanic spoke to, if the event is a call that got through.
 pub fn Event.party_reached(self) -> Party? {
@@ -30,10 +32,13 @@ pub fn Event.party_reached(self) -> Party? {
     :estimate(_, _) | :revise(_, _) | :depends(_, _) | :unsafe(_) | :refer(_, _) | :missed(_) =>
       none
     :parts(_, _) | :work(_, _) | :reassembled(_) | :done(_) | :collected => none
+    :paid(_, _) | :refunded(_, _) => none
   }
 }
 
 pub fn Event.is_call(self) -> Bool { self is :missed(_) or @party_reached() is not none }
+
+pub fn Event.settles_account(self) -> Bool { self is :paid(_, _) | :refunded(_, _) }
 
 // Why an entry can't be true. Spending without permission can be, so it isn't listed here.
 pub type Problem =
@@ -46,6 +51,8 @@ pub type Problem =
   | too_much_accepted(job: Text, unbilled: Amount)
   | already_collected
   | total_too_large
+  | too_much_paid(Party)
+  | too_much_refunded(party: Party, owed: Amount)
 
 pub Problem is Shown {
   fn text(self) -> Text {
@@ -57,8 +64,11 @@ pub Problem is Shown {
       :circular(job, on) => "if {job} depended on {on}, it would depend on itself"
       :done_too_soon(job, needs) => "{job} can't be done before {needs}, which it depends on"
       :too_much_accepted(job, unbilled) => "only ${unbilled} of what was spent on {job} is unbilled"
-      :already_collected => "the vehicle has been collected, so only calls can be logged"
+      :already_collected =>
+        "the vehicle has been collected, so only calls, payments and refunds can be logged"
       :total_too_large => "the total cost is too large to add up"
+      :too_much_paid(party) => "the {party.name}'s payments are too large to add up"
+      :too_much_refunded(party, owed) => "the {party.name} is owed only ${owed}"
     }
   }
 }

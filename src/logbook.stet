@@ -129,6 +129,8 @@ fn parse_event(words: [Str]) -> Event {
     ["done", job] => :done(job)
     ["told", party] => :told(parse_party(party))
     ["collected"] => :collected
+    ["paid", party, amount] => :paid(parse_party(party), parse_amount(amount))
+    ["refunded", party, amount] => :refunded(parse_party(party), parse_amount(amount))
     else => fail expected(event_form(words[0]), words.join(" "))
   }
 }
@@ -143,6 +145,7 @@ fn event_form(word: Str) -> Text {
     "unclear" | "decline" | "withdraw" => "{word} PARTY JOB"
     "approve" | "accept" => "{word} PARTY JOB AMOUNT"
     "collected" => "collected by itself"
+    "paid" | "refunded" => "{word} PARTY AMOUNT"
     else => "an event such as estimate, approve or work"
   }
 }

@@ -69,6 +69,8 @@ test "each kind of event is read" {
   expect event_of("done tyre") == :done("tyre")
   expect event_of("told owner") == :told(:owner)
   expect event_of("collected") == :collected
+  expect event_of("paid owner $1000") == :paid(:owner, 1000)
+  expect event_of("refunded rental 5.65") == :refunded(:rental, 5.65)
 }
 
 test "entries keep their times and lines, past a byte-order mark, comments and blank lines" {
@@ -128,6 +130,8 @@ test "wherever an amount goes, it can have two digits after the point and no mor
     "2027-01-04 08:30 accept owner tyre",
     "2027-01-04 08:30 parts tyre",
     "2027-01-04 08:30 work tyre",
+    "2027-01-04 08:30 paid owner",
+    "2027-01-04 08:30 refunded owner",
   )
 
   exact = "{each("", "$")}{whole}.{(cents % 100).zero_pad(2)}"
@@ -141,6 +145,7 @@ test "wherever an amount goes, it can have two digits after the point and no mor
 test "a mistake is reported with its line" {
   expect complaint("\n2027-01-04 08:30 approve owner tyre")
     == `2: expected approve PARTY JOB AMOUNT, but found "approve owner tyre"`
+  expect complaint("2027-01-04 08:30 paid 5") == `1: expected paid PARTY AMOUNT, but found "paid 5"`
   expect complaint("2027-01-04 08:30 told Mia")
     == `1: expected owner, insurer or rental, but found "Mia"`
   expect complaint("2027-02-29 08:30 collected")

@@ -220,6 +220,79 @@ test "the largest storage rate is limited to the largest amount" {
     == ["owner owes {most}", "storage fee: {most} ({days} days at {most}, limited to {most})"]
 }
 
+// The insurer agrees to pay after the parts have been billed to the owner.
+const late_insurer = """
+  grace 48h
+  storage 45 a day
+  2027-01-04 08:00 estimate rad 1800
+  2027-01-04 08:00 approve owner rad 1800
+  2027-01-04 08:00 paid owner 1000
+  2027-01-04 08:00 parts rad 1100
+  2027-01-05 09:00 approve insurer rad 1500
+  2027-01-06 10:00 work rad 700
+  2027-01-06 10:00 done rad
+  2027-01-06 10:00 told owner
+  2027-01-11 16:00 collected
+
+  """
+
+test "a balance counts storage until the vehicle is collected, less a deposit" {
+  expect bills_of(late_insurer, each("", "2027-02-01 00:00")) == [
+    "insurer owes $700.00",
+    "rad: $700.00 (cap $1,500.00)",
+    "rental owes $0.00",
+    "owner owes $235.00",
+    "rad: $1,100.00 (cap $1,800.00)",
+    "storage fee: $135.00 (3 days at $45.00)",
+    "less paid: $1,000.00",
+  ]
+}
+
+test "a day of storage is billed from the minute that it's complete" with scenarios {
+  with_tool(() => {
+    before = run_command(`--until "2027-01-09 09:59"`, input: late_insurer).stdout
+    expect before.starts_with("As of 2027-01-09 09:59\n")
+    expect section_of(before, "Bills")[3..]
+      == ["owner owes $100.00", "rad: $1,100.00 (cap $1,800.00)", "less paid: $1,000.00"]
+    expect run_command(`--until "2027-01-09 10:00"`, input: late_insurer).stdout.contains("""
+        owner owes $145.00
+          rad: $1,100.00 (cap $1,800.00)
+          storage fee: $45.00 (1 day at $45.00)
+          less paid: $1,000.00
+      """)
+  })
+}
+
+test "a deposit isn't an approval, or a call that got through" {
+  report = report_after(["estimate a 500", "missed owner", "paid owner 500", "parts a 200"])
+  expect section_of(report, "Jobs") == ["a ($200.00 spent of $500.00): STOP, no approval in force"]
+  expect section_of(report, "Calls to make") == ["owner (1 missed call)", "ask them to approve a"]
+  expect section_of(report, "Bills")[2..]
+    == ["owner is owed $500.00", "less paid: $500.00", "the garage carries $200.00"]
+}
+
+test "a refund can be what's owed at its time, counting storage, and no more" {
+  log = """
+    storage 45 a day
+    2027-01-04 08:00 paid owner 100
+    2027-01-04 08:00 told owner
+    2027-01-06 08:00 refunded owner
+    """
+
+  expect bills_of("{log} 10")[2..] == [
+    "owner owes $0.00",
+    "storage fee: $90.00 (2 days at $45.00)",
+    "less paid: $100.00",
+    "plus refunded: $10.00",
+  ]
+
+  expect bills_of("{log} 10", "2027-01-07 08:00")[2] == "owner owes $45.00"
+  expect bills_of("{log} 10.01", each("", "2027-01-04 08:00")) fails BadLine {
+    number: 4,
+    message: "the owner is owed only $10.00",
+  }
+}
+
 test "an overrun that's accepted, and added to the cap too, is billed once" {
   overrun: List<Text> = ["estimate a 1000", "approve owner a 1000", "work a 1250"]
   answers: List<Text> = ["accept owner a 150", "approve owner a 1250"]
@@ -343,9 +416,23 @@ test "a refusal says which job is at fault, and why" {
   expect refusal(["parts hub 5", "accept owner hub 5.01"])
     == "only $5.00 of what was spent on hub is unbilled"
   expect refusal(["collected", "collected"])
-    == "the vehicle has been collected, so only calls can be logged"
+    == "the vehicle has been collected, so only calls, payments and refunds can be logged"
   expect refusal(["work hub 1000000000000000", "parts tyre 0.01"])
     == "the total cost is too large to add up"
+}
+
+test "each party's payments can total the largest amount, whatever has been refunded" {
+  most: List<Text> = ["collected", "paid owner 999999999999999.99", "paid owner 0.01"]
+  expect refusal(most + ["paid insurer 1000000000000000", "refunded owner 1000000000000000"])
+    == "none"
+  expect refusal(most + ["refunded owner 5", "paid owner 0.01"])
+    == "the owner's payments are too large to add up"
+}
+
+test "a party that owes money can be refunded nothing" {
+  billed: List<Text> = ["approve owner tyre 200", "parts tyre 50", "paid owner 20", "paid rental 9"]
+  expect refusal(billed + ["refunded owner 0"]) == "none"
+  expect refusal(billed + ["refunded owner 0.01"]) == "the owner is owed only $0.00"
 }
 
 test "a missing file or a wrong option exits with 2" with scenarios {

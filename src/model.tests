@@ -42,6 +42,7 @@ type Model {
   // Each past hour for which storage may be charged, and the hour of the notice that allows it.
   stored_hours: Map<Int, Int> = Map(),
   storage_fee: Int = 0,
+  credit: List<Party> = [],  // Who paid each cent that hasn't been given back.
 }
 
 fn ModelJob.room(self, party: Party, with_tolerance: Bool) -> Int {
@@ -156,7 +157,8 @@ fn Model.allows(self, event: Event) -> Bool {
     :refer(_, name) => @collected is none and @jobs.has(name)
     :unclear(_, name) | :approve(_, name, _) | :withdraw(_, name) => @jobs.has(name)
     :accept(_, name, amount) => @jobs.has(name) and amount.units <= @jobs[name].unbilled()
-    :missed(_) | :told(_) => true
+    :missed(_) | :told(_) | :paid(_, _) => true
+    :refunded(party, amount) => amount == 0 or @balance(party) + amount.units <= 0
     :collected => @collected is none
   }
 }
@@ -213,6 +215,10 @@ fn Model.apply(edit self, event: Event) {
       @told = @told else @now
     }
     :collected => @collected = @now
+    :paid(party, amount) => @credit.grow_by(amount.units, party)
+    :refunded(party, amount) => for _ in 0..amount.units {
+      _ = @credit.remove(@credit.find(party) else panic("only what was paid can be owed"))
+    }
   }
 
   if event is :unclear(party, _)
@@ -245,7 +251,8 @@ fn Model.repair_bill(self, party: Party) -> Int {
 }
 
 fn Model.balance(self, party: Party) -> Int {
-  @repair_bill(party) + if party == @terms.customer { @storage_fee } else { 0 }
+  storage = if party == @terms.customer { @storage_fee } else { 0 }
+  @repair_bill(party) + storage - @credit.count(p => p == party)
 }
 
 fn cents_below(edit rng: random.Rng, limit: Int) -> Amount { Dollars.units(rng.below(limit)) }
@@ -308,6 +315,14 @@ fn draw_phone_event(edit rng: random.Rng, customer: Party) -> Event {
     60..=69 => :approve(party, name, price)
     70..=84 => :withdraw(party, name)
     else => :withdraw(customer, name)
+  }
+}
+
+fn draw_account_event(edit rng: random.Rng) -> Event {
+  party = payers[rng.below(payers.size)]
+  match rng.below(100) {
+    0..=39 => :paid(party, cents_below(edit rng, 30))
+    else => :refunded(party, cents_below(edit rng, 15))
   }
 }
 
@@ -410,5 +425,11 @@ test "the library agrees with a slow model when the phone is busy" (seed: u64) {
     } else {
       draw_phone_event(edit rng, customer)
     }
+  })
+}
+
+test "the library agrees with a slow model while the account is settled" (seed: u64) {
+  compare_on_a_log(seed, (edit rng, customer) => {
+    if rng.below(3) == 0 { draw_account_event(edit rng) } else { draw_event(edit rng, customer) }
   })
 }

@@ -28,7 +28,7 @@ pub spec fn fits_jobs(event: Event, jobs: Jobs, spent: Int) -> Bool {
     :done(name) => is_open(jobs, name) and every other: Text {
       if needs(jobs, name, other) { is_finished(jobs, other) }
     }
-    :missed(_) | :told(_) | :collected => true
+    :missed(_) | :told(_) | :collected | :paid(_, _) | :refunded(_, _) => true
   }
 }
 
@@ -41,6 +41,8 @@ pub spec fn may_follow_collection(event: Event) -> Bool {
     | :approve(_, _, _)
     | :withdraw(_, _)
     | :accept(_, _, _)
+    | :paid(_, _)
+    | :refunded(_, _)
 }
 
 // A party's approval changes only by what that party says about that job.

@@ -29,8 +29,10 @@ pub type RepairOrder {
   pub readonly jobs: Jobs = Map(),
   pub readonly unauthorized: List<Unauthorized> = [],
   pub readonly spent: Amount = 0,
-  // Indexed by Party.
+  // These three are indexed by Party.
   missed: [Int; 3] = [0; 3],
+  paid: [Amount; 3] = [0; 3],
+  refunded: [Amount; 3] = [0; 3],
   collected_at: Moment? = none,
   // When the latest entry was made.
   pub readonly as_of: Moment? = none,
@@ -162,6 +164,15 @@ pub spec fn RepairOrder.can_take(self, entry: Entry) -> Bool {
   (@as_of else entry.at) <= entry.at
     and (@collected_at is none or promises.may_follow_collection(entry.event))
     and promises.fits_jobs(entry.event, @jobs, @spent.units)
+    and @fits_account(entry)
+}
+
+pub spec fn RepairOrder.fits_account(self, entry: Entry) -> Bool {
+  match entry.event {
+    :paid(party, amount) => @paid_by(party).units + amount.units <= max_amount.units
+    :refunded(party, amount) => amount.units <= max(-@balance(party, entry.at).units, 0)
+    else => true
+  }
 }
 
 // Fails with a Problem, and changes nothing, if the entry contradicts the log so far.
@@ -219,7 +230,7 @@ pub fn RepairOrder.apply(edit self, entry: Entry) {
   claim if succeeds and entry.event is :told(_) { @way_out() == (old self).way_out() }
 
   if @as_of is some(latest) and entry.at < latest { fail Problem.out_of_order }
-  @check(entry.event)
+  @check(entry)
 
   // A notice says how the vehicle can leave. It lapses if that changes, or if work starts again.
   announced: Departure? = if @storage.has_notice() { @departure() } else { none }
@@ -275,15 +286,21 @@ fn RepairOrder.record(edit self, entry: Entry) {
     :done(name) => @jobs[name].finish()
     :told(party) => if party == @terms.customer and @can_leave() { @storage.give_notice(entry.at) }
     :collected => @collected_at = entry.at
+    :paid(party, amount) => @paid[Int(party)] += amount
+    :refunded(party, amount) => @refunded[Int(party)] += amount
   }
 }
 
-fn RepairOrder.check(self, event: Event) {
+fn RepairOrder.check(self, entry: Entry) {
   claim succeeds
-    == ((@collected_at is none or promises.may_follow_collection(event))
-      and promises.fits_jobs(event, @jobs, @spent.units))
+    == ((@collected_at is none or promises.may_follow_collection(entry.event))
+      and promises.fits_jobs(entry.event, @jobs, @spent.units)
+      and @fits_account(entry))
 
-  if @collected_at is not none and not event.is_call() { fail Problem.already_collected }
+  event = entry.event
+  if @collected_at is not none and not event.is_call() and not event.settles_account() {
+    fail Problem.already_collected
+  }
 
   match event {
     :estimate(name, _) => if @jobs.has(name) { fail Problem.duplicate_job(name) }
@@ -310,6 +327,13 @@ fn RepairOrder.check(self, event: Event) {
     :done(name) => {
       @check_unfinished(name)
       if waits_for(@jobs, name).first() is some(other) { fail Problem.done_too_soon(name, other) }
+    }
+    :paid(party, amount) => if @paid_by(party) + amount > max_amount {
+      fail Problem.too_much_paid(party)
+    }
+    :refunded(party, amount) => {
+      owed = max(-@balance(party, entry.at), 0)
+      if amount > owed { fail Problem.too_much_refunded(party, owed) }
     }
   }
 }
@@ -424,9 +448,15 @@ pub fn RepairOrder.storage_fee(self, party: Party, at: Moment) -> Fee? {
   Fee.new(try @terms.storage_rate, @storage.days(at))
 }
 
-// What the party owes in all. Every entry so far counts, and an open storage period runs to `at`.
+pub fn RepairOrder.paid_by(self, party: Party) -> Amount { @paid[Int(party)] }
+
+pub fn RepairOrder.refunded_to(self, party: Party) -> Amount { @refunded[Int(party)] }
+
+// What the party owes in all, which is below zero if it's owed money. Every entry so far counts,
+// and an open storage period runs to `at`.
 pub fn RepairOrder.balance(self, party: Party, at: Moment) -> Dollars {
-  @owed_by(party) + (@storage_fee(party, at)?.amount else 0)
+  bill = @owed_by(party) + (@storage_fee(party, at)?.amount else 0)
+  bill - @paid_by(party) + @refunded_to(party)
 }
 
 // What the garage has spent and can't bill to anyone.

@@ -92,7 +92,10 @@ fn describe_call(order: RepairOrder, call: Call) -> Text {
 fn bill_lines(order: RepairOrder, at: Moment) -> List<Text> {
   var lines = List<Text>()
   for party in Party.all {
-    lines.push("{party.name} owes {dollars(order.balance(party, at))}")
+    balance = order.balance(party, at)
+    lines.push(
+      "{party.name} {if balance < 0 { "is owed" } else { "owes" }} {dollars(balance.abs())}"
+    )
     for name, job in order.jobs {
       approval = job.approval(party)
       if approval.cap is none and approval.owed() == 0 { continue }
@@ -102,6 +105,11 @@ fn bill_lines(order: RepairOrder, at: Moment) -> List<Text> {
     if order.storage_fee(party, at) is some(fee) and fee.days > 0 {
       lines.push("  storage fee: {dollars(fee.amount)} ({describe_fee(fee)})")
     }
+
+    paid = order.paid_by(party)
+    if paid > 0 { lines.push("  less paid: {dollars(paid)}") }
+    refunded = order.refunded_to(party)
+    if refunded > 0 { lines.push("  plus refunded: {dollars(refunded)}") }
   }
 
   if order.unbilled() > 0 { lines.push("the garage carries {dollars(order.unbilled())}") }

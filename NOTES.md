@@ -28,7 +28,7 @@ None.
 - A cost that runs past the limit is billed up to the limit, and the garage carries the rest.
 - Where several parties approve one job, the insurer pays first, then the rental company, then the owner. Every cap is used before any tolerance. A cost goes to a party that approves later only by a `move`.
 - A move needs two different parties, and an approval in force from the second, even one given after a no. The most that can move is the smaller of the first's charges for the job and what's left of the second's cap, without tolerance. Accepted costs, what the garage carries, storage and payments never move.
-- A move frees the first party's cap and uses the second's, so it can stop or restart a job, and a notice then lapses if the way that the vehicle can leave changes. Every move, even of $0.00, sets aside the customer's last answer on that job, and nobody else's.
+- A move frees the first party's cap and uses the second's, so it can leave the job short. Every move, even of $0.00, sets aside the customer's last answer on that job, and nobody else's.
 - A party's no ends its own approval alone, and the job goes on if the other approvals cover the rest of it. So an owner's no doesn't free the vehicle from a job that the insurer is paying for.
 - Parts are payable from when they're ordered, and can't be returned for credit.
 - A job may start once the jobs that it depends on are approved, but can't be logged as done before them.

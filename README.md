@@ -62,6 +62,7 @@ time. NOTES.md has the finer rules.
 | `collected` | The vehicle has left. |
 | `paid PARTY AMOUNT` | Money was received, perhaps as a deposit. |
 | `refunded PARTY AMOUNT` | Money was given back. It can't be more than the party is owed at that time. |
+| `move JOB AMOUNT from PARTY to PARTY` | The second party takes on this much of the first's charges for the job, within its own cap. |
 
 ## The library
 src/repairs.stet is the way in, and uses no files or clock. `replay` takes a whole log, and `apply`

@@ -34,6 +34,13 @@ pub fn Approval.accept(edit self, amount: Amount) {
   @accepted += amount
 }
 
+// Takes back a charge, for another party to pay.
+pub fn Approval.release(edit self, amount: Amount) {
+  require amount <= @charged
+
+  @charged -= amount
+}
+
 pub fn Approval.owed(self) -> Dollars { @charged + @accepted }
 
 // How much more the party may be charged.

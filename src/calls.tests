@@ -150,3 +150,35 @@ test "missed calls are counted until the party is reached" {
   order = after(missed + [:approve(:insurer, "radiator", 800)])
   expect order.missed_calls(:insurer) == 0 and order.missed_calls(:owner) == 1
 }
+
+test "a payment, a refund or a move isn't a call that got through" {
+  order = after(
+    referred() + [
+      :approve(:owner, "radiator", 1000),
+      :parts("radiator", 600),
+      :approve(:insurer, "radiator", 600),
+      :missed(:owner),
+      :missed(:insurer),
+      :paid(:owner, 500),
+      :move("radiator", 600, :owner, :insurer),
+      :refunded(:owner, 500),
+    ]
+  )
+
+  expect Party.all.map(party => order.missed_calls(party)) == [1, 0, 1]
+}
+
+test "any move sets aside the customer's answer, but not the answer of the party that takes it" {
+  refused: List<Event> = [
+    :approve(:owner, "radiator", 1000),
+    :parts("radiator", 600),
+    :approve(:insurer, "radiator", 300),
+    :withdraw(:owner, "radiator"),
+  ]
+
+  expect calls_after(refused) == [(:owner, :collect)]
+  expect calls_after(refused + [:move("radiator", 0, :owner, :insurer)])
+    == [(:owner, :approve("radiator", :short(100)))]
+  expect calls_after(refused + [:move("radiator", 300, :owner, :insurer)])
+    == [(:owner, :approve("radiator", :short(400)))]
+}

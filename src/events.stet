@@ -21,8 +21,9 @@ pub type Event =
   | done(job: Text)
   | told(party: Party)  // The party was reached, and told to collect the vehicle.
   | collected
-  | paid(party: Party, amount: Amount)      // Money was received, perhaps as a deposit.
+  | paid(party: Party, amount: Amount)  // Money was received, perhaps as a deposit.
   | refunded(party: Party, amount: Amount)  // Money was given back.
+  | move(job: Text, amount: Amount, from: Party, to: Party)  // Another party takes on a charge.
 
 // The party that the mechanic spoke to, if the event is a call that got through.
 pub fn Event.party_reached(self) -> Party? {
@@ -32,13 +33,15 @@ pub fn Event.party_reached(self) -> Party? {
     :estimate(_, _) | :revise(_, _) | :depends(_, _) | :unsafe(_) | :refer(_, _) | :missed(_) =>
       none
     :parts(_, _) | :work(_, _) | :reassembled(_) | :done(_) | :collected => none
-    :paid(_, _) | :refunded(_, _) => none
+    :paid(_, _) | :refunded(_, _) | :move(_, _, _, _) => none
   }
 }
 
 pub fn Event.is_call(self) -> Bool { self is :missed(_) or @party_reached() is not none }
 
-pub fn Event.settles_account(self) -> Bool { self is :paid(_, _) | :refunded(_, _) }
+pub fn Event.settles_account(self) -> Bool {
+  self is :paid(_, _) | :refunded(_, _) | :move(_, _, _, _)
+}
 
 // Why an entry can't be true. Spending without permission can be, so it isn't listed here.
 pub type Problem =
@@ -53,6 +56,9 @@ pub type Problem =
   | total_too_large
   | too_much_paid(Party)
   | too_much_refunded(party: Party, owed: Amount)
+  | moved_to_same_party(Party)
+  | moved_without_approval(job: Text, to: Party)
+  | too_much_moved(job: Text, most: Amount)
 
 pub Problem is Shown {
   fn text(self) -> Text {
@@ -65,10 +71,13 @@ pub Problem is Shown {
       :done_too_soon(job, needs) => "{job} can't be done before {needs}, which it depends on"
       :too_much_accepted(job, unbilled) => "only ${unbilled} of what was spent on {job} is unbilled"
       :already_collected =>
-        "the vehicle has been collected, so only calls, payments and refunds can be logged"
+        "the vehicle has been collected, so only calls, payments, refunds and moves can be logged"
       :total_too_large => "the total cost is too large to add up"
       :too_much_paid(party) => "the {party.name}'s payments are too large to add up"
       :too_much_refunded(party, owed) => "the {party.name} is owed only ${owed}"
+      :moved_to_same_party(party) => "a cost can't move from the {party.name} to the {party.name}"
+      :moved_without_approval(job, to) => "the {to.name} has no approval in force on {job}"
+      :too_much_moved(job, most) => "only ${most} of what was charged for {job} can move"
     }
   }
 }

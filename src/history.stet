@@ -58,6 +58,7 @@ pub spec fn reopens(event: Event, customer: Party, party: Party, name: Str, has_
     :accept(who, job, _) => job == name and who == party and has_cap
     :approve(who, job, _) => job == name and who != party and party == customer
     :withdraw(who, job) => job == name and who != party and party == customer and has_cap
+    :move(job, _, _, _) => job == name and party == customer
     else => false
   }
 }
@@ -110,6 +111,16 @@ pub spec fn cap_given(event: Event, party: Party, name: Str) -> Int? {
 
 pub spec fn amount_accepted(event: Event, party: Party, name: Str) -> Int {
   if event is :accept(who, job, amount) and who == party and job == name { amount.units } else { 0 }
+}
+
+// What a move adds to the party's bill for the job. That's below zero for the party that it
+// relieves.
+pub spec fn amount_moved(event: Event, party: Party, name: Str) -> Int {
+  match event {
+    :move(job, amount, _, to) if job == name and to == party => amount.units
+    :move(job, amount, from, _) if job == name and from == party => -amount.units
+    else => 0
+  }
 }
 
 pub spec fn any_cost(event: Event) -> Int {

@@ -203,3 +203,15 @@ pub fn Job.accept(edit self, party: Party, amount: Amount) {
   @unbilled -= amount
   if @approval(party).cap is not none { @ask_again(party) }
 }
+
+// The most of one party's charges that another can take on. No tolerance counts.
+pub fn Job.movable(self, from: Party, to: Party) -> Amount {
+  min(@approval(from).charged, @approval(to).room(:cap))
+}
+
+pub fn Job.move(edit self, amount: Amount, from: Party, to: Party) {
+  require from != to and amount <= @movable(from, to)
+
+  @approvals[Int(from)].release(amount)
+  _ = @approvals[Int(to)].charge(amount, :cap)  // It all fits, so nothing is left over.
+}

@@ -131,6 +131,8 @@ fn parse_event(words: [Str]) -> Event {
     ["collected"] => :collected
     ["paid", party, amount] => :paid(parse_party(party), parse_amount(amount))
     ["refunded", party, amount] => :refunded(parse_party(party), parse_amount(amount))
+    ["move", job, amount, "from", from, "to", to] =>
+      :move(job, parse_amount(amount), parse_party(from), parse_party(to))
     else => fail expected(event_form(words[0]), words.join(" "))
   }
 }
@@ -146,6 +148,7 @@ fn event_form(word: Str) -> Text {
     "approve" | "accept" => "{word} PARTY JOB AMOUNT"
     "collected" => "collected by itself"
     "paid" | "refunded" => "{word} PARTY AMOUNT"
+    "move" => "move JOB AMOUNT from PARTY to PARTY"
     else => "an event such as estimate, approve or work"
   }
 }

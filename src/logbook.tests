@@ -71,6 +71,7 @@ test "each kind of event is read" {
   expect event_of("collected") == :collected
   expect event_of("paid owner $1000") == :paid(:owner, 1000)
   expect event_of("refunded rental 5.65") == :refunded(:rental, 5.65)
+  expect event_of("move tyre 80 from owner to insurer") == :move("tyre", 80, :owner, :insurer)
 }
 
 test "entries keep their times and lines, past a byte-order mark, comments and blank lines" {
@@ -146,6 +147,10 @@ test "a mistake is reported with its line" {
   expect complaint("\n2027-01-04 08:30 approve owner tyre")
     == `2: expected approve PARTY JOB AMOUNT, but found "approve owner tyre"`
   expect complaint("2027-01-04 08:30 paid 5") == `1: expected paid PARTY AMOUNT, but found "paid 5"`
+  expect complaint("2027-01-04 08:30 move a 5 to owner from rental")
+    == `1: expected move JOB AMOUNT from PARTY to PARTY, but found "move a 5 to owner from rental"`
+  expect complaint("2027-01-04 08:30 move a 1.200 from owner to rental")
+    == `1: expected an amount such as 1250.50, but found "1.200"`
   expect complaint("2027-01-04 08:30 told Mia")
     == `1: expected owner, insurer or rental, but found "Mia"`
   expect complaint("2027-02-29 08:30 collected")

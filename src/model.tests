@@ -159,6 +159,11 @@ fn Model.allows(self, event: Event) -> Bool {
     :accept(_, name, amount) => @jobs.has(name) and amount.units <= @jobs[name].unbilled()
     :missed(_) | :told(_) | :paid(_, _) => true
     :refunded(party, amount) => amount == 0 or @balance(party) + amount.units <= 0
+    :move(name, amount, from, to) => @jobs.get(name) is some(job)
+      and from != to
+      and job.caps.has(to)
+      and amount.units <= job.charged.count(p => p == from)
+      and amount.units <= job.room(to, false)
     :collected => @collected is none
   }
 }
@@ -218,6 +223,15 @@ fn Model.apply(edit self, event: Event) {
     :paid(party, amount) => @credit.grow_by(amount.units, party)
     :refunded(party, amount) => for _ in 0..amount.units {
       _ = @credit.remove(@credit.find(party) else panic("only what was paid can be owed"))
+    }
+    :move(name, amount, from, to) => {
+      edit job = @jobs[name]
+      for _ in 0..amount.units {
+        cent = job.charged.find(from) else panic("only what was charged can move")
+        job.charged[cent] = to
+      }
+
+      _ = job.answered_at.swap_remove(@terms.customer)
     }
   }
 
@@ -318,11 +332,17 @@ fn draw_phone_event(edit rng: random.Rng, customer: Party) -> Event {
   }
 }
 
+// Most of this is about one job, so that it often has charges to move and a cap to move them to.
 fn draw_account_event(edit rng: random.Rng) -> Event {
+  name = names[if rng.below(4) == 0 { rng.below(names.size) } else { 0 }]
   party = payers[rng.below(payers.size)]
   match rng.below(100) {
-    0..=39 => :paid(party, cents_below(edit rng, 30))
-    else => :refunded(party, cents_below(edit rng, 15))
+    0..=9 => :estimate(name, cents_below(edit rng, 40))
+    10..=24 => :approve(party, name, cents_below(edit rng, 40))
+    25..=34 => :parts(name, cents_below(edit rng, 20))
+    35..=44 => :paid(party, cents_below(edit rng, 30))
+    45..=59 => :refunded(party, cents_below(edit rng, 15))
+    else => :move(name, cents_below(edit rng, 12), party, payers[rng.below(payers.size)])
   }
 }
 
@@ -430,6 +450,6 @@ test "the library agrees with a slow model when the phone is busy" (seed: u64) {
 
 test "the library agrees with a slow model while the account is settled" (seed: u64) {
   compare_on_a_log(seed, (edit rng, customer) => {
-    if rng.below(3) == 0 { draw_account_event(edit rng) } else { draw_event(edit rng, customer) }
+    if rng.below(2) == 0 { draw_account_event(edit rng) } else { draw_event(edit rng, customer) }
   })
 }

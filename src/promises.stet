@@ -3,8 +3,8 @@ import ./approval { Approval }
 import ./departure { Departure }
 import ./events { Entry, Event }
 import ./history {
-  Facts, Said, amount_accepted, cap_after, cap_given, cost_incurred, facts_after, reopens,
-  said_after,
+  Facts, Said, amount_accepted, amount_moved, cap_after, cap_given, cost_incurred, facts_after,
+  reopens, said_after,
 }
 import ./money { max_amount }
 import ./permission { Jobs, depends_on, is_finished, is_permitted, needs }
@@ -28,6 +28,11 @@ pub spec fn fits_jobs(event: Event, jobs: Jobs, spent: Int) -> Bool {
     :done(name) => is_open(jobs, name) and every other: Text {
       if needs(jobs, name, other) { is_finished(jobs, other) }
     }
+    :move(name, amount, from, to) => jobs.get(name) is some(job)
+      and from != to
+      and job.approval(to).cap is some(cap)
+      and amount <= job.approval(from).charged
+      and amount.units <= max(cap.units - job.owed_by(to).units, 0)
     :missed(_) | :told(_) | :collected | :paid(_, _) | :refunded(_, _) => true
   }
 }
@@ -43,6 +48,7 @@ pub spec fn may_follow_collection(event: Event) -> Bool {
     | :accept(_, _, _)
     | :paid(_, _)
     | :refunded(_, _)
+    | :move(_, _, _, _)
 }
 
 // A party's approval changes only by what that party says about that job.
@@ -57,18 +63,26 @@ pub spec fn approvals_follow(event: Event, before: Jobs, after: Jobs, terms: Ter
   }
 }
 
-// A charge is never taken back. A new one needs a cost on that job, permission for the job, and an
-// approval that's still in force and has room for it.
+// A move shifts exactly its amount, and nothing else takes a charge back. Any other new charge
+// needs a cost on that job, permission for the job, and an approval that's in force and has room
+// for it.
 pub spec fn charges_are_authorized(event: Event, before: Jobs, after: Jobs, terms: Terms) -> Bool {
   every party: Party, name: Text {
     was = approval_in(before, terms, party, name)
     now = approval_in(after, terms, party, name)
-    now.charged == was.charged
+    now.charged.units == was.charged.units + amount_moved(event, party, name)
       or (now.charged > was.charged
         and cost_incurred(event, name) > 0
         and is_permitted(before, name)
         and was.cap is some(cap)
         and was.tolerance.permits(cap.units, now.charged.units + now.accepted.units))
+  }
+}
+
+pub spec fn only_a_move_lowers_a_bill(event: Event, before: Jobs, after: Jobs) -> Bool {
+  every party: Party {
+    relief = if event is :move(_, amount, from, _) and from == party { amount.units } else { 0 }
+    total_owed(after, party) >= total_owed(before, party) - relief
   }
 }
 

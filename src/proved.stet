@@ -6,8 +6,8 @@ import ./calls { Call, is_hopeless, is_next, is_question, is_yet_to_answer }
 import ./departure { is_ready }
 import ./events { Entry, Event }
 import ./history {
-  amount_accepted, any_cost, cap_in_force, cost_incurred, facts_in, is_logged, last_said,
-  most_agreed, price_in,
+  amount_accepted, amount_moved, any_cost, cap_in_force, cost_incurred, facts_in, is_logged,
+  last_said, most_agreed, price_in,
 }
 import ./money { Amount, max_amount }
 import ./permission {
@@ -32,8 +32,8 @@ pub proof fn no_bill_is_above_what_was_agreed(terms: Terms, log: [Entry], party:
   }
 }
 
-// Unless a party accepts a cost, its bill for a job changes only within its latest cap and the
-// tolerance on it. That's the whole bill, with all that it has accepted before.
+// Unless a party accepts a cost or has one moved off it, its bill for a job changes only within its
+// latest cap and the tolerance on it. That's the whole bill, with all that it has accepted before.
 pub fn no_charge_takes_a_bill_past_the_cap(
   terms: Terms,
   log: [Entry],
@@ -42,6 +42,7 @@ pub fn no_charge_takes_a_bill_past_the_cap(
   name: Text,
 ) -> ProofOnly<Bool> {
   proved require amount_accepted(entry.event, party, name) == 0
+  proved require amount_moved(entry.event, party, name) >= 0
 
   claim result
 

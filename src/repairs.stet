@@ -185,7 +185,10 @@ pub fn RepairOrder.apply(edit self, entry: Entry) {
     promises.approvals_follow(entry.event, old @jobs, @jobs, @terms)
   }
 
-  claim promises.charges_are_authorized(entry.event, old @jobs, @jobs, @terms)
+  claim if succeeds {
+    promises.charges_are_authorized(entry.event, old @jobs, @jobs, @terms)
+  }
+
   claim if succeeds { promises.cost_is_counted(entry.event, old @jobs, @jobs) }
   claim if succeeds {
     promises.authorized_cost_is_billed(entry.event, old @jobs, @jobs)
@@ -195,7 +198,7 @@ pub fn RepairOrder.apply(edit self, entry: Entry) {
     total_spent(@jobs) == total_spent(old @jobs) + any_cost(entry.event)
   }
 
-  claim every party: Party { total_owed(@jobs, party) >= total_owed(old @jobs, party) }
+  claim promises.only_a_move_lowers_a_bill(entry.event, old @jobs, @jobs)
   claim if succeeds { promises.facts_follow(entry.event, old @jobs, @jobs) }
   claim if succeeds {
     promises.replies_follow(entry.event, old @jobs, @jobs, @terms)
@@ -251,7 +254,7 @@ fn RepairOrder.record(edit self, entry: Entry) {
   claim promises.cost_is_counted(entry.event, old @jobs, @jobs)
   claim promises.authorized_cost_is_billed(entry.event, old @jobs, @jobs)
   claim total_spent(@jobs) == total_spent(old @jobs) + any_cost(entry.event)
-  claim every party: Party { total_owed(@jobs, party) >= total_owed(old @jobs, party) }
+  claim promises.only_a_move_lowers_a_bill(entry.event, old @jobs, @jobs)
   claim @spent.units == old @spent.units + any_cost(entry.event)
   claim promises.facts_follow(entry.event, old @jobs, @jobs)
   claim promises.replies_follow(entry.event, old @jobs, @jobs, @terms)
@@ -288,6 +291,7 @@ fn RepairOrder.record(edit self, entry: Entry) {
     :collected => @collected_at = entry.at
     :paid(party, amount) => @paid[Int(party)] += amount
     :refunded(party, amount) => @refunded[Int(party)] += amount
+    :move(name, amount, from, to) => @move(name, amount, from, to)
   }
 }
 
@@ -335,6 +339,13 @@ fn RepairOrder.check(self, entry: Entry) {
       owed = max(-@balance(party, entry.at), 0)
       if amount > owed { fail Problem.too_much_refunded(party, owed) }
     }
+    :move(name, amount, from, to) => {
+      @check_known(name)
+      if from == to { fail Problem.moved_to_same_party(to) }
+      if @jobs[name].approval(to).cap is none { fail Problem.moved_without_approval(name, to) }
+      most = @jobs[name].movable(from, to)
+      if amount > most { fail Problem.too_much_moved(name, most) }
+    }
   }
 }
 
@@ -359,6 +370,13 @@ fn RepairOrder.withdraw(edit self, party: Party, name: Str) {
   edit job = @jobs[name]
   job.withdraw(party)
   if job.approval(@terms.customer).cap is not none { job.ask_again(@terms.customer) }
+}
+
+// A move can leave the job short, so what's left to the customer is a new question.
+fn RepairOrder.move(edit self, name: Str, amount: Amount, from: Party, to: Party) {
+  edit job = @jobs[name]
+  job.move(amount, from, to)
+  job.ask_again(@terms.customer)
 }
 
 // Who pays for a cost is settled when it's incurred, so no later withdrawal can move it.

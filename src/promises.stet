@@ -169,6 +169,12 @@ pub spec fn total_owed(jobs: Jobs, party: Party) -> Int {
   jobs.values().sum(job => job.approval(party).charged.units + job.approval(party).accepted.units)
 }
 
+// The fee for all the periods, whoever pays it.
+pub spec fn total_storage(terms: Terms, periods: [Period], at: Moment) -> Int {
+  rate = terms.storage_rate else return 0
+  min(rate.daily.units * periods.sum(period => period.whole_days(at)), rate.ceiling.units)
+}
+
 pub spec fn total_carried(jobs: Jobs) -> Int { jobs.values().sum(job => job.unbilled.units) }
 
 pub spec fn total_spent(jobs: Jobs) -> Int { jobs.values().sum(job => job.spent.units) }

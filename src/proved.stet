@@ -17,6 +17,7 @@ import ./promises {
   approval_in, cap_of, facts_of, said_in, spent_on, total_carried, total_owed, total_spent,
 }
 import ./repairs { RepairOrder, replay }
+import ./storage { Period }
 import ./terms { Party, Terms }
 
 pub proof fn no_bill_is_above_what_was_agreed(terms: Terms, log: [Entry], party: Party) {
@@ -308,6 +309,46 @@ pub proof fn storage_stops_when_the_vehicle_is_collected(terms: Terms, log: [Ent
   claim if replay(terms, log) returns order {
     order.departure() == :collected(at)
       and every period in order.storage.periods { period.has_ended_by(at) }
+  }
+}
+
+// Only the customer pays for storage, and for no more than the whole days in its periods.
+pub proof fn storage_is_billed_only_for_whole_days(
+  terms: Terms,
+  log: [Entry],
+  party: Party,
+  at: Moment,
+) {
+  claim if replay(terms, log) returns order and order.storage_fee(party, at) returns some(fee) {
+    party == terms.customer
+      and terms.storage_rate is some(rate)
+      and fee.amount <= rate.ceiling
+      and fee.amount.units
+        <= rate.daily.units * order.storage.periods.sum(period => period.whole_days(at))
+  }
+}
+
+// Each of those days begins after the customer's notice and its grace period. It's over by the time
+// that the notice lapses, and before any work or collection that follows the notice.
+pub proof fn a_billed_day_is_under_a_standing_notice(
+  terms: Terms,
+  log: [Entry],
+  period: Period,
+  at: Moment,
+  day: Int,
+) {
+  require 1 <= day <= period.whole_days(at)
+
+  spec end = period.end_of_day(day)
+  claim if replay(terms, log) returns order and order.storage.periods.has(period) {
+    log.has(Entry { at: period.told_at, event: :told(terms.customer) })
+      and period.told_at.micros() + terms.grace.micros() <= end - 24h.micros()
+      and end <= (period.until else at).micros()
+      and every entry in log {
+        if entry.event is :collected or (entry.event is :work(_, _) and entry.at > period.told_at) {
+          end <= entry.at.micros()
+        }
+      }
   }
 }
 

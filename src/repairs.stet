@@ -16,6 +16,7 @@ import ./permission {
 }
 import ./promises {
   approval_in, cap_of, facts_of, said_in, spent_on, total_carried, total_owed, total_spent,
+  total_storage,
 }
 import ./storage { Fee, Storage }
 import ./terms { Party, Terms }
@@ -462,6 +463,12 @@ pub fn RepairOrder.owed_by(self, party: Party) -> Dollars {
 
 // Only the customer has a fee, and only if the terms give a rate. An open period runs to `at`.
 pub fn RepairOrder.storage_fee(self, party: Party, at: Moment) -> Fee? {
+  claim (result is not none) == (party == @terms.customer and @terms.storage_rate is not none)
+  claim if result is some(fee) {
+    fee.days == @storage.periods.sum(period => period.whole_days(at))
+      and fee.amount.units == total_storage(@terms, @storage.periods, at)
+  }
+
   if party != @terms.customer { return none }
   Fee.new(try @terms.storage_rate, @storage.days(at))
 }
@@ -473,6 +480,12 @@ pub fn RepairOrder.refunded_to(self, party: Party) -> Amount { @refunded[Int(par
 // What the party owes in all, which is below zero if it's owed money. Every entry so far counts,
 // and an open storage period runs to `at`.
 pub fn RepairOrder.balance(self, party: Party, at: Moment) -> Dollars {
+  claim result.units
+    == total_owed(@jobs, party)
+      + (if party == @terms.customer { total_storage(@terms, @storage.periods, at) } else { 0 })
+      - @paid_by(party).units
+      + @refunded_to(party).units
+
   bill = @owed_by(party) + (@storage_fee(party, at)?.amount else 0)
   bill - @paid_by(party) + @refunded_to(party)
 }

@@ -8,8 +8,23 @@ pub data Period { told_at: Moment, from: Moment, until: Moment? }
 
 pub spec fn Period.has_ended_by(self, at: Moment) -> Bool { @until is some(end) and end <= at }
 
+// The most whole days that fit in the period, if it ends at `at` or has ended already.
+pub spec fn Period.whole_days(self, at: Moment) -> Int {
+  claim result >= 0 and (@until else at).micros() < @end_of_day(result + 1)
+  claim result == 0 or @end_of_day(result) <= (@until else at).micros()
+
+  max((@until else at).micros() - @from.micros(), 0) / 24h.micros()
+}
+
+// In microseconds, as a Moment is. The first day is day 1.
+pub spec fn Period.end_of_day(self, day: Int) -> Int { @from.micros() + day * 24h.micros() }
+
 // A period that's still open runs to `at`. A part day doesn't count.
-pub fn Period.days(self, at: Moment) -> Size { max((@until else at) - @from, 0s) / 24h }
+fn Period.days(self, at: Moment) -> Size {
+  claim result == @whole_days(at)
+
+  max((@until else at) - @from, 0s) / 24h
+}
 
 pub type Storage { pub readonly grace: Grace, pub readonly periods: List<Period> = [] }
   claim every period in @periods { period.told_at <= period.from == period.told_at + @grace }
@@ -64,12 +79,20 @@ pub fn Storage.end_notice(edit self, at: Moment) {
 }
 
 // Part days aren't added together across periods.
-pub fn Storage.days(self, at: Moment) -> Size { @periods.sum(period => period.days(at)) }
+pub fn Storage.days(self, at: Moment) -> Size {
+  claim result == @periods.sum(period => period.whole_days(at))
+
+  @periods.sum(period => period.days(at))
+}
 
 // `is_limited` is true if the ceiling has cut the amount.
 pub data Fee { days: Size, daily: Amount, amount: Amount, is_limited: Bool }
 
 pub fn Fee.new(rate: StorageRate, days: Size) -> Fee {
+  claim result.days == days and result.daily == rate.daily
+  claim result.amount.units == min(rate.daily.units * days, rate.ceiling.units)
+  claim result.is_limited == (result.amount.units < rate.daily.units * days)
+
   // Before the ceiling, the cents needn't fit in 64 bits.
   cents = i128(rate.daily.units) * days
   is_limited = cents > rate.ceiling.units

@@ -123,6 +123,14 @@ pub spec fn amount_moved(event: Event, party: Party, name: Str) -> Int {
   }
 }
 
+pub spec fn amount_paid(event: Event, party: Party) -> Int {
+  if event is :paid(who, amount) and who == party { amount.units } else { 0 }
+}
+
+pub spec fn amount_refunded(event: Event, party: Party) -> Int {
+  if event is :refunded(who, amount) and who == party { amount.units } else { 0 }
+}
+
 pub spec fn any_cost(event: Event) -> Int {
   if event is :parts(_, cost) | :work(_, cost) { cost.units } else { 0 }
 }

@@ -6,8 +6,8 @@ import ./calls { Call, is_hopeless, is_next, is_question, is_yet_to_answer }
 import ./departure { is_ready }
 import ./events { Entry, Event }
 import ./history {
-  amount_accepted, amount_moved, any_cost, cap_in_force, cost_incurred, facts_in, is_logged,
-  last_said, most_agreed, price_in,
+  amount_accepted, amount_moved, amount_paid, amount_refunded, any_cost, cap_in_force,
+  cost_incurred, facts_in, is_logged, last_said, most_agreed, price_in,
 }
 import ./money { Amount, max_amount }
 import ./permission {
@@ -15,6 +15,7 @@ import ./permission {
 }
 import ./promises {
   approval_in, cap_of, facts_of, said_in, spent_on, total_carried, total_owed, total_spent,
+  total_storage,
 }
 import ./repairs { RepairOrder, replay }
 import ./storage { Period }
@@ -68,6 +69,35 @@ pub proof fn the_bills_add_up_to_what_was_spent(terms: Terms, log: [Entry]) {
   }
 
   if replay(terms, log) returns order { totals_add_up(order.jobs) }
+}
+
+pub proof fn the_balances_add_up(terms: Terms, log: [Entry], at: Moment) {
+  claim if replay(terms, log) returns order
+      and order.balance(:insurer, at) returns insurer
+      and order.balance(:rental, at) returns rental
+      and order.balance(:owner, at) returns owner
+      and order.unbilled() returns carried {
+    insurer.units
+        + rental.units
+        + owner.units
+        + carried.units
+        + net_paid(log, :insurer)
+        + net_paid(log, :rental)
+        + net_paid(log, :owner)
+      == log.sum(entry => any_cost(entry.event)) + total_storage(terms, order.storage.periods, at)
+  }
+
+  if replay(terms, log) returns order { totals_add_up(order.jobs) }
+}
+
+spec fn net_paid(log: [Entry], party: Party) -> Int {
+  log.sum(entry => amount_paid(entry.event, party))
+    - log.sum(entry => amount_refunded(entry.event, party))
+}
+
+// The garage never gives a party back more than that party has paid.
+pub proof fn only_what_was_paid_is_refunded(terms: Terms, log: [Entry], party: Party) {
+  claim if replay(terms, log) returns _ { net_paid(log, party) >= 0 }
 }
 
 // Each job in `chain` depends on the next. The last is any unfinished job that the first leads to,

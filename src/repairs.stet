@@ -6,8 +6,8 @@ import ./calls { Call, is_question }
 import ./departure { Departure, departure_after, way_out }
 import ./events { Entry, Event, Problem }
 import ./history {
-  amount_accepted, any_cost, cap_in_force, cost_incurred, facts_in, highest_cap, is_logged,
-  last_said,
+  amount_accepted, amount_paid, amount_refunded, any_cost, cap_in_force, cost_incurred, facts_in,
+  highest_cap, is_logged, last_said,
 }
 import ./job { Job }
 import ./money { Amount, Dollars, max_amount }
@@ -79,6 +79,9 @@ pub fn replay(terms: Terms, log: [Entry]) -> RepairOrder {
     result.spent.units == total_spent(result.jobs) == log.sum(entry => any_cost(entry.event))
   }
 
+  // Each party is credited with its own payments and refunds, and no others.
+  claim if succeeds { result.money_fits(log) }
+
   // The estimates, marks, dependencies and replies that the rules go by are the ones in the log.
   claim if succeeds {
     every name: Text { facts_of(result.jobs, name) == facts_in(log, name) }
@@ -135,6 +138,7 @@ pub fn replay(terms: Terms, log: [Entry]) -> RepairOrder {
     }
 
     invariant order.storage_fits(log[..position])
+    invariant order.money_fits(log[..position])
 
     spec before = order
     order.apply(entry) catch problem { fail BadEntry { position, problem } }
@@ -159,6 +163,22 @@ pub spec fn RepairOrder.storage_fits(self, log: [Entry]) -> Bool {
     and promises.periods_never_overlap(@storage.periods)
     and promises.no_work_is_done_in_storage(@storage.periods, log)
     and promises.nothing_is_later(@as_of, @storage.periods, log)
+}
+
+pub spec fn RepairOrder.money_fits(self, log: [Entry]) -> Bool {
+  every party: Party {
+    @paid_by(party).units == log.sum(entry => amount_paid(entry.event, party))
+      and @refunded_to(party).units == log.sum(entry => amount_refunded(entry.event, party))
+      and @refunded_to(party) <= @paid_by(party)
+  }
+}
+
+pub spec fn RepairOrder.money_follows(self, event: Event, before: RepairOrder) -> Bool {
+  every party: Party {
+    @paid_by(party).units == before.paid_by(party).units + amount_paid(event, party)
+      and @refunded_to(party).units
+        == before.refunded_to(party).units + amount_refunded(event, party)
+  }
 }
 
 pub spec fn RepairOrder.can_take(self, entry: Entry) -> Bool {
@@ -232,6 +252,12 @@ pub fn RepairOrder.apply(edit self, entry: Entry) {
   }
 
   claim if succeeds and entry.event is :told(_) { @way_out() == (old self).way_out() }
+  claim if succeeds { @money_follows(entry.event, old self) }
+
+  // Money changes no approval, room, call or notice.
+  claim if entry.event is :paid(_, _) | :refunded(_, _) {
+    identical(self, RepairOrder { ..old self, paid: @paid, refunded: @refunded, as_of: @as_of })
+  }
 
   if @as_of is some(latest) and entry.at < latest { fail Problem.out_of_order }
   @check(entry)
@@ -263,6 +289,11 @@ fn RepairOrder.record(edit self, entry: Entry) {
 
   claim @collected_at == if entry.event is :collected { entry.at } else { old @collected_at }
   claim if entry.event is :told(_) { identical(@jobs, old @jobs) }
+  claim @money_follows(entry.event, old self)
+  claim if entry.event is :paid(_, _) | :refunded(_, _) {
+    identical(self, RepairOrder { ..old self, paid: @paid, refunded: @refunded })
+  }
+
   claim @storage.periods
     == if entry.event == :told(@terms.customer) and (old self).way_out() is :by_tow | :driven {
       (old @storage).periods_with_notice(entry.at)

@@ -59,6 +59,37 @@ pub fn no_charge_takes_a_bill_past_the_cap(
   )
 }
 
+// A move raises a bill only within the party's latest cap, with no tolerance. It shifts exactly its
+// amount, and leaves accepted costs and what the garage carries where they are.
+pub fn no_move_takes_a_bill_past_the_cap(
+  terms: Terms,
+  log: [Entry],
+  entry: Entry,
+  party: Party,
+  name: Text,
+) -> ProofOnly<Bool> {
+  proved require entry.event is :move(_, _, _, _)
+
+  claim result
+
+  var order = replay(terms, log) catch _ { return proof_only(true) }
+  spec was = approval_in(order.jobs, terms, party, name)
+  spec carried = carried_on(order.jobs, name)
+  order.apply(entry) catch _ { return proof_only(true) }
+  spec now = approval_in(order.jobs, terms, party, name)
+  proof_only(
+    (now.owed() <= was.owed()
+        or (cap_in_force(log, party, name) is some(cap) and now.owed().units <= cap))
+      and now.owed().units == was.owed().units + amount_moved(entry.event, party, name)
+      and now.accepted == was.accepted
+      and carried_on(order.jobs, name) == carried
+  )
+}
+
+spec fn carried_on(jobs: Jobs, name: Str) -> Int {
+  if jobs.get(name) is some(job) { job.unbilled.units } else { 0 }
+}
+
 pub proof fn the_bills_add_up_to_what_was_spent(terms: Terms, log: [Entry]) {
   claim if replay(terms, log) returns order {
     order.owed_by(:insurer).units
@@ -276,8 +307,8 @@ pub proof fn no_job_is_dropped_unasked(terms: Terms, log: [Entry], name: Text) {
   }
 }
 
-// Nor on an answer that they gave before another party's, at `position`. Only a no still stands
-// after another no.
+// Nor on an answer that they gave before another party's, or before a move, at `position`. Only a
+// no still stands after another no.
 pub proof fn the_customer_has_the_last_word(terms: Terms, log: [Entry], name: Text, position: Int) {
   require is_news_to(terms.customer, log, name, position)
 
@@ -294,8 +325,9 @@ pub proof fn the_customer_has_the_last_word(terms: Terms, log: [Entry], name: Te
 
 spec fn is_news_to(customer: Party, log: [Entry], name: Text, position: Int) -> Bool {
   log.get(position) is some(entry)
-    and (any other: Party { is_answer(entry.event, other, name) })
-    and (entry.event is :approve(_, _, _) or cap_in_force(log, customer, name) is not none)
+    and ((any other: Party { is_answer(entry.event, other, name) })
+      or (entry.event is :move(job, _, _, _) and job == name))
+    and (entry.event is not :withdraw(_, _) or cap_in_force(log, customer, name) is not none)
     and every later in position..log.size { not is_answer(log[later].event, customer, name) }
 }
 

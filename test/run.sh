@@ -31,6 +31,29 @@ awk 'BEGIN {
 expect_line '  job2000 ($10.00 spent of $10.00): STOP, depends on job1, which is stopped'
 expect_line '  insurer owes $8,000.00'
 
+# A million one-cent payments, moves and refunds after pickup leave the account square.
+awk 'BEGIN {
+  print "storage 45 a day"
+  print "2027-01-04 08:00 estimate engine 5000"
+  print "2027-01-04 08:00 approve owner engine 5000"
+  print "2027-01-04 08:00 parts engine 5000"
+  print "2027-01-04 08:00 done engine"
+  print "2027-01-04 08:00 told owner"
+  print "2027-01-06 09:00 collected"
+  print "2027-01-06 09:00 paid owner 5090"
+  print "2027-01-07 09:00 approve insurer engine 4000"
+  for (i = 0; i < 333334; i++) {
+    print "2027-01-07 09:00 move engine 0.01 from owner to insurer"
+    print "2027-01-07 09:00 paid insurer 0.01"
+    print "2027-01-07 09:00 refunded owner 0.01"
+  }
+}' | "$PROGRAM" --until '9999-12-31 23:59' > out
+expect_line '  insurer owes $0.00'
+expect_line '    engine: $3,333.34 (cap $4,000.00)'
+expect_line '  owner owes $0.00'
+expect_line '    storage fee: $90.00 (2 days at $45.00)'
+expect_line '    plus refunded: $3,333.34'
+
 code=0
 echo '2027-01-04 08:00 done tyre' | "$PROGRAM" > out 2>&1 || code=$?
 [ "$code" = 1 ]

@@ -2,7 +2,8 @@
 
 A library, with a small command, that replays a remote garage's log for one vehicle. It says what
 work may go ahead, whom to call, what the owner, the insurer and the rental company each owe, when
-the vehicle can leave and when storage may be charged.
+the vehicle can leave and when storage may be charged. Each balance counts storage fees, payments and
+refunds.
 
     stet build
     tmp/main examples/stranded.txt
@@ -23,6 +24,14 @@ The last of those stops just after a surprise finding. Its report begins:
         ask them to approve trailer-hitch
       owner: Mia Chen, 0491 570 006
         ask them to approve water-pump
+
+The report is as of the `--until` time, even if that's past the last entry, so it can say what
+storage will come to. Without that option, it's as of the last entry. A party's bill looks like this:
+
+    owner is owed $565.00
+      rad: $300.00 (cap $1,800.00)
+      storage fee: $135.00 (3 days at $45.00)
+      less paid: $1,000.00
 
 With no file, it reads standard input. It exits with 1 for a mistake in the log, with 2 for a wrong
 option or a file that can't be read, and with 3 if the report couldn't be written.
@@ -66,8 +75,11 @@ time. NOTES.md has the finer rules.
 
 ## The library
 src/repairs.stet is the way in, and uses no files or clock. `replay` takes a whole log, and `apply`
-takes one more entry. A RepairOrder then has `status`, `calls`, `owed_by`, `departure` and
-`storage.periods`. It isn't a package for `stet add`. This is a whole program, for a file in src/:
+takes one more entry. A RepairOrder then has `status`, `calls`, `departure`, `storage.periods` and
+`balance(party, at)`. A balance counts every entry so far, and runs an open storage period to `at`.
+Its parts are `owed_by`, which is for repairs alone, `storage_fee`, `paid_by` and `refunded_to`.
+
+It isn't a package for `stet add`. This is a whole program, for a file in src/:
 
 ```stet
 import ./events { Entry }
@@ -92,23 +104,34 @@ src/proved.stet states the main ones from the log to the answer.
 
 **Bills**
 - On each job, nobody is billed more than the highest cap that they gave, plus the tolerance on it,
-  plus what they accepted afterwards. This is exact to the cent, and a party's whole bill is within
-  the sum of those limits.
+  plus what they accepted afterwards. This is exact to the cent, and a party's whole bill for repairs
+  is within the sum of those limits.
 - No new charge takes a party's bill for a job, counting what it has accepted, past its latest cap
   and the tolerance on that. After a withdrawal, the party is billed nothing more on that job, unless
   it approves again or accepts a cost.
-- What a party owes never goes down, for a job or in all.
+- A party's bill for a job, or for all its repairs, goes down only by a move.
+- A move takes exactly its amount off one party's charges for the job and adds it to the other's. It
+  never takes a bill past the latest cap, even into the tolerance, and it changes no accepted cost and
+  nothing that the garage carries.
 - Every cent that's logged for a job is billed to one party or carried by the garage. The three
-  bills and what the garage carries add up to all the parts and work in the log.
+  bills for repairs and what the garage carries add up to all the parts and work in the log.
 - A cost on a shared job uses every cap before any tolerance, and goes to the insurer, then the
   rental company, then the owner.
+
+**Balances**
+- A party's balance is its bill for repairs and any storage fee, less the payments that the log has for
+  it, plus its refunds.
+- The three balances, plus payments, less refunds, plus what the garage carries, equal all the parts,
+  work and storage, to the cent.
+- No party is refunded more than it has paid.
+- A payment or a refund changes nothing but that party's total of them, and the time of the last entry.
 
 **Going ahead**
 - A job gets the go-ahead exactly when it's unfinished, the vehicle hasn't been collected, and it
   and every unfinished job that it depends on, however indirectly, are funded. A job is funded if
   an approval is in force, the rest of its estimate fits, and any overrun has room to go on.
   Tolerances count once it has been charged for. A stop gives a true reason.
-- A cost is charged only on a job that has the go-ahead.
+- A new cost is charged only on a job that has the go-ahead.
 - The room that comes with a go-ahead is what's left of the caps and tolerances. The next cost is
   billed up to that room, to the cent, and the garage carries the rest.
 
@@ -124,7 +147,7 @@ src/proved.stet states the main ones from the log to the answer.
   price or after a new referral.
 - The call to collect never comes while a job lacks money, unless the customer has had the last word
   on it or it depends on one that's turned down. The last word is an answer at the job's present
-  price, after every other party's answer, though a no still stands after another no.
+  price, after every other party's answer and every move, though a no still stands after another no.
 
 **Leaving and storage**
 - Until it's collected, the vehicle is held exactly when some job has the go-ahead.
@@ -134,6 +157,9 @@ src/proved.stet states the main ones from the log to the answer.
   the vehicle could leave. Such an entry always counts, unless an earlier notice still stands.
 - Storage stops when the vehicle is collected, when work is logged, or when the way that the vehicle
   can leave changes, and at no other time. No two periods overlap.
+- Only the customer has a storage fee. It's exactly the rate for each whole day of each period, up to
+  the ceiling. Every such day begins after the notice and its grace period, and is over by the time
+  that the notice lapses.
 
 **The log**
 - The caps, estimates, dependencies, marks, referrals, replies and finished jobs that these rules go
@@ -145,7 +171,8 @@ The proofs start at the terms and entries, and stop at the library's answers. So
 text, `--until`, the report and the exit codes are only tested, by examples and on damaged logs.
 Random logs check that no line is lost at any kind of line break, that an amount with extra digits is
 refused, that a contact keeps its words, and that a yes to the total that's printed in a call funds
-the job. A script runs a million entries, and a chain of 2,000 jobs.
+the job. A script runs a million costs, a million payments, moves and refunds, and a chain of 2,000
+jobs.
 
 A slow model is compared with the library on random terms and logs, in which entries often have the
 same time. It checks the proved answers again, and also what has no proof: the order of the calls and

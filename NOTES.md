@@ -1,7 +1,8 @@
 # Notes
 
 ## Open questions about the spec
-None.
+- **Should a small `revise` bring back a job whose approval the customer withdrew?** It doesn't. The small-jobs term, read to the letter, would give a new cap, and bill the customer for work after their withdrawal. Rule 2 forbids that, so it wins, and only an `approve` restarts their share.
+- **Should a no stop the small-jobs term if the customer never had an approval on the job?** It doesn't, since no approval was withdrawn. So a job that they declined at $400 goes ahead without a call if it's revised to $140, under a limit of $150. A no after that ends the cap for good.
 
 ## Rules that must always hold
 1. Nobody is billed for repairs beyond what they approved plus the allowed tolerance, to the cent.
@@ -17,10 +18,16 @@ None.
 11. The three balances, plus payments, less refunds, plus what the garage carries, equal all the parts, work and storage, to the cent.
 12. I pay storage only for whole days after my notice and grace period, while that notice stands.
 13. A move never takes my bill for a job past my cap.
+14. A job that has never been estimated at or under the small-jobs limit gets no approval from it.
+15. The small-jobs term gives a cap to nobody but the customer, and never changes a cap that's in force.
+16. A log without the small-jobs term reads as it did before there was one.
 
 ## Other rules
 - A tolerance is at most 100%, and is rounded down to the cent.
 - A cap, and the tolerance on it, belong to one party and one job.
+- With a `small jobs` term, an estimate, a finding or a revision at or under the limit gives the customer a cap of the limit on that job, unless they have an approval in force on it or have withdrawn one, even a small-job cap. What's been spent, other jobs and other parties make no difference.
+- A small-job cap is an approval like any other, and stays if the estimate rises. Bills names it until the customer's `approve` replaces it, even for the same amount, or their no ends it.
+- A small-job cap isn't a call or an answer. It sets no answer aside, doesn't reset the count of missed calls, and leaves a call back due.
 - A later approval doesn't pay for work that was done without one. The garage carries that cost, unless a party accepts it.
 - What a party has accepted on a job, before or after approving, uses up its cap and tolerance as a charge does. An `accept` is taken whatever the cap, and isn't a charge.
 - A job can start only if the caps alone cover what's left of its estimate. Once anything has been charged for it, the tolerances count too.

@@ -4,10 +4,15 @@ import ./money { Amount, Dollars, Tolerance, max_amount }
 // How far a party's money goes: to its cap, or on into the tolerance.
 pub type Reach = cap | tolerance
 
+// What a cap rests on: the party's own yes, or the term for small jobs.
+pub type Basis = answer | small_job
+
 pub type Approval {
   pub readonly tolerance: Tolerance,
   // The cap in force. It's none until the party approves, and again once it withdraws.
   pub readonly cap: Amount? = none,
+  // The basis of the latest cap, even one that's been withdrawn. It's none if there never was one.
+  pub readonly basis: Basis? = none,
   // A cap that was lowered or withdrawn still accounts for the costs that were charged under it.
   pub readonly highest_cap: Amount = 0,
   pub readonly charged: Amount = 0,
@@ -21,8 +26,9 @@ pub type Approval {
 pub fn Approval.new(tolerance: Tolerance) -> Approval { Approval { tolerance } }
 
 // The cap is the party's total for the job, and replaces any earlier one.
-pub fn Approval.approve(edit self, cap: Amount) {
+pub fn Approval.approve(edit self, cap: Amount, basis: Basis = :answer) {
   @cap = cap
+  @basis = basis
   @highest_cap = max(@highest_cap, cap)
 }
 
@@ -83,6 +89,7 @@ pub spec fn Approval.has_room_for(self, cents: Int, reach: Reach) -> Bool {
 pub spec fn Approval.is_charged_since(self, was: Approval) -> Bool {
   @tolerance == was.tolerance
     and @cap == was.cap
+    and @basis == was.basis
     and @highest_cap == was.highest_cap
     and @accepted == was.accepted
     and @charged > was.charged

@@ -36,7 +36,7 @@ pub type Job {
   claim @spent == @owed_by(:insurer) + @owed_by(:rental) + @owed_by(:owner) + @unbilled
 
 pub fn Job.new(estimate: Amount, terms: Terms) -> Job {
-  Job {
+  var job = Job {
     estimate,
     approvals: [
       Approval.new(terms.tolerance(:insurer)),
@@ -44,6 +44,9 @@ pub fn Job.new(estimate: Amount, terms: Terms) -> Job {
       Approval.new(terms.tolerance(:owner)),
     ],
   }
+
+  job.approve_if_small(terms)
+  job
 }
 
 pub fn Job.approval(self, party: Party) -> Approval { @approvals[Int(party)] }
@@ -65,7 +68,10 @@ pub fn Job.has_refused(self, party: Party) -> Bool {
 
 pub fn Job.prevents_driving(self) -> Bool { @is_apart or (@is_unsafe and not @is_done) }
 
-pub fn Job.revise(edit self, estimate: Amount) { @estimate = estimate }
+pub fn Job.revise(edit self, estimate: Amount, terms: Terms) {
+  @estimate = estimate
+  @approve_if_small(terms)
+}
 
 pub fn Job.depend_on(edit self, other: Str) { @needs.add(other) }
 
@@ -97,6 +103,14 @@ pub fn Job.note_unclear(edit self, party: Party) { @replies[Int(party)] = :uncle
 pub fn Job.approve(edit self, party: Party, cap: Amount) {
   @approvals[Int(party)].approve(cap)
   @replies[Int(party)] = :answered(@price())
+}
+
+// Gives the customer the cap that they signed for, if the job is small. Nobody was phoned, so no
+// reply changes. It's only ever their first cap, so it can't replace one or undo a withdrawal.
+fn Job.approve_if_small(edit self, terms: Terms) {
+  limit = terms.small_job_limit else return
+  edit approval = @approvals[Int(terms.customer)]
+  if @estimate <= limit and approval.basis is none { approval.approve(limit, :small_job) }
 }
 
 pub fn Job.withdraw(edit self, party: Party) {

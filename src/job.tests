@@ -25,9 +25,9 @@ test "once a job has started, the tolerance covers a higher estimate" {
   var job = job_of(1000)
   job.approve(:owner, 1000)
   expect job.bill(300) == 0
-  job.revise(1100)
+  job.revise(1100, Terms {})
   expect job.gap() is none
-  job.revise(1100.01)
+  job.revise(1100.01, Terms {})
   expect job.gap() == :short(100.01)
 }
 

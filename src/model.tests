@@ -15,10 +15,11 @@ const payers: List<Party> = [:insurer, :rental, :owner]
 
 type ModelJob {
   terms: Terms,
-  estimate: Int,
+  estimate: Int = 0,
   spent: Int = 0,
   needs: List<Text> = [],
   caps: Map<Party, Int> = Map(),
+  has_customer_withdrawn: Bool = false,
   charged: List<Party> = [],  // Who pays for each cent.
   accepted: List<Party> = [],
   is_done: Bool = false,
@@ -68,6 +69,14 @@ fn ModelJob.lack(self) -> Gap {
   if @caps.size == 0 { return :unapproved }
   if @spent > @estimate { return :used_up }
   :short(Dollars.units(@estimate - @spent - payers.sum(party => @room(party, false))))
+}
+
+fn ModelJob.set_estimate(edit self, cents: Int) {
+  @estimate = cents
+  if @caps.has(@terms.customer) or @has_customer_withdrawn { return }
+  if @terms.small_job_limit is some(limit) and cents <= limit.units {
+    @caps[@terms.customer] = limit.units
+  }
 }
 
 fn ModelJob.hear_answer(edit self, party: Party) {
@@ -184,8 +193,11 @@ fn Model.apply(edit self, event: Event) {
   before = @departure()
   @latest_entry = @now
   match event {
-    :estimate(name, amount) => @jobs[name] = ModelJob { terms: @terms, estimate: amount.units }
-    :revise(name, amount) => @jobs[name].estimate = amount.units
+    :estimate(name, amount) => {
+      @jobs[name] = ModelJob { terms: @terms }
+      @jobs[name].set_estimate(amount.units)
+    }
+    :revise(name, amount) => @jobs[name].set_estimate(amount.units)
     :depends(name, other) => @jobs[name].needs.push(other)
     :unsafe(name) => @jobs[name].is_unsafe = true
     :refer(party, name) => {
@@ -200,7 +212,11 @@ fn Model.apply(edit self, event: Event) {
       @jobs[name].hear_answer(party)
     }
     :withdraw(party, name) => {
-      _ = @jobs[name].caps.swap_remove(party)
+      ended = @jobs[name].caps.swap_remove(party)
+      if party == @terms.customer and ended is not none {
+        @jobs[name].has_customer_withdrawn = true
+      }
+
       @jobs[name].hear_answer(party)
     }
     :accept(party, name, amount) => {
@@ -285,6 +301,13 @@ fn draw_terms(edit rng: random.Rng) -> Terms {
     0 => none
     1 => StorageRate { daily }
     else => StorageRate { daily, ceiling: cents_below(edit rng, 30) }
+  }
+
+  // Estimates often meet a round limit exactly.
+  terms.small_job_limit = match rng.below(4) {
+    0 => cents_below(edit rng, 50)
+    1 => Dollars.units(10 * rng.below(4))
+    else => none
   }
 
   terms

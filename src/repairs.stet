@@ -303,7 +303,7 @@ fn RepairOrder.record(edit self, entry: Entry) {
 
   match entry.event {
     :estimate(name, amount) => @jobs[name] = Job.new(amount, @terms)
-    :revise(name, amount) => @jobs[name].revise(amount)
+    :revise(name, amount) => @jobs[name].revise(amount, @terms)
     :depends(name, other) => @jobs[name].depend_on(other)
     :unsafe(name) => @jobs[name].mark_unsafe()
     :refer(party, name) => @jobs[name].refer_to(party)

@@ -18,6 +18,8 @@ pub data Terms {
   grace: Grace = 0s,
   // Without this, storage is on nobody's bill.
   storage_rate: StorageRate? = none,
+  // The customer has signed for any job that's estimated at no more than this.
+  small_job_limit: Amount? = none,
 }
 
 pub fn Terms.tolerance(self, party: Party) -> Tolerance {

@@ -46,6 +46,7 @@ contact's details only a `#` that stands alone does. The terms come first, and e
 | `tolerance PARTY 10%`, `tolerance PARTY 10% up to AMOUNT` | How far past a cap the party may be billed. The default is 0%. |
 | `grace 48h`, `grace 3d` | How long storage is free after the notice to collect. The default is 0h. |
 | `storage AMOUNT a day`, `storage AMOUNT a day up to AMOUNT` | The fee for each full 24 hours of storage, and a ceiling on the whole fee. The default is no fee. |
+| `small jobs up to AMOUNT` | The customer has signed for any job that's estimated at no more than this. Each gets a cap of AMOUNT without a call, shown under Bills as a `small-job cap`, unless they already have an approval on it or have withdrawn one. The default is that every job needs a call. |
 | `customer PARTY` | Who collects the vehicle, and pays for storage. The default is the owner. |
 | `contact PARTY DETAILS` | What to show in the list of calls. |
 

@@ -82,6 +82,7 @@ fn Logbook.set_term(edit self, words: [Str]) -> Text {
       daily: parse_amount(daily),
       ceiling: parse_amount(ceiling),
     }
+    ["small", "jobs", "up", "to", limit] => @terms.small_job_limit = parse_amount(limit)
     ["contact", party, _, ..] => @contacts[parse_party(party)] = words[2..].join(" ")
     ["tolerance", party, percent] => @terms.tolerances[parse_party(party)] = Tolerance {
       percent: parse_percent(percent),
@@ -92,16 +93,17 @@ fn Logbook.set_term(edit self, words: [Str]) -> Text {
     else => fail expected(term_form(words[0]), words.join(" "))
   }
 
-  words[..if words[0] is "contact" | "tolerance" { 2 } else { 1 }].join(" ")
+  words[..if words[0] is "contact" | "tolerance" | "small" { 2 } else { 1 }].join(" ")
 }
 
 table term_form(word: Str) -> Str {
   "customer"  => "customer PARTY"
   "grace"     => "grace LENGTH"
   "storage"   => "storage AMOUNT a day [up to AMOUNT]"
+  "small"     => "small jobs up to AMOUNT"
   "contact"   => "contact PARTY DETAILS"
   "tolerance" => "tolerance PARTY PERCENT [up to AMOUNT]"
-  else        => "a date, or customer, contact, tolerance, grace or storage"
+  else        => "a date, or customer, contact, tolerance, grace, storage or small jobs"
 }
 
 fn parse_entry(words: [Str]) -> Entry {

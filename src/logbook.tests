@@ -36,6 +36,15 @@ test "a storage rate is read, with or without a ceiling" {
   expect complaint("storage 4 a day\nstorage 5 a day up to 9") == "2: storage is set twice"
 }
 
+test "a limit for small jobs is read" {
+  expect parse("").terms.small_job_limit is none
+  expect parse("small jobs up to $150.50 # signed").terms.small_job_limit == 150.50
+  expect complaint("2027-01-04 08:30 estimate a 5\nsmall jobs up to 150")
+    == "2: the terms have to come before the first entry"
+  expect complaint("jobs up to 150")
+    == `1: expected a date, or customer, contact, tolerance, grace, storage or small jobs, but found "jobs up to 150"`
+}
+
 test "a contact keeps every word up to a # that stands alone" (seed: u64) {
   samples = ["Mia", "0491", "#88213,", "#a", "##", "#,", "no.#2", "desk#", "contact"]
   var rng = random.new(seed)
@@ -124,6 +133,7 @@ test "wherever an amount goes, it can have two digits after the point and no mor
   start = each(
     "tolerance owner 10% up to",
     "storage 45 a day up to",
+    "small jobs up to",
     "2027-01-04 08:30 estimate tyre",
     "2027-01-04 08:30 finding tyre",
     "2027-01-04 08:30 revise tyre",

@@ -121,7 +121,8 @@ fn describe_approval(approval: Approval) -> Text {
   var grounds = List<Text>()
   if approval.cap is some(cap) {
     limit = approval.tolerance.limit(cap)
-    grounds.push("cap {dollars(cap)}")
+    kind = if approval.basis == :small_job { "small-job cap" } else { "cap" }
+    grounds.push("{kind} {dollars(cap)}")
     if limit > cap { grounds.push("{dollars(limit)} with tolerance") }
     if approval.charged > limit { grounds.push("lowered from {dollars(approval.highest_cap)}") }
   } else if approval.charged > 0 {

@@ -1,5 +1,6 @@
 // What a log says, for claims to compare with. These read only the log, and share nothing with the
 // code that replays it. Amounts are in cents.
+import ./approval { Basis }
 import ./events { Entry, Event }
 import ./terms { Party, Terms }
 
@@ -45,7 +46,7 @@ pub spec type Said = nothing | unclear | answered(price: Int)
 pub spec fn last_said(terms: Terms, log: [Entry], party: Party, name: Text) -> Said {
   last = log.last() else return :nothing
   earlier = log[..log.size - 1]
-  has_cap = cap_in_force(earlier, party, name) is not none
+  has_cap = cap_in_force(terms, earlier, party, name) is not none
   is_reopened = reopens(last.event, terms.customer, party, name, has_cap)
   before = last_said(terms, earlier, party, name)
   said_after(last.event, party, name, price_in(earlier, name), is_reopened, before)
@@ -84,29 +85,69 @@ pub spec fn price_in(log: [Entry], name: Text) -> Int {
 
 // The most that a party has agreed to pay for a job.
 pub spec fn most_agreed(terms: Terms, log: [Entry], party: Party, name: Str) -> Int {
-  terms.tolerance(party).most(highest_cap(log, party, name))
+  terms.tolerance(party).most(highest_cap(terms, log, party, name))
     + log.sum(entry => amount_accepted(entry.event, party, name))
 }
 
-// The highest cap that the party ever gave for the job.
-pub spec fn highest_cap(log: [Entry], party: Party, name: Str) -> Int {
+// The highest cap that the party ever had for the job.
+pub spec fn highest_cap(terms: Terms, log: [Entry], party: Party, name: Str) -> Int {
   last = log.last() else return 0
-  max(highest_cap(log[..log.size - 1], party, name), cap_given(last.event, party, name) else 0)
+  earlier = log[..log.size - 1]
+  given = cap_given(terms, last.event, party, name, basis_in(terms, earlier, party, name))
+  max(highest_cap(terms, earlier, party, name), given else 0)
 }
 
 // The party's latest cap for the job, unless it has since been withdrawn.
-pub spec fn cap_in_force(log: [Entry], party: Party, name: Str) -> Int? {
+pub spec fn cap_in_force(terms: Terms, log: [Entry], party: Party, name: Str) -> Int? {
   last = log.last() else return none
-  cap_after(last.event, party, name, cap_in_force(log[..log.size - 1], party, name))
+  earlier = log[..log.size - 1]
+  given = cap_given(terms, last.event, party, name, basis_in(terms, earlier, party, name))
+  cap_after(last.event, party, name, given, cap_in_force(terms, earlier, party, name))
 }
 
-pub spec fn cap_after(event: Event, party: Party, name: Str, before: Int?) -> Int? {
+pub spec fn cap_after(event: Event, party: Party, name: Str, given: Int?, before: Int?) -> Int? {
   if event is :withdraw(who, job) and who == party and job == name { return none }
-  cap_given(event, party, name) else before
+  given else before
 }
 
-pub spec fn cap_given(event: Event, party: Party, name: Str) -> Int? {
+// `basis` is that of the party's latest cap on the job. The small-jobs term only gives a first one.
+pub spec fn cap_given(terms: Terms, event: Event, party: Party, name: Str, basis: Basis?) -> Int? {
+  if cap_approved(event, party, name) is some(cap) { return cap }
+  if basis is none { small_job_cap(terms, event, party, name) } else { none }
+}
+
+pub spec fn cap_approved(event: Event, party: Party, name: Str) -> Int? {
   if event is :approve(who, job, cap) and who == party and job == name { cap.units } else { none }
+}
+
+// The limit for small jobs, if the party is the customer and the event estimates the job within it.
+pub spec fn small_job_cap(terms: Terms, event: Event, party: Party, name: Str) -> Int? {
+  limit = try terms.small_job_limit
+  is_small =
+    event is :estimate(job, amount) | :revise(job, amount) and job == name and amount <= limit
+  if is_small and party == terms.customer { limit.units } else { none }
+}
+
+// Where the party's latest cap for the job came from, whether or not it's still in force.
+pub spec fn basis_in(terms: Terms, log: [Entry], party: Party, name: Str) -> Basis? {
+  last = log.last() else return none
+  basis_after(terms, last.event, party, name, basis_in(terms, log[..log.size - 1], party, name))
+}
+
+pub spec fn basis_after(
+  terms: Terms,
+  event: Event,
+  party: Party,
+  name: Str,
+  before: Basis?,
+) -> Basis? {
+  if cap_approved(event, party, name) is not none { return :answer }
+  if cap_given(terms, event, party, name, before) is not none { :small_job } else { before }
+}
+
+// The party has a cap in force that it gave itself.
+pub spec fn has_said_yes(terms: Terms, log: [Entry], party: Party, name: Str) -> Bool {
+  cap_in_force(terms, log, party, name) is not none and basis_in(terms, log, party, name) == :answer
 }
 
 pub spec fn amount_accepted(event: Event, party: Party, name: Str) -> Int {

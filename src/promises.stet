@@ -3,8 +3,8 @@ import ./approval { Approval }
 import ./departure { Departure }
 import ./events { Entry, Event }
 import ./history {
-  Facts, Said, amount_accepted, amount_moved, cap_after, cap_given, cost_incurred, facts_after,
-  reopens, said_after,
+  Facts, Said, amount_accepted, amount_moved, basis_after, cap_after, cap_given, cost_incurred,
+  facts_after, reopens, said_after,
 }
 import ./money { max_amount }
 import ./permission { Jobs, depends_on, is_finished, is_permitted, needs }
@@ -51,14 +51,17 @@ pub spec fn may_follow_collection(event: Event) -> Bool {
     | :move(_, _, _, _)
 }
 
-// A party's approval changes only by what that party says about that job.
+// A party's approval changes only by what that party says about that job, or by the small-jobs
+// term.
 pub spec fn approvals_follow(event: Event, before: Jobs, after: Jobs, terms: Terms) -> Bool {
   every party: Party, name: Text {
     was = approval_in(before, terms, party, name)
     now = approval_in(after, terms, party, name)
+    given = cap_given(terms, event, party, name, was.basis)
     now.tolerance == was.tolerance
-      and cap_of(now) == cap_after(event, party, name, cap_of(was))
-      and now.highest_cap.units == max(was.highest_cap.units, cap_given(event, party, name) else 0)
+      and cap_of(now) == cap_after(event, party, name, given, cap_of(was))
+      and now.basis == basis_after(terms, event, party, name, was.basis)
+      and now.highest_cap.units == max(was.highest_cap.units, given else 0)
       and now.accepted.units == was.accepted.units + amount_accepted(event, party, name)
   }
 }

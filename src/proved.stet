@@ -7,7 +7,7 @@ import ./departure { is_ready }
 import ./events { Entry, Event }
 import ./history {
   amount_accepted, amount_moved, amount_paid, amount_refunded, any_cost, cap_in_force,
-  cost_incurred, facts_in, is_logged, last_said, most_agreed, price_in,
+  cost_incurred, facts_in, has_said_yes, is_logged, last_said, most_agreed, price_in,
 }
 import ./money { Amount, max_amount }
 import ./permission {
@@ -54,7 +54,7 @@ pub fn no_charge_takes_a_bill_past_the_cap(
   spec bill = approval_in(order.jobs, terms, party, name).owed()
   proof_only(
     bill == was
-      or (cap_in_force(log, party, name) is some(cap)
+      or (cap_in_force(terms, log, party, name) is some(cap)
         and terms.tolerance(party).permits(cap, bill.units))
   )
 }
@@ -79,7 +79,7 @@ pub fn no_move_takes_a_bill_past_the_cap(
   spec now = approval_in(order.jobs, terms, party, name)
   proof_only(
     (now.owed() <= was.owed()
-        or (cap_in_force(log, party, name) is some(cap) and now.owed().units <= cap))
+        or (cap_in_force(terms, log, party, name) is some(cap) and now.owed().units <= cap))
       and now.owed().units == was.owed().units + amount_moved(entry.event, party, name)
       and now.accepted == was.accepted
       and carried_on(order.jobs, name) == carried
@@ -140,7 +140,7 @@ pub proof fn no_job_goes_ahead_of_an_approval(terms: Terms, log: [Entry], chain:
   spec last = chain[chain.size - 1]
   claim if replay(terms, log) returns order
       and order.status(chain[0]) returns some(:go_ahead(_, _)) {
-    (any party: Party { cap_in_force(log, party, last) is not none })
+    (any party: Party { cap_in_force(terms, log, party, last) is not none })
       and facts_in(log, last).estimate is some(estimate)
       and estimate - log.sum(entry => cost_incurred(entry.event, last))
         <= order.jobs[last].room(:tolerance).units
@@ -157,7 +157,7 @@ pub proof fn no_job_goes_ahead_of_an_approval(terms: Terms, log: [Entry], chain:
     prove spent_on(order.jobs, last) == log.sum(entry => cost_incurred(entry.event, last))
     prove order.jobs[last].is_funded()
     prove every party: Party {
-      cap_of(approval_in(order.jobs, terms, party, last)) == cap_in_force(log, party, last)
+      cap_of(approval_in(order.jobs, terms, party, last)) == cap_in_force(terms, log, party, last)
     }
   }
 }
@@ -220,7 +220,7 @@ pub proof fn no_stranger_is_asked_to_pay(terms: Terms, log: [Entry], call: Call,
 
   claim if replay(terms, log) returns order and order.calls() returns calls and calls.has(call) {
     (call.party == terms.customer
-        or cap_in_force(log, call.party, name) is not none
+        or cap_in_force(terms, log, call.party, name) is not none
         or facts_in(log, name).referred_to == call.party)
       and last_said(terms, log, call.party, name) != :answered(price_in(log, name))
   }
@@ -275,12 +275,13 @@ pub proof fn the_customer_is_asked_last(
 ) {
   require call.party == terms.customer and call.about is :approve(job, _) and job == name
   require other != terms.customer
-  require facts_in(log, name).referred_to == other or cap_in_force(log, other, name) is not none
+  require facts_in(log, name).referred_to == other
+    or cap_in_force(terms, log, other, name) is not none
 
   claim if replay(terms, log) returns order and order.calls() returns calls and calls.has(call) {
     last_said(terms, log, other, name) is :answered(price)
       and (price == price_in(log, name)
-        or (price < price_in(log, name) and cap_in_force(log, other, name) is none))
+        or (price < price_in(log, name) and cap_in_force(terms, log, other, name) is none))
   }
 
   if replay(terms, log) returns order {
@@ -310,7 +311,7 @@ pub proof fn no_job_is_dropped_unasked(terms: Terms, log: [Entry], name: Text) {
 // Nor on an answer that they gave before another party's, or before a move, at `position`. Only a
 // no still stands after another no.
 pub proof fn the_customer_has_the_last_word(terms: Terms, log: [Entry], name: Text, position: Int) {
-  require is_news_to(terms.customer, log, name, position)
+  require is_news_to(terms, log, name, position)
 
   claim if replay(terms, log) returns order
       and order.calls() returns calls
@@ -323,12 +324,12 @@ pub proof fn the_customer_has_the_last_word(terms: Terms, log: [Entry], name: Te
   news_stays_unanswered(terms, log, name, position)
 }
 
-spec fn is_news_to(customer: Party, log: [Entry], name: Text, position: Int) -> Bool {
+spec fn is_news_to(terms: Terms, log: [Entry], name: Text, position: Int) -> Bool {
   log.get(position) is some(entry)
     and ((any other: Party { is_answer(entry.event, other, name) })
       or (entry.event is :move(job, _, _, _) and job == name))
-    and (entry.event is not :withdraw(_, _) or cap_in_force(log, customer, name) is not none)
-    and every later in position..log.size { not is_answer(log[later].event, customer, name) }
+    and (entry.event is not :withdraw(_, _) or has_said_yes(terms, log, terms.customer, name))
+    and every later in position..log.size { not is_answer(log[later].event, terms.customer, name) }
 }
 
 spec fn is_answer(event: Event, party: Party, name: Text) -> Bool {

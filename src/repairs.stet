@@ -6,8 +6,8 @@ import ./calls { Call, is_question }
 import ./departure { Departure, departure_after, way_out }
 import ./events { Entry, Event, Problem }
 import ./history {
-  amount_accepted, amount_paid, amount_refunded, any_cost, cap_in_force, cost_incurred, facts_in,
-  highest_cap, is_logged, last_said,
+  amount_accepted, amount_paid, amount_refunded, any_cost, basis_in, cap_in_force, cost_incurred,
+  facts_in, highest_cap, is_logged, last_said,
 }
 import ./job { Job }
 import ./money { Amount, Dollars, max_amount }
@@ -53,7 +53,7 @@ pub fn replay(terms: Terms, log: [Entry]) -> RepairOrder {
   claim if succeeds {
     every party: Party, name: Text {
       terms.tolerance(party).permits(
-        highest_cap(log, party, name),
+        highest_cap(terms, log, party, name),
         approval_in(result.jobs, terms, party, name).owed().units
           - log.sum(entry => amount_accepted(entry.event, party, name)),
       )
@@ -63,7 +63,8 @@ pub fn replay(terms: Terms, log: [Entry]) -> RepairOrder {
   claim if succeeds {
     every party: Party, name: Text {
       approval = approval_in(result.jobs, terms, party, name)
-      cap_of(approval) == cap_in_force(log, party, name)
+      cap_of(approval) == cap_in_force(terms, log, party, name)
+        and approval.basis == basis_in(terms, log, party, name)
         and approval.tolerance == terms.tolerance(party)
     }
   }
@@ -115,10 +116,11 @@ pub fn replay(terms: Terms, log: [Entry]) -> RepairOrder {
     invariant every party: Party, name: Text {
       approval = approval_in(order.jobs, terms, party, name)
       approval.tolerance == terms.tolerance(party)
-        and approval.highest_cap.units == highest_cap(log[..position], party, name)
+        and approval.highest_cap.units == highest_cap(terms, log[..position], party, name)
         and approval.accepted.units
           == log[..position].sum(done => amount_accepted(done.event, party, name))
-        and cap_of(approval) == cap_in_force(log[..position], party, name)
+        and cap_of(approval) == cap_in_force(terms, log[..position], party, name)
+        and approval.basis == basis_in(terms, log[..position], party, name)
     }
 
     invariant every name: Text {
@@ -413,6 +415,11 @@ fn RepairOrder.move(edit self, name: Str, amount: Amount, from: Party, to: Party
 
 // Who pays for a cost is settled when it's incurred, so no later withdrawal can move it.
 fn RepairOrder.spend(edit self, at: Moment, name: Str, cost: Amount) {
+  // These hold of work just as they do of parts.
+  claim promises.approvals_follow(:parts(name, cost), old @jobs, @jobs, @terms)
+  claim promises.charges_are_authorized(:parts(name, cost), old @jobs, @jobs, @terms)
+  claim promises.replies_follow(:parts(name, cost), old @jobs, @jobs, @terms)
+
   hold = hold_on(@jobs, name)
   var amount = cost
   if hold is none { amount = @jobs[name].bill(cost) } else { @jobs[name].carry(cost) }

@@ -31,7 +31,7 @@ proof fn an_open_job_has_a_question(jobs: Jobs, customer: Party, name: Text) {
 }
 
 proof fn news_stays_unanswered(terms: Terms, log: [Entry], name: Text, position: Int) {
-  require is_news_to(terms.customer, log, name, position)
+  require is_news_to(terms, log, name, position)
 
   claim last_said(terms, log, terms.customer, name) is not :answered(_)
 
@@ -49,7 +49,7 @@ proof fn a_refusal_is_remembered(
 ) {
   require party != terms.customer and is_latest_refusal(party, log, name, position)
 
-  claim cap_in_force(log, party, name) is none
+  claim cap_in_force(terms, log, party, name) is none
   claim last_said(terms, log, party, name) == :answered(price_in(log[..position], name))
     or last_said(terms, log, party, name) == :unclear
 

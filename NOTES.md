@@ -44,7 +44,7 @@
 - For a job that lacks money, the calls go to those who have approved part of it, then to the party that it was last referred to. The customer is always asked last, even one who has approved part.
 - A second referral replaces the first, even if that party hasn't answered.
 - Only a party's latest answer stands. So it's asked again when a price comes back, if it has answered about another in between, unless that answer is a no that still stands.
-- Nobody is asked about the price that they last answered about, unless the job is referred to them again, or they accept a cost on it while their approval is in force. But the customer has the last word: if another party answers or a cost is moved after their answer, and the job still lacks money, they're asked again. Only their no stands after another no.
+- Nobody is asked about the price that they last answered about, unless the job is referred to them again, or they accept a cost on it while their approval is in force. But the customer has the last word: if another party answers or a cost is moved after their answer, and the job still lacks money, they're asked again. Only their no stands after another no, even if they've had a small-job cap since.
 - A party other than the customer, whose latest answer is a decline or a withdrawal, isn't asked while the price is at or above the one that it refused. It's asked again if the price falls below that while the job is referred to it, or if the job is referred to it again. A fall alone doesn't bring back one that was never referred the job, or that a later referral replaced. An unclear call after its no still asks for a call back.
 - A shortfall, wherever it's shown, is what the caps alone lack to cover the rest of the estimate, even where a smaller sum would restart the job on its tolerances.
 - Every call for a sum also gives the total cap to approve: the shortfall, plus the larger of that party's cap (zero if none) and what it owes on the job.

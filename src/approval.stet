@@ -34,6 +34,9 @@ pub fn Approval.approve(edit self, cap: Amount, basis: Basis = :answer) {
 
 pub fn Approval.withdraw(edit self) { @cap = none }
 
+// The cap in force is one that the party gave itself.
+pub fn Approval.is_a_yes(self) -> Bool { @cap is not none and @basis == :answer }
+
 pub fn Approval.accept(edit self, amount: Amount) {
   require @accepted + amount <= max_amount
 

@@ -47,18 +47,26 @@ pub spec fn last_said(terms: Terms, log: [Entry], party: Party, name: Text) -> S
   last = log.last() else return :nothing
   earlier = log[..log.size - 1]
   has_cap = cap_in_force(terms, earlier, party, name) is not none
-  is_reopened = reopens(last.event, terms.customer, party, name, has_cap)
+  said_yes = has_said_yes(terms, earlier, party, name)
+  is_reopened = reopens(last.event, terms.customer, party, name, has_cap, said_yes)
   before = last_said(terms, earlier, party, name)
   said_after(last.event, party, name, price_in(earlier, name), is_reopened, before)
 }
 
 // Whether an event puts a job to a party afresh, though its price is the same.
-pub spec fn reopens(event: Event, customer: Party, party: Party, name: Str, has_cap: Bool) -> Bool {
+pub spec fn reopens(
+  event: Event,
+  customer: Party,
+  party: Party,
+  name: Str,
+  has_cap: Bool,
+  said_yes: Bool,
+) -> Bool {
   match event {
     :refer(who, job) => job == name and who == party
     :accept(who, job, _) => job == name and who == party and has_cap
     :approve(who, job, _) => job == name and who != party and party == customer
-    :withdraw(who, job) => job == name and who != party and party == customer and has_cap
+    :withdraw(who, job) => job == name and who != party and party == customer and said_yes
     :move(job, _, _, _) => job == name and party == customer
     else => false
   }

@@ -19,6 +19,7 @@ type ModelJob {
   spent: Int = 0,
   needs: List<Text> = [],
   caps: Map<Party, Int> = Map(),
+  has_small_job_cap: Bool = false,
   has_customer_withdrawn: Bool = false,
   charged: List<Party> = [],  // Who pays for each cent.
   accepted: List<Party> = [],
@@ -76,11 +77,13 @@ fn ModelJob.set_estimate(edit self, cents: Int) {
   if @caps.has(@terms.customer) or @has_customer_withdrawn { return }
   if @terms.small_job_limit is some(limit) and cents <= limit.units {
     @caps[@terms.customer] = limit.units
+    @has_small_job_cap = true
   }
 }
 
 fn ModelJob.hear_answer(edit self, party: Party) {
-  if @caps.has(party) or @caps.has(@terms.customer) {
+  if party == @terms.customer { @has_small_job_cap = false }
+  if @caps.has(party) or (@caps.has(@terms.customer) and not @has_small_job_cap) {
     _ = @answered_at.swap_remove(@terms.customer)
   }
 
@@ -374,6 +377,12 @@ fn expect_same_status(order: RepairOrder, model: Model, name: Str) {
   job = model.jobs.get(name) else {
     expect status is none
     return
+  }
+
+  for party in payers {
+    approval = order.jobs[name].approval(party)
+    expect (approval.cap is not none and approval.basis == :small_job)
+      == (party == model.terms.customer and job.has_small_job_cap)
   }
 
   if job.is_done {

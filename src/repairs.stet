@@ -399,11 +399,12 @@ fn RepairOrder.approve(edit self, party: Party, name: Str, cap: Amount) {
   if party != @terms.customer { job.ask_again(@terms.customer) }
 }
 
-// A customer who agreed to a share may take on more. One who said no has no reason to reconsider.
+// A customer who agreed to a share may take on more. One who said no has no reason to reconsider,
+// even if they've had a small-job cap since.
 fn RepairOrder.withdraw(edit self, party: Party, name: Str) {
   edit job = @jobs[name]
   job.withdraw(party)
-  if job.approval(@terms.customer).cap is not none { job.ask_again(@terms.customer) }
+  if job.approval(@terms.customer).is_a_yes() { job.ask_again(@terms.customer) }
 }
 
 // A move can leave the job short, so what's left to the customer is a new question.
@@ -418,6 +419,7 @@ fn RepairOrder.spend(edit self, at: Moment, name: Str, cost: Amount) {
   // These hold of work just as they do of parts.
   claim promises.approvals_follow(:parts(name, cost), old @jobs, @jobs, @terms)
   claim promises.charges_are_authorized(:parts(name, cost), old @jobs, @jobs, @terms)
+  claim total_spent(@jobs) == total_spent(old @jobs) + cost.units
   claim promises.replies_follow(:parts(name, cost), old @jobs, @jobs, @terms)
 
   hold = hold_on(@jobs, name)

@@ -173,3 +173,12 @@ test "a small-job cap sets aside no answer" {
   expect order.status("a") == :stop(:own(:short(200)))
   expect order.calls() == [Call { party: :owner, about: :collect }]
 }
+
+test "the customer's no stands after another no, though they have a small-job cap" {
+  resized: List<Event> = [:revise("a", 140), :revise("a", 400)]
+  refusal: List<Event> = [:withdraw(:insurer, "a")]
+  later = each(resized + refusal, refusal + resized)
+  order = with_small_jobs(150, [:estimate("a", 400), :withdraw(:owner, "a")] + later)
+  expect order.status("a") == :stop(:own(:short(250)))
+  expect order.calls() == [Call { party: :owner, about: :collect }]
+}

@@ -21,7 +21,7 @@ pub type Approval {
   pub readonly accepted: Amount = 0,
 }
   claim @tolerance.permits(@highest_cap.units, @charged.units)
-  claim if @cap is some(cap) { cap <= @highest_cap }
+  claim if @cap is some(cap) { cap <= @highest_cap and @basis is not none }
 
 pub fn Approval.new(tolerance: Tolerance) -> Approval { Approval { tolerance } }
 

@@ -2,12 +2,13 @@
 // that the library gives for it.
 part proofs/proved
 
+import ./approval { Basis }
 import ./calls { Call, is_hopeless, is_next, is_question, is_yet_to_answer }
 import ./departure { is_ready }
 import ./events { Entry, Event }
 import ./history {
-  amount_accepted, amount_moved, amount_paid, amount_refunded, any_cost, cap_in_force,
-  cost_incurred, facts_in, has_said_yes, is_logged, last_said, most_agreed, price_in,
+  amount_accepted, amount_moved, amount_paid, amount_refunded, any_cost, basis_in, cap_approved,
+  cap_in_force, cost_incurred, facts_in, has_said_yes, is_logged, last_said, most_agreed, price_in,
 }
 import ./money { Amount, max_amount }
 import ./permission {
@@ -88,6 +89,124 @@ pub fn no_move_takes_a_bill_past_the_cap(
 
 spec fn carried_on(jobs: Jobs, name: Str) -> Int {
   if jobs.get(name) is some(job) { job.unbilled.units } else { 0 }
+}
+
+// Once a party has withdrawn a cap, at `position`, no entry raises its bill for that job until it
+// approves again, unless it accepts a cost. That holds however small the job becomes.
+pub fn nothing_is_billed_after_a_withdrawal(
+  terms: Terms,
+  log: [Entry],
+  entry: Entry,
+  party: Party,
+  name: Text,
+  position: Int,
+) -> ProofOnly<Bool> {
+  proved require is_withdrawal(terms, log, party, name, position)
+  proved require every later in position..log.size { not is_yes(log[later].event, party, name) }
+  proved require amount_accepted(entry.event, party, name) == 0
+
+  claim result
+
+  proof a_withdrawal_stands(terms, log, party, name, position)
+  var order = replay(terms, log) catch _ { return proof_only(true) }
+  spec was = approval_in(order.jobs, terms, party, name)
+  order.apply(entry) catch _ { return proof_only(true) }
+  proof_only(was.cap is none and approval_in(order.jobs, terms, party, name).owed() <= was.owed())
+}
+
+// The entry at `position` ends a cap that was in force.
+spec fn is_withdrawal(terms: Terms, log: [Entry], party: Party, name: Text, position: Int) -> Bool {
+  log.get(position) is some(entry)
+    and entry.event == :withdraw(party, name)
+    and cap_in_force(terms, log[..position], party, name) is not none
+}
+
+spec fn is_yes(event: Event, party: Party, name: Text) -> Bool {
+  event is :approve(who, job, _) and who == party and job == name
+}
+
+// A cap is one that the party approved, or else it's marked as a small-job cap. That's only ever
+// the customer's, for the limit in the terms, on a job that has been estimated within it.
+pub proof fn only_a_small_job_has_a_cap_without_a_call(
+  terms: Terms,
+  log: [Entry],
+  party: Party,
+  name: Text,
+) {
+  claim if replay(terms, log) returns order
+      and order.jobs.get(name) is some(job)
+      and job.approval(party).cap is some(cap) {
+    has_grounds(terms, log, party, name, cap.units, job.approval(party).basis)
+  }
+
+  a_cap_has_grounds(terms, log, party, name)
+}
+
+spec fn has_grounds(
+  terms: Terms,
+  log: [Entry],
+  party: Party,
+  name: Text,
+  cap: Int,
+  basis: Basis?,
+) -> Bool {
+  if basis == :small_job {
+    party == terms.customer
+      and terms.small_job_limit is some(limit)
+      and cap == limit.units
+      and (any entry in log { is_estimate_within(entry.event, name, limit) })
+      and every entry in log { not is_yes(entry.event, party, name) }
+  } else {
+    any entry in log { cap_approved(entry.event, party, name) == cap }
+  }
+}
+
+spec fn is_estimate_within(event: Event, name: Text, limit: Amount) -> Bool {
+  event is :estimate(job, amount) | :revise(job, amount) and job == name and amount <= limit
+}
+
+// A small estimate gives the limit to a customer who has no cap on the job, and never withdrew one.
+pub fn a_small_job_gets_its_cap(
+  terms: Terms,
+  log: [Entry],
+  entry: Entry,
+  name: Text,
+) -> ProofOnly<Bool> {
+  proved require terms.small_job_limit is some(limit)
+    and is_estimate_within(entry.event, name, limit)
+  proved require cap_in_force(terms, log, terms.customer, name) is none
+  proved require every position in 0..log.size {
+    not is_withdrawal(terms, log, terms.customer, name, position)
+  }
+
+  claim result
+
+  proof only_a_withdrawal_ends_a_cap(terms, log, terms.customer, name)
+  var order = replay(terms, log) catch _ { return proof_only(true) }
+  order.apply(entry) catch _ { return proof_only(true) }
+  proof_only(approval_in(order.jobs, terms, terms.customer, name).cap == terms.small_job_limit)
+}
+
+// No estimate changes a cap that's in force, or anybody's bill or last answer.
+pub fn an_estimate_changes_no_cap_or_answer(
+  take order: RepairOrder,
+  entry: Entry,
+  party: Party,
+  name: Text,
+) -> ProofOnly<Bool> {
+  require entry.event is :estimate(_, _) | :revise(_, _)
+
+  claim result
+
+  spec was = approval_in(order.jobs, order.terms, party, name)
+  spec said = said_in(order.jobs, party, name)
+  order.apply(entry) catch _ { return proof_only(true) }
+  spec now = approval_in(order.jobs, order.terms, party, name)
+  proof_only(
+    (was.cap is none or now.cap == was.cap)
+      and now.owed() == was.owed()
+      and said_in(order.jobs, party, name) == said
+  )
 }
 
 pub proof fn the_bills_add_up_to_what_was_spent(terms: Terms, log: [Entry]) {

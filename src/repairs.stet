@@ -420,6 +420,7 @@ fn RepairOrder.spend(edit self, at: Moment, name: Str, cost: Amount) {
   claim promises.approvals_follow(:parts(name, cost), old @jobs, @jobs, @terms)
   claim promises.charges_are_authorized(:parts(name, cost), old @jobs, @jobs, @terms)
   claim total_spent(@jobs) == total_spent(old @jobs) + cost.units
+  claim promises.only_a_move_lowers_a_bill(:parts(name, cost), old @jobs, @jobs)
   claim promises.replies_follow(:parts(name, cost), old @jobs, @jobs, @terms)
 
   hold = hold_on(@jobs, name)

@@ -9,6 +9,46 @@ proof fn totals_add_up(jobs: Jobs) {
       + total_carried(jobs)
 }
 
+proof fn a_withdrawal_stands(terms: Terms, log: [Entry], party: Party, name: Text, position: Int) {
+  require is_withdrawal(terms, log, party, name, position)
+  require every later in position..log.size { not is_yes(log[later].event, party, name) }
+
+  claim cap_in_force(terms, log, party, name) is none
+  claim basis_in(terms, log, party, name) is not none
+
+  if position < log.size - 1 {
+    a_withdrawal_stands(terms, log[..log.size - 1], party, name, position)
+  } else {
+    a_cap_has_grounds(terms, log[..position], party, name)
+  }
+}
+
+proof fn a_cap_has_grounds(terms: Terms, log: [Entry], party: Party, name: Text) {
+  spec basis = basis_in(terms, log, party, name)
+  claim if basis is none {
+    every entry in log { not is_yes(entry.event, party, name) }
+  }
+
+  claim if cap_in_force(terms, log, party, name) is some(cap) {
+    basis is not none and has_grounds(terms, log, party, name, cap, basis)
+  }
+
+  if log.size > 0 { a_cap_has_grounds(terms, log[..log.size - 1], party, name) }
+}
+
+proof fn only_a_withdrawal_ends_a_cap(terms: Terms, log: [Entry], party: Party, name: Text) {
+  require every position in 0..log.size { not is_withdrawal(terms, log, party, name, position) }
+
+  claim if cap_in_force(terms, log, party, name) is none {
+    basis_in(terms, log, party, name) is none
+  }
+
+  if log.size > 0 {
+    prove not is_withdrawal(terms, log, party, name, log.size - 1)
+    only_a_withdrawal_ends_a_cap(terms, log[..log.size - 1], party, name)
+  }
+}
+
 proof fn an_open_job_has_a_question(jobs: Jobs, customer: Party, name: Text) {
   require jobs.has(name)
 

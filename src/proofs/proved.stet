@@ -44,7 +44,6 @@ proof fn only_a_withdrawal_ends_a_cap(terms: Terms, log: [Entry], party: Party, 
   }
 
   if log.size > 0 {
-    prove not is_withdrawal(terms, log, party, name, log.size - 1)
     only_a_withdrawal_ends_a_cap(terms, log[..log.size - 1], party, name)
   }
 }

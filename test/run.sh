@@ -54,6 +54,22 @@ expect_line '  owner owes $0.00'
 expect_line '    storage fee: $90.00 (2 days at $45.00)'
 expect_line '    plus refunded: $3,333.34'
 
+# Each of 100,000 small jobs has a cap of its own, which a revision after a withdrawal doesn't renew.
+awk 'BEGIN {
+  print "small jobs up to 150"
+  for (i = 1; i <= 100000; i++) {
+    print "2027-01-04 08:00 finding job" i " 38"
+    print "2027-01-04 08:00 parts job" i " 38"
+    if (i % 2) print "2027-01-04 08:00 withdraw owner job" i
+    print "2027-01-04 08:00 revise job" i " 40"
+    print "2027-01-04 08:00 work job" i " 2"
+  }
+}' | "$PROGRAM" > out
+expect_line '  owner owes $3,900,000.00'
+expect_line '    job99999: $38.00 ($38.00 authorized before the withdrawal)'
+expect_line '    job100000: $40.00 (small-job cap $150.00)'
+expect_line '  the garage carries $100,000.00'
+
 code=0
 echo '2027-01-04 08:00 done tyre' | "$PROGRAM" > out 2>&1 || code=$?
 [ "$code" = 1 ]

@@ -79,6 +79,8 @@ src/repairs.stet is the way in, and uses no files or clock. `replay` takes a who
 takes one more entry. A RepairOrder then has `status`, `calls`, `departure`, `storage.periods` and
 `balance(party, at)`. A balance counts every entry so far, and runs an open storage period to `at`.
 Its parts are `owed_by`, which is for repairs alone, `storage_fee`, `paid_by` and `refunded_to`.
+The small-jobs term is `Terms.small_job_limit`, and a cap that it gave has `:small_job` as its
+approval's `basis`.
 
 It isn't a package for `stet add`. This is a whole program, for a file in src/:
 
@@ -104,12 +106,12 @@ These hold for every log that the library accepts, whether it's replayed whole o
 src/proved.stet states the main ones from the log to the answer.
 
 **Bills**
-- On each job, nobody is billed more than the highest cap that they gave, plus the tolerance on it,
-  plus what they accepted afterwards. This is exact to the cent, and a party's whole bill for repairs
-  is within the sum of those limits.
+- On each job, nobody is billed more than the highest cap that they gave or got for a small job,
+  plus the tolerance on it, plus what they accepted afterwards. This is exact to the cent, and a
+  party's whole bill for repairs is within the sum of those limits.
 - No new charge takes a party's bill for a job, counting what it has accepted, past its latest cap
-  and the tolerance on that. After a withdrawal, the party is billed nothing more on that job, unless
-  it approves again or accepts a cost.
+  and the tolerance on that. After withdrawing a cap, even a small-job cap, the party is billed
+  nothing more on that job, however it's revised, unless it approves again or accepts a cost.
 - A party's bill for a job, or for all its repairs, goes down only by a move.
 - A move takes exactly its amount off one party's charges for the job and adds it to the other's. It
   never takes a bill past the latest cap, even into the tolerance, and it changes no accepted cost and
@@ -118,6 +120,14 @@ src/proved.stet states the main ones from the log to the answer.
   bills for repairs and what the garage carries add up to all the parts and work in the log.
 - A cost on a shared job uses every cap before any tolerance, and goes to the insurer, then the
   rental company, then the owner.
+
+**Small jobs**
+- An estimate or a revision at or under the limit gives the customer a cap of the limit, if they have
+  no cap on that job and have never withdrawn one.
+- Every cap in force is either one that its party approved, or is marked as a small-job cap. That's
+  always the customer's, for exactly the limit, on a job that has been estimated at or under it and
+  that they haven't approved. So a log without the term has none.
+- No estimate or revision changes a cap that's in force, or anyone's bill for a job or last answer.
 
 **Balances**
 - A party's balance is its bill for repairs and any storage fee, less the payments that the log has for
@@ -172,8 +182,8 @@ The proofs start at the terms and entries, and stop at the library's answers. So
 text, `--until`, the report and the exit codes are only tested, by examples and on damaged logs.
 Random logs check that no line is lost at any kind of line break, that an amount with extra digits is
 refused, that a contact keeps its words, and that a yes to the total that's printed in a call funds
-the job. A script runs a million costs, a million payments, moves and refunds, and a chain of 2,000
-jobs.
+the job. A script runs a million costs, a million payments, moves and refunds, a chain of 2,000 jobs
+and 100,000 small jobs.
 
 A slow model is compared with the library on random terms and logs, in which entries often have the
 same time. It checks the proved answers again, and also what has no proof: the order of the calls and

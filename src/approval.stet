@@ -9,7 +9,8 @@ pub type Basis = answer | small_job
 
 pub type Approval {
   pub readonly tolerance: Tolerance,
-  // The cap in force. It's none until the party approves, and again once it withdraws.
+  // The cap in force. It's none until the party approves or gets a small-job cap, and again once it
+  // withdraws.
   pub readonly cap: Amount? = none,
   // The basis of the latest cap, even one that's been withdrawn. It's none if there never was one.
   pub readonly basis: Basis? = none,

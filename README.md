@@ -105,6 +105,10 @@ fn main() {
 These hold for every log that the library accepts, whether it's replayed whole or an entry at a time.
 src/proved.stet states the main ones from the log to the answer.
 
+A *charge* is a cost that's billed under a cap or its tolerance, and not by an `accept`. The garage
+*carries* any cost that's billed to nobody. A job's *price* is its estimate, or what's been spent on
+it if that's more. An *answer* is an `approve`, a `decline` or a `withdraw`.
+
 **Bills**
 - On each job, nobody is billed more than the highest cap that they gave or got for a small job,
   plus the tolerance on it, plus what they accepted afterwards. This is exact to the cent, and a
@@ -123,10 +127,13 @@ src/proved.stet states the main ones from the log to the answer.
 
 **Small jobs**
 - An estimate or a revision at or under the limit gives the customer a cap of the limit, if they have
-  no cap on that job and have never withdrawn one.
-- Every cap in force is either one that its party approved, or is marked as a small-job cap. That's
-  always the customer's, for exactly the limit, on a job that has been estimated at or under it and
-  that they haven't approved. So a log without the term has none.
+  no cap on that job and have never withdrawn one. A no that ended no cap isn't a withdrawal, even if
+  it's logged as `withdraw`. So a customer who refused a job can be billed for it once it's revised to
+  the limit or less.
+- Every cap in force was either approved by its party, or is marked as a small-job cap.
+- A small-job cap in force is always the customer's, and for exactly the limit. Its job was at some
+  time estimated at or under the limit, and they have never approved that job. A log without the term
+  has no such cap.
 - No estimate or revision changes a cap that's in force, or anyone's bill for a job or last answer.
 
 **Balances**
@@ -139,9 +146,12 @@ src/proved.stet states the main ones from the log to the answer.
 
 **Going ahead**
 - A job gets the go-ahead exactly when it's unfinished, the vehicle hasn't been collected, and it
-  and every unfinished job that it depends on, however indirectly, are funded. A job is funded if
-  an approval is in force, the rest of its estimate fits, and any overrun has room to go on.
-  Tolerances count once it has been charged for. A stop gives a true reason.
+  and every unfinished job that it depends on, however indirectly, are funded.
+- A job is funded if an approval is in force, and what's left of the caps covers the rest of its
+  estimate. If it has overrun its estimate, at least a cent must be left. The tolerances count towards
+  this only once the job has a charge.
+- A stop gives a true reason, except that "caps and tolerances are used up" means only the caps if
+  the job has no charge yet.
 - A new cost is charged only on a job that has the go-ahead.
 - The room that comes with a go-ahead is what's left of the caps and tolerances. The next cost is
   billed up to that room, to the cent, and the garage carries the rest.
@@ -149,16 +159,18 @@ src/proved.stet states the main ones from the log to the answer.
 **Calls**
 - The calls to make are exactly those that NOTES.md gives. Only the customer is told to collect, and
   only when the vehicle can leave, no notice stands and no other call is left.
-- In a call for a sum, approving the total that `Approval.cap_for` gives funds the job and raises
-  that party's cap. The caps alone then cover the rest of the estimate, to the cent.
+- When a call asks for a sum, approving its total (`Approval.cap_for`) raises that party's cap and
+  funds the job. The caps alone then cover the rest of the estimate, to the cent. A call that names no
+  sum, such as one about an overrun, has no such promise.
 - Nobody is asked for money unless they're the customer, have an approval on the job or are the
   party that it was last referred to. The customer is asked only once each of those others has
   answered at the present price, or refused a lower one.
 - A party other than the customer, whose latest answer is a no, is asked for money only at a lower
   price or after a new referral.
-- The call to collect never comes while a job lacks money, unless the customer has had the last word
-  on it or it depends on one that's turned down. The last word is an answer at the job's present
-  price, after every other party's answer and every move, though a no still stands after another no.
+- The call to collect never comes while an unfinished job isn't funded, with two exceptions:
+  - The customer has had the last word on it, even a yes to too little. That's an answer at the present
+    price, after every move and every other party's answer. Their no still counts after another's no.
+  - It depends on another such job, which nobody is left to ask about.
 
 **Leaving and storage**
 - Until it's collected, the vehicle is held exactly when some job has the go-ahead.
@@ -173,8 +185,8 @@ src/proved.stet states the main ones from the log to the answer.
   that the notice lapses.
 
 **The log**
-- The caps, estimates, dependencies, marks, referrals, replies and finished jobs that these rules go
-  by are the log's.
+- These rules go by just what the log says of each job: its caps, estimate, dependencies, referral
+  and answers, and whether it's unsafe, in pieces or done.
 - `apply` refuses an entry exactly when NOTES.md says that it can't be true, and then changes nothing.
 
 ## What's only tested

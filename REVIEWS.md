@@ -47,3 +47,62 @@ first. Entries are given without their dates, and cases 1 to 3 have `small jobs 
 6. **A stop can say that tolerances are used up when they aren't.** With `tolerance owner 10%`:
    `estimate a 100`, `work a 120`, `approve owner a 120`, `accept owner a 120`. The job is
    `STOP, caps and tolerances are used up`, while Bills shows $120.00 owed of `$132.00 with tolerance`.
+
+## 2027-01-09, at 1abbea9: no bug found
+
+This second review looked where the first didn't: at `--until`, the report's own figures, the
+program as it was before small jobs, and the library's times.
+
+### What was tried
+- 4,000 random logs through the built program, with job names such as `on`, `owner` and `$5`, and
+  times that cross a new year, a leap day and 1970. Tabs, comments and line ends changed no report.
+- 15,608 reports at `--until` times on and around an entry. Each was that of the log cut at that time.
+  Each bill's lines added up to its heading, the storage fee matched the printed periods and the
+  notices, and "Spent without authority" came to what's carried or accepted.
+- The 2,050 of those logs that have no small-jobs term, through a build of cd28cbb, from before the
+  term. Reports and refusals were the same, byte for byte (rule 16).
+- Making each suggested call with a random answer. The calls always ran out, after 8 at most, and a
+  yes to a printed total always funded the job.
+- UTF-16, Latin-1, trailing NULs, a no-break space between words, a folder as the log, and grace
+  periods of thousands of years. Each was read rightly or refused.
+- A caller of the library: a microsecond either side of a storage day, the first and last times, a
+  job with an empty name, and going on after a refused entry.
+- 500,000 unauthorized costs, 100,000 calls, 20,000 storage periods, a job that depends on 2,000
+  others, and 100,000 refunds among 2,000 jobs. The last was slowest, at 2.4 s.
+
+### For the owner to decide
+None of these is in the list above, and the numbers go on from it. Each follows the written rules, so
+none counts as a bug. The worst is first. Cases 7 to 10 have `small jobs up to 150`.
+
+7. **A small job that grows leaves the customer paying part of an insured repair.** After
+   `finding a 100`, `revise a 2000`, `refer a to insurer`, the only call asks the insurer for a cap
+   of $1,850.00, and not $2,000.00. After `approve insurer a 1850` and `work a 2000`, the owner owes
+   $150.00 on a $2,000 job that nobody phoned her about. Should the insurer be asked for all of it?
+8. **A move can put earlier work on a small-job cap.** After `estimate a 400`, `decline owner a`,
+   `approve insurer a 400`, `work a 140`, `revise a 140`, the entry
+   `move a 140 from insurer to owner` is taken, even after pickup. She owes $140.00, and her only
+   word was no. The ticket says that this cap "doesn't pay for what was spent before it", but also
+   that it's an approval like any other. Should a move need the party's own yes?
+9. **Refusing a repair doesn't stop the small job that was found for it.** After
+   `estimate rad 1800`, `finding hose 38`, `depends rad on hose`, `decline owner rad`, the hose is
+   still `GO AHEAD`, and work on it is billed to her. It holds the vehicle, so a `told owner` starts
+   no storage, and no call suggests asking whether she still wants it.
+10. **A call that broke up, and may have been a no, is forgotten once the job is done.** After
+    `finding a 100`, `unclear owner a`, `work a 100`, `done a`, she owes $100.00, and the report has
+    no trace of that call. The same goes for an unclear call after her own `approve`.
+11. **A notice that's logged one line early is dropped without a word.** With `storage 45 a day`:
+    `estimate a 900`, `approve owner a 900`, `work a 900`, `told owner`, `done a`, all in one minute
+    on the 4th, and `collected` at that time on the 20th. Storage is `none may be charged`. With
+    `done` before `told`, it's $720.00. Until pickup, the report does ask for a notice.
+12. **A `done` on a refused job clears `unsafe`.** After
+    `estimate brakes 500`, `unsafe brakes`, `decline owner brakes`, `done brakes`, the vehicle
+    `can be driven away`, with nothing approved or spent on its brakes. A mechanic has a reason to log
+    that, since no job that depends on the brakes can be done before them, and no entry undoes a
+    `depends`. Should that `done` get a warning?
+13. **The library's `balance(party, at)` isn't the balance as of `at`.** At $45 a day, a balance for
+    50 hours after the notice is $90.00. Once a pickup 11 days after the notice is applied, the same
+    call counts all the storage up to the pickup, and later payments too. README.md says so, but a
+    caller could take it for the library's `--until`.
+14. **An empty log says that the vehicle can be driven away.** So does an `--until` before the first
+    entry, even if the log opens with an unsafe job. Below "Nothing is logged yet.", the report also
+    says `tell them to collect the vehicle`, and the exit code is 0.

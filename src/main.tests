@@ -602,6 +602,39 @@ test "a small finding holds the vehicle, and so ends its storage" with scenarios
   })
 }
 
+test "a customer who said no isn't billed for a job that becomes small, and is asked again" {
+  no = each("decline owner a", "withdraw owner a")
+  report = report_after(["estimate a 400", no, "revise a 140", "work a 140"], small_jobs)
+  expect section_of(report, "Jobs") == ["a ($140.00 spent of $140.00): STOP, no approval in force"]
+  expect section_of(report, "Bills")[2..] == ["owner owes $0.00", "the garage carries $140.00"]
+  expect section_of(report, "Calls to make") == ["owner", "ask them to approve a"]
+}
+
+test "another party's no, or an unclear call, doesn't stop the small-jobs term" {
+  call = each("decline insurer a", "unclear owner a")
+  report = report_after(["estimate a 400", call, "revise a 140", "work a 140"], small_jobs)
+  expect section_of(report, "Bills").last() == "a: $140.00 (small-job cap $150.00)"
+}
+
+test "a cost moves to a customer who said no only once they approve" {
+  events: List<Text> = [
+    "estimate a 400",
+    "decline owner a",
+    "approve insurer a 400",
+    "work a 140",
+    "revise a 140",
+  ]
+
+  move = "move a 140 from insurer to owner"
+  expect report_after(events + [move], small_jobs) fails BadLine {
+    number: 7,
+    message: "the owner has no approval in force on a",
+  }
+
+  report = report_after(events + ["approve owner a 140", move], small_jobs)
+  expect section_of(report, "Bills").last() == "a: $140.00 (cap $140.00)"
+}
+
 test "a limit for small jobs that's repeated or miswritten is refused" with scenarios {
   (terms, why) = each(
     ("{small_jobs}\nsmall jobs up to 200", "line 2: small jobs is set twice"),

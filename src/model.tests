@@ -20,7 +20,7 @@ type ModelJob {
   needs: List<Text> = [],
   caps: Map<Party, Int> = Map(),
   has_small_job_cap: Bool = false,
-  has_customer_withdrawn: Bool = false,
+  has_customer_said_no: Bool = false,
   charged: List<Party> = [],  // Who pays for each cent.
   accepted: List<Party> = [],
   is_done: Bool = false,
@@ -74,7 +74,7 @@ fn ModelJob.lack(self) -> Gap {
 
 fn ModelJob.set_estimate(edit self, cents: Int) {
   @estimate = cents
-  if @caps.has(@terms.customer) or @has_customer_withdrawn { return }
+  if @caps.has(@terms.customer) or @has_customer_said_no { return }
   if @terms.small_job_limit is some(limit) and cents <= limit.units {
     @caps[@terms.customer] = limit.units
     @has_small_job_cap = true
@@ -215,11 +215,8 @@ fn Model.apply(edit self, event: Event) {
       @jobs[name].hear_answer(party)
     }
     :withdraw(party, name) => {
-      ended = @jobs[name].caps.swap_remove(party)
-      if party == @terms.customer and ended is not none {
-        @jobs[name].has_customer_withdrawn = true
-      }
-
+      _ = @jobs[name].caps.swap_remove(party)
+      if party == @terms.customer { @jobs[name].has_customer_said_no = true }
       @jobs[name].hear_answer(party)
     }
     :accept(party, name, amount) => {

@@ -91,9 +91,10 @@ spec fn carried_on(jobs: Jobs, name: Str) -> Int {
   if jobs.get(name) is some(job) { job.unbilled.units } else { 0 }
 }
 
-// Once a party has withdrawn a cap, at `position`, no entry raises its bill for that job until it
-// approves again, unless it accepts a cost. That holds however small the job becomes.
-pub fn nothing_is_billed_after_a_withdrawal(
+// Once a party has said no, at `position`, no entry raises its bill for that job until it approves,
+// unless it accepts a cost. That holds whether or not it had a cap, and however small the job
+// becomes.
+pub fn nothing_is_billed_after_a_no(
   terms: Terms,
   log: [Entry],
   entry: Entry,
@@ -101,13 +102,13 @@ pub fn nothing_is_billed_after_a_withdrawal(
   name: Text,
   position: Int,
 ) -> ProofOnly<Bool> {
-  proved require is_withdrawal(terms, log, party, name, position)
+  proved require log.get(position) is some(no) and no.event == :withdraw(party, name)
   proved require every later in position..log.size { not is_yes(log[later].event, party, name) }
   proved require amount_accepted(entry.event, party, name) == 0
 
   claim result
 
-  proof a_withdrawal_stands(terms, log, party, name, position)
+  proof a_no_stands(terms, log, party, name, position)
   var order = replay(terms, log) catch _ { return proof_only(true) }
   spec was = approval_in(order.jobs, terms, party, name)
   order.apply(entry) catch _ { return proof_only(true) }

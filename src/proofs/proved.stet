@@ -9,15 +9,15 @@ proof fn totals_add_up(jobs: Jobs) {
       + total_carried(jobs)
 }
 
-proof fn a_withdrawal_stands(terms: Terms, log: [Entry], party: Party, name: Text, position: Int) {
-  require is_withdrawal(terms, log, party, name, position)
+proof fn a_no_stands(terms: Terms, log: [Entry], party: Party, name: Text, position: Int) {
+  require log.get(position) is some(no) and no.event == :withdraw(party, name)
   require every later in position..log.size { not is_yes(log[later].event, party, name) }
 
   claim cap_in_force(terms, log, party, name) is none
   claim basis_in(terms, log, party, name) is not none
 
   if position < log.size - 1 {
-    a_withdrawal_stands(terms, log[..log.size - 1], party, name, position)
+    a_no_stands(terms, log[..log.size - 1], party, name, position)
   } else {
     a_cap_has_grounds(terms, log[..position], party, name)
   }

@@ -1,12 +1,11 @@
 # Notes
 
 ## Open questions about the spec
-- **Should a small `revise` bring back a job whose approval the customer withdrew?** It doesn't. The small-jobs term, read to the letter, would give a new cap, and bill the customer for work after their withdrawal. Rule 2 forbids that, so it wins, and only an `approve` restarts their share.
-- **Should a no stop the small-jobs term if the customer never had an approval on the job?** It doesn't, since no approval was withdrawn. So a job that they declined at $400 goes ahead without a call if it's revised to $140, under a limit of $150. A no after that ends the cap for good.
+None.
 
 ## Rules that must always hold
 1. Nobody is billed for repairs beyond what they approved plus the allowed tolerance, to the cent.
-2. Once I withdraw my approval, I'm not billed for any later work or parts on that job.
+2. Once I've said no to a job, I'm billed nothing more for it unless I approve it or accept a cost.
 3. A cost that was authorized stays payable, whatever is withdrawn or lowered afterwards. A bill goes down only by a move, which charges the same amount to another party.
 4. No job goes ahead unless it's approved, and so is every unfinished job that it depends on.
 5. Every cent spent is billed to one party or carried by the garage. None is lost or billed twice.
@@ -25,7 +24,7 @@
 ## Other rules
 - A tolerance is at most 100%, and is rounded down to the cent.
 - A cap, and the tolerance on it, belong to one party and one job.
-- With a `small jobs` term, an estimate, a finding or a revision at or under the limit gives the customer a cap of the limit on that job, unless they have an approval in force on it or have withdrawn one, even a small-job cap. What's been spent, other jobs and other parties make no difference.
+- With a `small jobs` term, an estimate, a finding or a revision at or under the limit gives the customer a cap of the limit on that job, unless they have an approval in force on it or have ever said no to it, with or without an approval to end. After a no, only their `approve` gives them a cap. What's been spent, other jobs, other parties and unclear calls make no difference.
 - A small-job cap is an approval like any other, and stays if the estimate rises. Bills names it until the customer's `approve` replaces it, even for the same amount, or their no ends it.
 - A small-job cap isn't a call or an answer. It sets no answer aside, doesn't reset the count of missed calls, and leaves a call back due.
 - A later approval doesn't pay for work that was done without one. The garage carries that cost, unless a party accepts it.
@@ -44,7 +43,7 @@
 - For a job that lacks money, the calls go to those who have approved part of it, then to the party that it was last referred to. The customer is always asked last, even one who has approved part.
 - A second referral replaces the first, even if that party hasn't answered.
 - Only a party's latest answer stands. So it's asked again when a price comes back, if it has answered about another in between, unless that answer is a no that still stands.
-- Nobody is asked about the price that they last answered about, unless the job is referred to them again, or they accept a cost on it while their approval is in force. But the customer has the last word: if another party answers or a cost is moved after their answer, and the job still lacks money, they're asked again. Only their no stands after another no, even if they've had a small-job cap since.
+- Nobody is asked about the price that they last answered about, unless the job is referred to them again, or they accept a cost on it while their approval is in force. But the customer has the last word: if another party answers or a cost is moved after their answer, and the job still lacks money, they're asked again. Only their no stands after another no.
 - A party other than the customer, whose latest answer is a decline or a withdrawal, isn't asked while the price is at or above the one that it refused. It's asked again if the price falls below that while the job is referred to it, or if the job is referred to it again. A fall alone doesn't bring back one that was never referred the job, or that a later referral replaced. An unclear call after its no still asks for a call back.
 - A shortfall, wherever it's shown, is what the caps alone lack to cover the rest of the estimate, even where a smaller sum would restart the job on its tolerances.
 - Every call for a sum also gives the total cap to approve: the shortfall, plus the larger of that party's cap (zero if none) and what it owes on the job.

@@ -46,7 +46,7 @@ contact's details only a `#` that stands alone does. The terms come first, and e
 | `tolerance PARTY 10%`, `tolerance PARTY 10% up to AMOUNT` | How far past a cap the party may be billed. The default is 0%. |
 | `grace 48h`, `grace 3d` | How long storage is free after the notice to collect. The default is 0h. |
 | `storage AMOUNT a day`, `storage AMOUNT a day up to AMOUNT` | The fee for each full 24 hours of storage, and a ceiling on the whole fee. The default is no fee. |
-| `small jobs up to AMOUNT` | The customer has signed for any job that's estimated at no more than this. Each gets a cap of AMOUNT without a call, shown under Bills as a `small-job cap`, unless they already have an approval on it or have withdrawn one. The default is that every job needs a call. |
+| `small jobs up to AMOUNT` | The customer has signed for any job that's estimated at no more than this. Each gets a cap of AMOUNT without a call, shown under Bills as a `small-job cap`, unless they already have an approval on it or have ever said no to it. The default is that every job needs a call. |
 | `customer PARTY` | Who collects the vehicle, and pays for storage. The default is the owner. |
 | `contact PARTY DETAILS` | What to show in the list of calls. |
 
@@ -63,7 +63,7 @@ time. NOTES.md has the finer rules.
 | `missed PARTY` | A call didn't get through, or only reached voicemail. |
 | `unclear PARTY JOB` | A call broke up before there was a clear answer. |
 | `approve PARTY JOB AMOUNT` | The party's total cap for the job. It replaces any earlier one. |
-| `decline PARTY JOB`, `withdraw PARTY JOB` | The party says no. Either ends any approval that it gave. |
+| `decline PARTY JOB`, `withdraw PARTY JOB` | The party says no. Either ends any approval that it has, and the customer's also stops the small-jobs term on that job for good. |
 | `parts JOB AMOUNT`, `work JOB AMOUNT` | Parts were ordered, or work was done, at this price. |
 | `accept PARTY JOB AMOUNT` | The party will pay this much of what was spent without authority. It counts towards any cap. |
 | `reassembled JOB` | The vehicle is back together, though the job isn't done. |
@@ -114,8 +114,8 @@ it if that's more. An *answer* is an `approve`, a `decline` or a `withdraw`.
   plus the tolerance on it, plus what they accepted afterwards. This is exact to the cent, and a
   party's whole bill for repairs is within the sum of those limits.
 - No new charge takes a party's bill for a job, counting what it has accepted, past its latest cap
-  and the tolerance on that. After withdrawing a cap, even a small-job cap, the party is billed
-  nothing more on that job, however it's revised, unless it approves again or accepts a cost.
+  and the tolerance on that. After a no, whether or not it had a cap, the party is billed nothing
+  more on that job, however it's revised, unless it approves it or accepts a cost.
 - A party's bill for a job, or for all its repairs, goes down only by a move.
 - A move takes exactly its amount off one party's charges for the job and adds it to the other's. It
   never takes a bill past the latest cap, even into the tolerance, and it changes no accepted cost and
@@ -127,13 +127,11 @@ it if that's more. An *answer* is an `approve`, a `decline` or a `withdraw`.
 
 **Small jobs**
 - An estimate or a revision at or under the limit gives the customer a cap of the limit, if they have
-  no cap on that job and have never withdrawn one. A no that ended no cap isn't a withdrawal, even if
-  it's logged as `withdraw`. So a customer who refused a job can be billed for it once it's revised to
-  the limit or less.
+  no cap on that job and have never said no to it.
 - Every cap in force was either approved by its party, or is marked as a small-job cap.
 - A small-job cap in force is always the customer's, and for exactly the limit. Its job was at some
-  time estimated at or under the limit, and they have never approved that job. A log without the term
-  has no such cap.
+  time estimated at or under the limit, and they have never said yes or no to it. A log without the
+  term has no such cap.
 - No estimate or revision changes a cap that's in force, or anyone's bill for a job or last answer.
 
 **Balances**

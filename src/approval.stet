@@ -4,7 +4,7 @@ import ./money { Amount, Dollars, Tolerance, max_amount }
 // How far a party's money goes: to its cap, or on into the tolerance.
 pub type Reach = cap | tolerance
 
-// What a cap rests on: the party's own yes, or the term for small jobs.
+// What a cap, or the lack of one, rests on: the party's own yes or no, or the term for small jobs.
 pub type Basis = answer | small_job
 
 pub type Approval {
@@ -12,7 +12,7 @@ pub type Approval {
   // The cap in force. It's none until the party approves or gets a small-job cap, and again once it
   // withdraws.
   pub readonly cap: Amount? = none,
-  // The basis of the latest cap, even one that's been withdrawn. It's none if there never was one.
+  // It's none until the party answers or gets a small-job cap.
   pub readonly basis: Basis? = none,
   // A cap that was lowered or withdrawn still accounts for the costs that were charged under it.
   pub readonly highest_cap: Amount = 0,
@@ -33,7 +33,10 @@ pub fn Approval.approve(edit self, cap: Amount, basis: Basis = :answer) {
   @highest_cap = max(@highest_cap, cap)
 }
 
-pub fn Approval.withdraw(edit self) { @cap = none }
+pub fn Approval.withdraw(edit self) {
+  @cap = none
+  @basis = :answer
+}
 
 // The cap in force is one that the party gave itself.
 pub fn Approval.is_a_yes(self) -> Bool { @cap is not none and @basis == :answer }

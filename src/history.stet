@@ -118,7 +118,8 @@ pub spec fn cap_after(event: Event, party: Party, name: Str, given: Int?, before
   given else before
 }
 
-// `basis` is that of the party's latest cap on the job. The small-jobs term only gives a first one.
+// The small-jobs term gives a cap only to a party that has never answered or had one, which is
+// when `basis` is none.
 pub spec fn cap_given(terms: Terms, event: Event, party: Party, name: Str, basis: Basis?) -> Int? {
   if cap_approved(event, party, name) is some(cap) { return cap }
   if basis is none { small_job_cap(terms, event, party, name) } else { none }
@@ -136,7 +137,7 @@ pub spec fn small_job_cap(terms: Terms, event: Event, party: Party, name: Str) -
   if is_small and party == terms.customer { limit.units } else { none }
 }
 
-// Where the party's latest cap for the job came from, whether or not it's still in force.
+// What the party's cap for the job rests on, or its lack of one.
 pub spec fn basis_in(terms: Terms, log: [Entry], party: Party, name: Str) -> Basis? {
   last = log.last() else return none
   basis_after(terms, last.event, party, name, basis_in(terms, log[..log.size - 1], party, name))
@@ -149,8 +150,12 @@ pub spec fn basis_after(
   name: Str,
   before: Basis?,
 ) -> Basis? {
-  if cap_approved(event, party, name) is not none { return :answer }
+  if is_answer(event, party, name) { return :answer }
   if cap_given(terms, event, party, name, before) is not none { :small_job } else { before }
+}
+
+pub spec fn is_answer(event: Event, party: Party, name: Str) -> Bool {
+  event is :approve(who, job, _) | :withdraw(who, job) and who == party and job == name
 }
 
 // The party has a cap in force that it gave itself.

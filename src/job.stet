@@ -106,7 +106,7 @@ pub fn Job.approve(edit self, party: Party, cap: Amount) {
 }
 
 // Gives the customer the cap that they signed for, if the job is small. Nobody was phoned, so no
-// reply changes. It's only ever their first cap, so it can't replace one or undo a withdrawal.
+// reply changes. It's only for a customer who has never answered, so it can't undo a yes or a no.
 fn Job.approve_if_small(edit self, terms: Terms) {
   limit = terms.small_job_limit else return
   edit approval = @approvals[Int(terms.customer)]

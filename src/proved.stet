@@ -8,7 +8,8 @@ import ./departure { is_ready }
 import ./events { Entry, Event }
 import ./history {
   amount_accepted, amount_moved, amount_paid, amount_refunded, any_cost, basis_in, cap_approved,
-  cap_in_force, cost_incurred, facts_in, has_said_yes, is_logged, last_said, most_agreed, price_in,
+  cap_in_force, cost_incurred, facts_in, has_said_yes, is_answer, is_logged, last_said, most_agreed,
+  price_in,
 }
 import ./money { Amount, max_amount }
 import ./permission {
@@ -115,19 +116,13 @@ pub fn nothing_is_billed_after_a_no(
   proof_only(was.cap is none and approval_in(order.jobs, terms, party, name).owed() <= was.owed())
 }
 
-// The entry at `position` ends a cap that was in force.
-spec fn is_withdrawal(terms: Terms, log: [Entry], party: Party, name: Text, position: Int) -> Bool {
-  log.get(position) is some(entry)
-    and entry.event == :withdraw(party, name)
-    and cap_in_force(terms, log[..position], party, name) is not none
-}
-
 spec fn is_yes(event: Event, party: Party, name: Text) -> Bool {
   event is :approve(who, job, _) and who == party and job == name
 }
 
 // A cap is one that the party approved, or else it's marked as a small-job cap. That's only ever
-// the customer's, for the limit in the terms, on a job that has been estimated within it.
+// the customer's, for the limit in the terms, on a job that has been estimated within it and that
+// they have never answered about.
 pub proof fn only_a_small_job_has_a_cap_without_a_call(
   terms: Terms,
   log: [Entry],
@@ -156,7 +151,7 @@ spec fn has_grounds(
       and terms.small_job_limit is some(limit)
       and cap == limit.units
       and (any entry in log { is_estimate_within(entry.event, name, limit) })
-      and every entry in log { not is_yes(entry.event, party, name) }
+      and every entry in log { not is_answer(entry.event, party, name) }
   } else {
     any entry in log { cap_approved(entry.event, party, name) == cap }
   }
@@ -166,7 +161,7 @@ spec fn is_estimate_within(event: Event, name: Text, limit: Amount) -> Bool {
   event is :estimate(job, amount) | :revise(job, amount) and job == name and amount <= limit
 }
 
-// A small estimate gives the limit to a customer who has no cap on the job, and never withdrew one.
+// A small estimate gives the limit to a customer who has no cap on the job, and never said no.
 pub fn a_small_job_gets_its_cap(
   terms: Terms,
   log: [Entry],
@@ -176,13 +171,11 @@ pub fn a_small_job_gets_its_cap(
   proved require terms.small_job_limit is some(limit)
     and is_estimate_within(entry.event, name, limit)
   proved require cap_in_force(terms, log, terms.customer, name) is none
-  proved require every position in 0..log.size {
-    not is_withdrawal(terms, log, terms.customer, name, position)
-  }
+  proved require not is_logged(log, :withdraw(terms.customer, name))
 
   claim result
 
-  proof only_a_withdrawal_ends_a_cap(terms, log, terms.customer, name)
+  proof only_a_no_ends_a_cap(terms, log, terms.customer, name)
   var order = replay(terms, log) catch _ { return proof_only(true) }
   order.apply(entry) catch _ { return proof_only(true) }
   proof_only(approval_in(order.jobs, terms, terms.customer, name).cap == terms.small_job_limit)
@@ -450,10 +443,6 @@ spec fn is_news_to(terms: Terms, log: [Entry], name: Text, position: Int) -> Boo
       or (entry.event is :move(job, _, _, _) and job == name))
     and (entry.event is not :withdraw(_, _) or has_said_yes(terms, log, terms.customer, name))
     and every later in position..log.size { not is_answer(log[later].event, terms.customer, name) }
-}
-
-spec fn is_answer(event: Event, party: Party, name: Text) -> Bool {
-  event is :approve(who, job, _) | :withdraw(who, job) and who == party and job == name
 }
 
 // So storage never runs while approved work is waiting, and a stopped job never strands the

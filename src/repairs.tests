@@ -131,8 +131,9 @@ test "a revision goes by its estimate, and not by what's been spent" {
   expect order.owed_by(:owner) == 0 and order.unbilled() == 300
 }
 
-test "a small revision doesn't undo a withdrawal, but a new approval does" {
-  approved: List<Event> = each(
+test "a small revision doesn't undo a no, but a new approval does" {
+  earlier: List<Event> = each(
+    [:estimate("a", 400)],
     [:estimate("a", 100)],
     [:estimate("a", 400), :approve(:owner, "a", 400)],
     [:estimate("a", 400), :approve(:owner, "a", 0)],
@@ -146,22 +147,20 @@ test "a small revision doesn't undo a withdrawal, but a new approval does" {
     [:approve(:insurer, "a", 0), :withdraw(:insurer, "a")],
   )
 
-  events = approved + [:withdraw(:owner, "a")] + between + [:revise("a", 90), :work("a", 20)]
+  events = earlier + [:withdraw(:owner, "a")] + between + [:revise("a", 90), :work("a", 20)]
   order = with_small_jobs(150, events)
   expect order.status("a") == :stop(:own(:unapproved))
   expect order.owed_by(:owner) == 0 and order.unbilled() == 20
   expect with_small_jobs(150, events + [:approve(:owner, "a", 80)]).status("a") == :go_ahead(80, [])
 }
 
-test "a no that ends no approval of the customer's doesn't stop a small revision" {
-  refused: List<Event> =
-    each([:withdraw(:owner, "a")], [:approve(:insurer, "a", 400), :withdraw(:insurer, "a")])
-
+test "another party's withdrawal doesn't stop a small revision" {
+  refused: List<Event> = [:approve(:insurer, "a", 400), :withdraw(:insurer, "a")]
   order = with_small_jobs(150, [:estimate("a", 400)] + refused + [:revise("a", 140)])
   expect order.status("a") == :go_ahead(150, [])
 }
 
-test "a small-job cap sets aside no answer" {
+test "a small revision sets aside no answer" {
   order = with_small_jobs(150, [
     :estimate("a", 400),
     :approve(:insurer, "a", 50),
@@ -170,15 +169,15 @@ test "a small-job cap sets aside no answer" {
     :revise("a", 400),
   ])
 
-  expect order.status("a") == :stop(:own(:short(200)))
+  expect order.status("a") == :stop(:own(:short(350)))
   expect order.calls() == [Call { party: :owner, about: :collect }]
 }
 
-test "the customer's no stands after another no, though they have a small-job cap" {
+test "the customer's no stands after another no, though the job has been small since" {
   resized: List<Event> = [:revise("a", 140), :revise("a", 400)]
   refusal: List<Event> = [:withdraw(:insurer, "a")]
   later = each(resized + refusal, refusal + resized)
   order = with_small_jobs(150, [:estimate("a", 400), :withdraw(:owner, "a")] + later)
-  expect order.status("a") == :stop(:own(:short(250)))
+  expect order.status("a") == :stop(:own(:unapproved))
   expect order.calls() == [Call { party: :owner, about: :collect }]
 }

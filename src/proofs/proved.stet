@@ -18,15 +18,13 @@ proof fn a_no_stands(terms: Terms, log: [Entry], party: Party, name: Text, posit
 
   if position < log.size - 1 {
     a_no_stands(terms, log[..log.size - 1], party, name, position)
-  } else {
-    a_cap_has_grounds(terms, log[..position], party, name)
   }
 }
 
 proof fn a_cap_has_grounds(terms: Terms, log: [Entry], party: Party, name: Text) {
   spec basis = basis_in(terms, log, party, name)
   claim if basis is none {
-    every entry in log { not is_yes(entry.event, party, name) }
+    every entry in log { not is_answer(entry.event, party, name) }
   }
 
   claim if cap_in_force(terms, log, party, name) is some(cap) {
@@ -36,15 +34,15 @@ proof fn a_cap_has_grounds(terms: Terms, log: [Entry], party: Party, name: Text)
   if log.size > 0 { a_cap_has_grounds(terms, log[..log.size - 1], party, name) }
 }
 
-proof fn only_a_withdrawal_ends_a_cap(terms: Terms, log: [Entry], party: Party, name: Text) {
-  require every position in 0..log.size { not is_withdrawal(terms, log, party, name, position) }
+proof fn only_a_no_ends_a_cap(terms: Terms, log: [Entry], party: Party, name: Text) {
+  require not is_logged(log, :withdraw(party, name))
 
   claim if cap_in_force(terms, log, party, name) is none {
     basis_in(terms, log, party, name) is none
   }
 
   if log.size > 0 {
-    only_a_withdrawal_ends_a_cap(terms, log[..log.size - 1], party, name)
+    only_a_no_ends_a_cap(terms, log[..log.size - 1], party, name)
   }
 }
 

@@ -38,9 +38,6 @@ pub fn Approval.withdraw(edit self) {
   @basis = :answer
 }
 
-// The cap in force is one that the party gave itself.
-pub fn Approval.is_a_yes(self) -> Bool { @cap is not none and @basis == :answer }
-
 pub fn Approval.accept(edit self, amount: Amount) {
   require @accepted + amount <= max_amount
 

@@ -47,26 +47,18 @@ pub spec fn last_said(terms: Terms, log: [Entry], party: Party, name: Text) -> S
   last = log.last() else return :nothing
   earlier = log[..log.size - 1]
   has_cap = cap_in_force(terms, earlier, party, name) is not none
-  said_yes = has_said_yes(terms, earlier, party, name)
-  is_reopened = reopens(last.event, terms.customer, party, name, has_cap, said_yes)
+  is_reopened = reopens(last.event, terms.customer, party, name, has_cap)
   before = last_said(terms, earlier, party, name)
   said_after(last.event, party, name, price_in(earlier, name), is_reopened, before)
 }
 
 // Whether an event puts a job to a party afresh, though its price is the same.
-pub spec fn reopens(
-  event: Event,
-  customer: Party,
-  party: Party,
-  name: Str,
-  has_cap: Bool,
-  said_yes: Bool,
-) -> Bool {
+pub spec fn reopens(event: Event, customer: Party, party: Party, name: Str, has_cap: Bool) -> Bool {
   match event {
     :refer(who, job) => job == name and who == party
     :accept(who, job, _) => job == name and who == party and has_cap
     :approve(who, job, _) => job == name and who != party and party == customer
-    :withdraw(who, job) => job == name and who != party and party == customer and said_yes
+    :withdraw(who, job) => job == name and who != party and party == customer and has_cap
     :move(job, _, _, _) => job == name and party == customer
     else => false
   }
@@ -156,11 +148,6 @@ pub spec fn basis_after(
 
 pub spec fn is_answer(event: Event, party: Party, name: Str) -> Bool {
   event is :approve(who, job, _) | :withdraw(who, job) and who == party and job == name
-}
-
-// The party has a cap in force that it gave itself.
-pub spec fn has_said_yes(terms: Terms, log: [Entry], party: Party, name: Str) -> Bool {
-  cap_in_force(terms, log, party, name) is not none and basis_in(terms, log, party, name) == :answer
 }
 
 pub spec fn amount_accepted(event: Event, party: Party, name: Str) -> Int {

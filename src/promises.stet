@@ -116,10 +116,8 @@ pub spec fn facts_follow(event: Event, before: Jobs, after: Jobs) -> Bool {
 pub spec fn replies_follow(event: Event, before: Jobs, after: Jobs, terms: Terms) -> Bool {
   every party: Party, name: Text {
     price = max(facts_of(before, name).estimate else 0, spent_on(before, name))
-    was = approval_in(before, terms, party, name)
-    has_cap = was.cap is not none
-    said_yes = has_cap and was.basis == :answer
-    is_reopened = reopens(event, terms.customer, party, name, has_cap, said_yes)
+    has_cap = approval_in(before, terms, party, name).cap is not none
+    is_reopened = reopens(event, terms.customer, party, name, has_cap)
     said_in(after, party, name)
       == said_after(event, party, name, price, is_reopened, said_in(before, party, name))
   }

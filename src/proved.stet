@@ -8,8 +8,7 @@ import ./departure { is_ready }
 import ./events { Entry, Event }
 import ./history {
   amount_accepted, amount_moved, amount_paid, amount_refunded, any_cost, basis_in, cap_approved,
-  cap_in_force, cost_incurred, facts_in, has_said_yes, is_answer, is_logged, last_said, most_agreed,
-  price_in,
+  cap_in_force, cost_incurred, facts_in, is_answer, is_logged, last_said, most_agreed, price_in,
 }
 import ./money { Amount, max_amount }
 import ./permission {
@@ -441,7 +440,8 @@ spec fn is_news_to(terms: Terms, log: [Entry], name: Text, position: Int) -> Boo
   log.get(position) is some(entry)
     and ((any other: Party { is_answer(entry.event, other, name) })
       or (entry.event is :move(job, _, _, _) and job == name))
-    and (entry.event is not :withdraw(_, _) or has_said_yes(terms, log, terms.customer, name))
+    and (entry.event is not :withdraw(_, _)
+      or cap_in_force(terms, log[..position], terms.customer, name) is not none)
     and every later in position..log.size { not is_answer(log[later].event, terms.customer, name) }
 }
 

@@ -399,12 +399,11 @@ fn RepairOrder.approve(edit self, party: Party, name: Str, cap: Amount) {
   if party != @terms.customer { job.ask_again(@terms.customer) }
 }
 
-// A customer who agreed to a share may take on more. One who said no has no reason to reconsider,
-// even if they've had a small-job cap since.
+// A customer who agreed to a share may take on more. One who said no has no reason to reconsider.
 fn RepairOrder.withdraw(edit self, party: Party, name: Str) {
   edit job = @jobs[name]
   job.withdraw(party)
-  if job.approval(@terms.customer).is_a_yes() { job.ask_again(@terms.customer) }
+  if job.approval(@terms.customer).cap is not none { job.ask_again(@terms.customer) }
 }
 
 // A move can leave the job short, so what's left to the customer is a new question.

@@ -672,6 +672,36 @@ test "a refusal says which job is at fault, and why" {
     == "the total cost is too large to add up"
 }
 
+test "an unsafe job that's stopped and was never worked on can't be done" with scenarios {
+  stopped: List<Text> = each(
+    ["decline owner brakes"],
+    ["approve insurer brakes 400"],
+    [],
+    ["parts brakes 500"],
+    ["approve owner brakes 500", "parts brakes 600"],
+    ["estimate wiper 20", "work wiper 20"],
+  )
+
+  events = ["estimate brakes 500", "unsafe brakes"] + stopped + ["done brakes"]
+  why = "brakes is unsafe and stopped, and has had no work, so log the work first"
+  with_tool(() => {
+    expect run_command("", input: events.map(event => "2027-01-04 08:00 {event}\n").join(""))
+      == CommandResult { exit_code: 1, stderr: "repairs: line {events.size}: {why}\n" }
+  })
+}
+
+test "a job can be done if it has had any work, may go ahead or isn't unsafe" {
+  between: List<Text> = each(
+    ["unsafe brakes", "decline owner brakes", "work brakes 0"],
+    ["work brakes 80", "reassembled brakes", "unsafe brakes", "decline owner brakes"],
+    ["unsafe brakes", "approve owner brakes 500", "parts brakes 500"],
+    ["decline owner brakes"],
+  )
+
+  expect section_of(report_after(["estimate brakes 500"] + between + ["done brakes"]), "Vehicle")
+    == ["can be driven away"]
+}
+
 test "each party's payments can total the largest amount, whatever has been refunded" {
   most: List<Text> = ["collected", "paid owner 999999999999999.99", "paid owner 0.01"]
   expect refusal(most + ["paid insurer 1000000000000000", "refunded owner 1000000000000000"])

@@ -150,6 +150,8 @@ pub spec fn is_answer(event: Event, party: Party, name: Str) -> Bool {
   event is :approve(who, job, _) | :withdraw(who, job) and who == party and job == name
 }
 
+pub spec fn is_work(event: Event, name: Str) -> Bool { event is :work(job, _) and job == name }
+
 pub spec fn amount_accepted(event: Event, party: Party, name: Str) -> Int {
   if event is :accept(who, job, amount) and who == party and job == name { amount.units } else { 0 }
 }

@@ -26,6 +26,7 @@ type ModelJob {
   is_done: Bool = false,
   is_unsafe: Bool = false,
   is_apart: Bool = false,
+  has_had_work: Bool = false,
   referred_to: Party? = none,
   answered_at: Map<Party, Int> = Map(),  // The price that each party last answered about.
   // The price that each party but the customer refused, if that's still its latest answer.
@@ -165,7 +166,9 @@ fn Model.allows(self, event: Event) -> Bool {
     :revise(name, _) | :parts(name, _) | :work(name, _) => @is_open(name)
     :unsafe(name) | :reassembled(name) => @is_open(name)
     :depends(name, other) => @is_open(name) and @jobs.has(other) and not @leads_to(other, name)
-    :done(name) => @is_open(name) and @jobs[name].needs.all(other => @jobs[other].is_done)
+    :done(name) => @is_open(name)
+      and @jobs[name].needs.all(other => @jobs[other].is_done)
+      and (not @jobs[name].is_unsafe or @may_go_ahead(name) or @jobs[name].has_had_work)
     :refer(_, name) => @collected is none and @jobs.has(name)
     :unclear(_, name) | :approve(_, name, _) | :withdraw(_, name) => @jobs.has(name)
     :accept(_, name, amount) => @jobs.has(name) and amount.units <= @jobs[name].unbilled()
@@ -228,6 +231,7 @@ fn Model.apply(edit self, event: Event) {
     :work(name, cost) => {
       @spend(name, cost.units)
       @jobs[name].is_apart = true
+      @jobs[name].has_had_work = true
       @told = none
     }
     :reassembled(name) => @jobs[name].is_apart = false

@@ -8,7 +8,8 @@ import ./departure { is_ready }
 import ./events { Entry, Event }
 import ./history {
   amount_accepted, amount_moved, amount_paid, amount_refunded, any_cost, basis_in, cap_approved,
-  cap_in_force, cost_incurred, facts_in, is_answer, is_logged, last_said, most_agreed, price_in,
+  cap_in_force, cost_incurred, facts_in, is_answer, is_logged, is_work, last_said, most_agreed,
+  price_in,
 }
 import ./money { Amount, max_amount }
 import ./permission {
@@ -530,6 +531,24 @@ pub proof fn an_unsafe_vehicle_is_never_called_drivable(terms: Terms, log: [Entr
   claim if replay(terms, log) returns order { order.departure() != :driven }
 
   prove if replay(terms, log) returns order { facts_of(order.jobs, name) == facts_in(log, name) }
+}
+
+// Nor can a `done` clear such a job while it's stopped, for whatever reason, with no work logged.
+pub fn an_untouched_unsafe_job_is_never_done_while_stopped(
+  terms: Terms,
+  log: [Entry],
+  at: Moment,
+  name: Text,
+) -> ProofOnly<Bool> {
+  proved require is_logged(log, :unsafe(name))
+  proved require every entry in log { not is_work(entry.event, name) }
+
+  claim result
+
+  var order = replay(terms, log) catch _ { return proof_only(true) }
+  if order.status(name) is not some(:stop(_)) { return proof_only(true) }
+  order.apply(Entry { at, event: :done(name) }) catch _ { return proof_only(true) }
+  proof_only(false)
 }
 
 pub proof fn a_vehicle_in_pieces_is_never_called_drivable(

@@ -19,7 +19,8 @@ None.
 13. A move never takes my bill for a job past my cap.
 14. A job that has never been estimated at or under the small-jobs limit gets no approval from it.
 15. The small-jobs term gives a cap to nobody but the customer, and never changes a cap that's in force.
-16. A log without the small-jobs term reads as it did before there was one.
+16. The rules for small jobs change nothing in a log without that term.
+17. An unsafe job that's stopped and has never been worked on can't be logged as done.
 
 ## Other rules
 - A tolerance is at most 100%, and is rounded down to the cent.
@@ -58,5 +59,5 @@ None.
 - A period that's still open runs to the report's time. That's the `--until` time if there is one, even past the last entry, and otherwise the last entry's. With no entry by then, the report says "Nothing is logged yet."
 - A line of the log ends at LF, CR LF, CR or any other of Unicode's line breaks.
 - Entries in the same minute count in the order that they're written. Times have no zone, so a grace period ignores daylight saving.
-- An entry that can't be true stops the replay: one that's out of order, an unknown or repeated job, a circular dependency, a cost or a change for a finished job (calls, referrals and moves are still taken), accepting more than is unbilled, a move or a refund that the rules above don't allow, or anything but a call, a payment, a refund or a move after the vehicle is collected.
+- An entry that can't be true stops the replay: one that's out of order, an unknown or repeated job, a circular dependency, a `done` that comes before a job that it depends on or that rule 17 forbids, a cost or a change for a finished job (calls, referrals and moves are still taken), accepting more than is unbilled, a move or a refund that the rules above don't allow, or anything but a call, a payment, a refund or a move after the vehicle is collected.
 - An amount, the total spent on a vehicle, the storage fee and the total of each party's payments, whatever has been refunded, can each be at most $1,000,000,000,000,000, so that sums fit in 64 bits.

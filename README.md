@@ -67,12 +67,16 @@ time. NOTES.md has the finer rules.
 | `parts JOB AMOUNT`, `work JOB AMOUNT` | Parts were ordered, or work was done, at this price. |
 | `accept PARTY JOB AMOUNT` | The party will pay this much of what was spent without authority. It counts towards any cap. |
 | `reassembled JOB` | The vehicle is back together, though the job isn't done. |
-| `done JOB` | The job is finished. |
+| `done JOB` | The job is finished. This is refused if the job is unsafe, is stopped and has never had `work` logged. |
 | `told PARTY` | The party was reached, and told to collect the vehicle. |
 | `collected` | The vehicle has left. |
 | `paid PARTY AMOUNT` | Money was received, perhaps as a deposit. |
 | `refunded PARTY AMOUNT` | Money was given back. It can't be more than the party is owed at that time. |
 | `move JOB AMOUNT from PARTY to PARTY` | The second party takes on this much of the first's charges for the job, within its own cap. |
+
+A log can't show whether a repair was really made. Any `work` on an unsafe job lets it be logged as
+done, even `work JOB 0` for a free repair, and so does a go-ahead. Parts alone don't. After that `done`,
+the report takes the mechanic's word that the job no longer makes the vehicle unsafe.
 
 ## The library
 src/repairs.stet is the way in, and uses no files or clock. `replay` takes a whole log, and `apply`
@@ -174,6 +178,7 @@ it if that's more. An *answer* is an `approve`, a `decline` or a `withdraw`.
 - Until it's collected, the vehicle is held exactly when some job has the go-ahead.
 - It's never called drivable while a job that was logged as unsafe isn't done, or while work that
   was logged hasn't been followed by `reassembled` or `done`.
+- A `done` is refused for an unsafe job that's stopped, for any reason, and has never had `work` logged.
 - Storage starts only a full grace period after a `told` entry for the customer that was made while
   the vehicle could leave. Such an entry always counts, unless an earlier notice still stands.
 - Storage stops when the vehicle is collected, when work is logged, or when the way that the vehicle
@@ -184,7 +189,7 @@ it if that's more. An *answer* is an `approve`, a `decline` or a `withdraw`.
 
 **The log**
 - These rules go by just what the log says of each job: its caps, estimate, dependencies, referral
-  and answers, and whether it's unsafe, in pieces or done.
+  and answers, and whether it's unsafe, worked on, in pieces or done.
 - `apply` refuses an entry exactly when NOTES.md says that it can't be true, and then changes nothing.
 
 ## What's only tested

@@ -24,7 +24,7 @@ test "an approved job that's held up by another doesn't hold the vehicle" {
 test "an unsafe vehicle has to be towed until the job is done" {
   expect departure([:unsafe("brakes"), :withdraw(:owner, "brakes")]) == :by_tow
   expect departure([:unsafe("brakes"), :reassembled("brakes")]) == :by_tow
-  expect departure([:unsafe("brakes"), :done("brakes")]) == :driven
+  expect departure([:unsafe("brakes"), :work("brakes", 0), :done("brakes")]) == :driven
 }
 
 test "a vehicle that's left in pieces has to be towed until it's put back together" {

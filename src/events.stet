@@ -51,6 +51,7 @@ pub type Problem =
   | already_done(Text)
   | circular(job: Text, on: Text)
   | done_too_soon(job: Text, needs: Text)
+  | done_without_work(Text)
   | too_much_accepted(job: Text, unbilled: Amount)
   | already_collected
   | total_too_large
@@ -69,6 +70,8 @@ pub Problem is Shown {
       :already_done(job) => "{job} is already done"
       :circular(job, on) => "if {job} depended on {on}, it would depend on itself"
       :done_too_soon(job, needs) => "{job} can't be done before {needs}, which it depends on"
+      :done_without_work(job) =>
+        "{job} is unsafe and stopped, and has had no work, so log the work first"
       :too_much_accepted(job, unbilled) => "only ${unbilled} of what was spent on {job} is unbilled"
       :already_collected =>
         "the vehicle has been collected, so only calls, payments, refunds and moves can be logged"

@@ -14,12 +14,14 @@ pub spec data Facts {
   is_done: Bool = false,
   is_unsafe: Bool = false,
   is_apart: Bool = false,
+  has_had_work: Bool = false,
   referred_to: Party? = none,
 }
 
 pub spec fn facts_in(log: [Entry], name: Text) -> Facts {
   claim result.is_done == is_logged(log, :done(name))
   claim result.is_unsafe == is_logged(log, :unsafe(name))
+  claim result.has_had_work == any entry in log { is_work(entry.event, name) }
 
   last = log.last() else return Facts {}
   facts_after(last.event, name, facts_in(log[..log.size - 1], name))
@@ -33,7 +35,7 @@ pub spec fn facts_after(event: Event, name: Str, before: Facts) -> Facts {
     }
     :unsafe(job) if job == name => Facts { ..before, is_unsafe: true }
     :refer(party, job) if job == name => Facts { ..before, referred_to: party }
-    :work(job, _) if job == name => Facts { ..before, is_apart: true }
+    :work(job, _) if job == name => Facts { ..before, is_apart: true, has_had_work: true }
     :reassembled(job) if job == name => Facts { ..before, is_apart: false }
     :done(job) if job == name => Facts { ..before, is_done: true, is_apart: false }
     else => before

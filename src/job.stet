@@ -24,6 +24,8 @@ pub type Job {
   pub readonly is_unsafe: Bool = false,
   // Work has begun, and the vehicle hasn't been put back together since.
   pub readonly is_apart: Bool = false,
+  // Work has been logged at some time, even for nothing. Parts don't count.
+  pub readonly has_had_work: Bool = false,
   pub readonly referred_to: Party? = none,
   // These two are indexed by Party.
   approvals: [Approval; 3],
@@ -77,7 +79,10 @@ pub fn Job.depend_on(edit self, other: Str) { @needs.add(other) }
 
 pub fn Job.mark_unsafe(edit self) { @is_unsafe = true }
 
-pub fn Job.take_apart(edit self) { @is_apart = true }
+pub fn Job.note_work(edit self) {
+  @has_had_work = true
+  @is_apart = true
+}
 
 pub fn Job.reassemble(edit self) { @is_apart = false }
 

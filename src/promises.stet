@@ -25,7 +25,7 @@ pub spec fn fits_jobs(event: Event, jobs: Jobs, spent: Int) -> Bool {
     :accept(_, name, amount) => jobs.get(name) is some(job) and amount <= job.unbilled
     :parts(name, cost) | :work(name, cost) =>
       is_open(jobs, name) and spent + cost.units <= max_amount.units
-    :done(name) => is_open(jobs, name) and every other: Text {
+    :done(name) => is_open(jobs, name) and not is_left_unsafe(jobs, name) and every other: Text {
       if needs(jobs, name, other) { is_finished(jobs, other) }
     }
     :move(name, amount, from, to) => jobs.get(name) is some(job)
@@ -38,6 +38,11 @@ pub spec fn fits_jobs(event: Event, jobs: Jobs, spent: Int) -> Bool {
 }
 
 spec fn is_open(jobs: Jobs, name: Str) -> Bool { jobs.has(name) and not is_finished(jobs, name) }
+
+// The job is unsafe, isn't funded and has never been worked on.
+spec fn is_left_unsafe(jobs: Jobs, name: Str) -> Bool {
+  jobs.get(name) is some(job) and job.is_unsafe and not job.is_funded() and not job.has_had_work
+}
 
 pub spec fn may_follow_collection(event: Event) -> Bool {
   event is :missed(_)
@@ -189,6 +194,7 @@ pub spec fn facts_of(jobs: Jobs, name: Str) -> Facts {
     is_done: job.is_done,
     is_unsafe: job.is_unsafe,
     is_apart: job.is_apart,
+    has_had_work: job.has_had_work,
     referred_to: job.referred_to,
   }
 }

@@ -317,7 +317,7 @@ fn RepairOrder.record(edit self, entry: Entry) {
     :parts(name, cost) => @spend(entry.at, name, cost)
     :work(name, cost) => {
       @spend(entry.at, name, cost)
-      @jobs[name].take_apart()
+      @jobs[name].note_work()
     }
     :reassembled(name) => @jobs[name].reassemble()
     :done(name) => @jobs[name].finish()
@@ -365,6 +365,12 @@ fn RepairOrder.check(self, entry: Entry) {
     :done(name) => {
       @check_unfinished(name)
       if waits_for(@jobs, name).first() is some(other) { fail Problem.done_too_soon(name, other) }
+
+      // All that it depends on is done, so only its own approvals can stop it.
+      job = @jobs[name]
+      if job.is_unsafe and not job.has_had_work and job.gap() is not none {
+        fail Problem.done_without_work(name)
+      }
     }
     :paid(party, amount) => if @paid_by(party) + amount > max_amount {
       fail Problem.too_much_paid(party)

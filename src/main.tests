@@ -635,6 +635,39 @@ test "a cost moves to a customer who said no only once they approve" {
   expect section_of(report, "Bills").last() == "a: $140.00 (cap $140.00)"
 }
 
+test "the insurer is asked for all of a small job that has grown" {
+  events: List<Text> = ["finding a 100", "revise a 2000", "refer a to insurer"]
+  report = report_after(events, small_jobs)
+  expect section_of(report, "Jobs")
+    == ["a ($0.00 spent of $2,000.00): STOP, approvals are $1,850.00 short"]
+  expect section_of(report, "Calls to make")
+    == ["insurer", "ask for $2,000.00 more on a, for a cap of $2,000.00 in all"]
+
+  repaired = report_after(events + ["approve insurer a 2000", "work a 2000"], small_jobs)
+  expect section_of(repaired, "Bills") == [
+    "insurer owes $2,000.00",
+    "a: $2,000.00 (cap $2,000.00)",
+    "rental owes $0.00",
+    "owner owes $0.00",
+    "a: $0.00 (small-job cap $150.00)",
+  ]
+}
+
+test "only another party's call leaves out what's left of a cap, and only a small-job cap" {
+  begun: List<Text> = ["finding a 100", "parts a 60"]
+  grown: List<Text> = ["revise a 2000", "refer a to insurer"]
+  (events, party, sum, total) = each(
+    (begun + grown, "insurer", "$1,940.00", "$1,940.00"),
+    (begun + grown + ["decline insurer a"], "owner", "$1,850.00", "$2,000.00"),
+    (begun + ["approve owner a 150"] + grown, "insurer", "$1,850.00", "$1,850.00"),
+    (begun + ["parts a 100"] + grown, "insurer", "$1,840.00", "$1,840.00"),
+    (begun + ["approve insurer a 500"] + grown, "insurer", "$1,440.00", "$1,940.00"),
+  )
+
+  expect section_of(report_after(events, "{small_jobs}\ntolerance owner 10%"), "Calls to make")
+    == [party, "ask for {sum} more on a, for a cap of {total} in all"]
+}
+
 test "a limit for small jobs that's repeated or miswritten is refused" with scenarios {
   (terms, why) = each(
     ("{small_jobs}\nsmall jobs up to 200", "line 2: small jobs is set twice"),

@@ -73,6 +73,16 @@ fn ModelJob.lack(self) -> Gap {
   :short(Dollars.units(@estimate - @spent - payers.sum(party => @room(party, false))))
 }
 
+// Only the customer is asked for a sum that counts on a small-job cap.
+fn ModelJob.request(self, party: Party) -> Gap {
+  if party == @terms.customer or not @has_small_job_cap or @lack() is not :short(_) {
+    return @lack()
+  }
+
+  others = payers.filter(other => other != @terms.customer)
+  :short(Dollars.units(@estimate - @spent - others.sum(other => @room(other, false))))
+}
+
 fn ModelJob.set_estimate(edit self, cents: Int) {
   @estimate = cents
   if @caps.has(@terms.customer) or @has_customer_said_no { return }
@@ -145,7 +155,7 @@ fn Model.calls(self) -> List<Call> {
     is_hopeless = @jobs.any((other, needed) => needed.is_turned_down() and @leads_to(name, other))
     if job.is_funded() or is_hopeless { continue }
     if job.still_to_ask().first() is some(party) and not job.unclear.has(party) {
-      calls.push(Call { party, about: :approve(name, job.lack()) })
+      calls.push(Call { party, about: :approve(name, job.request(party)) })
     }
   }
 

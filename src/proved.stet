@@ -294,7 +294,7 @@ pub fn a_go_ahead_is_honored(take order: RepairOrder, entry: Entry, name: Text) 
 
 // Approving the total in a call funds the job, and lowers no cap. The caps then cover the rest of
 // the estimate exactly, so none of it is left to a tolerance and nobody has been asked for too
-// much.
+// much. If anyone but the customer was asked, they cover it without the customer's small-job cap.
 pub fn the_total_in_a_call_is_enough(
   take order: RepairOrder,
   call: Call,
@@ -322,8 +322,12 @@ pub fn the_total_in_a_call_is_enough(
   }
 
   prove job.room(:cap) == was.room(:cap) + amount
+  spec customer = job.approval(order.terms.customer)
+  spec spare = if customer.basis == :small_job { customer.room(:cap).units } else { 0 }
   proof_only(
-    job.is_funded() and job.room(:cap) == job.estimate - job.spent and total > (approval.cap else 0)
+    job.is_funded()
+      and job.room(:cap).units - spare == job.estimate.units - job.spent.units
+      and total > (approval.cap else 0)
   )
 }
 

@@ -21,6 +21,7 @@ None.
 15. The small-jobs term gives a cap to nobody but the customer, and never changes a cap that's in force.
 16. The rules for small jobs change nothing in a log without that term.
 17. An unsafe job that's stopped and has never been worked on can't be logged as done.
+18. If anyone but the customer approves the total in their call, the rest of the estimate is covered without any small-job cap.
 
 ## Other rules
 - A tolerance is at most 100%, and is rounded down to the cent.
@@ -46,8 +47,9 @@ None.
 - Only a party's latest answer stands. So it's asked again when a price comes back, if it has answered about another in between, unless that answer is a no that still stands.
 - Nobody is asked about the price that they last answered about, unless the job is referred to them again, or they accept a cost on it while their approval is in force. But the customer has the last word: if another party answers or a cost is moved after their answer, and the job still lacks money, they're asked again. Only their no stands after another no.
 - A party other than the customer, whose latest answer is a decline or a withdrawal, isn't asked while the price is at or above the one that it refused. It's asked again if the price falls below that while the job is referred to it, or if the job is referred to it again. A fall alone doesn't bring back one that was never referred the job, or that a later referral replaced. An unclear call after its no still asks for a call back.
-- A shortfall, wherever it's shown, is what the caps alone lack to cover the rest of the estimate, even where a smaller sum would restart the job on its tolerances.
-- Every call for a sum also gives the total cap to approve: the shortfall, plus the larger of that party's cap (zero if none) and what it owes on the job.
+- A shortfall is what the caps alone lack to cover the rest of the estimate, even where a smaller sum would restart the job on its tolerances.
+- The sum in a call is the shortfall. For anyone but the customer, it also includes what's left of a small-job cap, without tolerance. That cap stays in force, keeps what it has paid and still takes its turn, so it's used first if the customer is ahead of that party in the order of paying.
+- Every call for a sum also gives the total cap to approve: the sum, plus the larger of that party's cap (zero if none) and what it owes on the job.
 - Nobody is asked for money on a job that depends on one that everyone has turned down, with no answer left unclear.
 - Only a job that may go ahead holds the vehicle. One that's refused or unanswered doesn't, but the vehicle needs a tow if that job is unsafe, or has had work logged and hasn't been reassembled.
 - A party's balance is its bill, with any storage fee, less its payments, plus its refunds. Money changes no approval, room, call or notice, and an unpaid balance doesn't hold the vehicle.

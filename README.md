@@ -162,8 +162,9 @@ it if that's more. An *answer* is an `approve`, a `decline` or a `withdraw`.
 - The calls to make are exactly those that NOTES.md gives. Only the customer is told to collect, and
   only when the vehicle can leave, no notice stands and no other call is left.
 - When a call asks for a sum, approving its total (`Approval.cap_for`) raises that party's cap and
-  funds the job. The caps alone then cover the rest of the estimate, to the cent. A call that names no
-  sum, such as one about an overrun, has no such promise.
+  funds the job. The caps alone then cover the rest of the estimate, to the cent, without counting a
+  small-job cap. So a sum that's asked of anyone but the customer can be more than the job's shortfall.
+  A call that names no sum, such as one about an overrun, has no such promise.
 - Nobody is asked for money unless they're the customer, have an approval on the job or are the
   party that it was last referred to. The customer is asked only once each of those others has
   answered at the present price, or refused a lower one.

@@ -6,8 +6,8 @@ import ./terms { Party }
 pub data Call { party: Party, about: Topic }
 
 pub type Topic =
-  | confirm(job: Text)  // The last call about this job ended without a clear answer.
-  | approve(job: Text, gap: Gap)
+  | confirm(job: Text)            // The last call about this job ended without a clear answer.
+  | approve(job: Text, gap: Gap)  // A sum here is what to ask for, which can exceed the shortfall.
   | collect
 
 spec fn Call.job(self) -> Text? {
@@ -60,7 +60,7 @@ pub spec fn is_question(jobs: Jobs, customer: Party, call: Call) -> Bool {
       jobs.get(name) is some(job) and not job.is_done and job.reply(call.party) == :unclear
     :approve(name, gap) => jobs.get(name) is some(job)
       and not job.is_done
-      and job.gap() == gap
+      and gap_to_ask(job, customer, call.party) == gap
       and is_next(job, customer, call.party)
       and job.reply(call.party) != :unclear
       and not is_hopeless(jobs, customer, name)
@@ -80,6 +80,18 @@ fn next_to_ask(job: Job, customer: Party) -> Party? {
   candidates.first_where(
     party => not job.has_answered(party) and (party == customer or not job.has_refused(party))
   )
+}
+
+// What to ask the party for. A sum that's asked of anyone but the customer doesn't count on a
+// small-job cap, which would leave the customer a share that they never agreed to.
+pub fn gap_to_ask(job: Job, customer: Party, party: Party) -> Gap? {
+  gap = try job.gap()
+  approval = job.approval(customer)
+  if gap is :short(amount) and party != customer and approval.basis == :small_job {
+    return :short(amount + approval.room(:cap))
+  }
+
+  gap
 }
 
 // The job can't go ahead, and everyone who might have paid for it has had their say.
@@ -131,8 +143,8 @@ fn about_job(jobs: Jobs, name: Text, customer: Party) -> List<Call> {
     if job.reply(party) is :unclear { calls.push(Call { party, about: :confirm(name) }) }
   }
 
-  gap = job.gap() else return calls
   party = next_to_ask(job, customer) else return calls
+  gap = gap_to_ask(job, customer, party) else return calls
   if job.reply(party) is :unclear { return calls }
 
   // There's no point in asking for a job that couldn't go ahead whatever the answer.

@@ -55,13 +55,12 @@ proof fn an_open_job_has_a_question(jobs: Jobs, customer: Party, name: Text) {
     any call: Call { is_question(jobs, customer, call) }
   }
 
-  if not is_covered(jobs, name)
-      and is_yet_to_answer(jobs[name], customer, customer)
-      and jobs[name].gap() is some(gap) {
+  if not is_covered(jobs, name) and is_yet_to_answer(jobs[name], customer, customer) {
     prove every party: Party {
       if is_next(jobs[name], customer, party) and not is_hopeless(jobs, customer, name) {
         is_question(jobs, customer, Call { party, about: :confirm(name) })
-          or is_question(jobs, customer, Call { party, about: :approve(name, gap) })
+          or (gap_to_ask(jobs[name], customer, party) is some(gap)
+            and is_question(jobs, customer, Call { party, about: :approve(name, gap) }))
       }
     }
   }

@@ -144,6 +144,17 @@ test "an answer stands for its price until the party answers about another" {
     == [(:insurer, :approve("radiator", :short(200)))]
 }
 
+test "a customer who said yes to an overrun isn't told to collect" {
+  order = after([
+    :estimate("radiator", 1000),
+    :work("radiator", 1100),
+    :accept(:owner, "radiator", 1100),
+    :approve(:owner, "radiator", 1100),
+  ])
+
+  expect order.calls().is_empty()
+}
+
 test "missed calls are counted until the party is reached" {
   missed = referred() + [:missed(:insurer), :missed(:owner), :missed(:insurer)]
   expect after(missed).missed_calls(:insurer) == 2

@@ -398,6 +398,42 @@ test "an overrun that's accepted, and added to the cap too, is billed once" {
   ]
 }
 
+const revise_it = "STOP, caps are used up: revise the estimate if there's more to do"
+
+test "after a yes to an overrun, the next step is the mechanic's" {
+  overrun: List<Text> = ["estimate a 100", "approve owner a 100", "work a 150"]
+  asked = report_after(overrun)
+  expect section_of(asked, "Jobs") == ["a ($150.00 spent of $100.00): {revise_it}"]
+  expect section_of(asked, "Calls to make") == ["owner", "ask for more on a, which has overrun"]
+  expect section_of(asked, "Spent without authority")
+    == ["2027-01-04 08:00 a, $50.00: caps and tolerances are used up"]
+
+  agreed = overrun + ["accept owner a 50", "approve owner a 150"]
+  report = report_after(agreed)
+  expect section_of(report, "Jobs") == section_of(asked, "Jobs")
+  expect section_of(report, "Calls to make").is_empty()
+  expect section_of(report, "Vehicle") == ["can leave by tow only: a is in pieces"]
+  expect section_of(report_after(agreed + ["revise a 200"]), "Calls to make")
+    == ["owner", "ask for $50.00 more on a, for a cap of $200.00 in all"]
+  expect section_of(report_after(agreed + [each("done a", "withdraw owner a")]), "Calls to make")
+    == ["owner", "tell them to collect the vehicle"]
+  expect section_of(report_after(agreed + ["told owner"]), "Storage")
+    == ["may be charged from 2027-01-04 08:00 (told at 2027-01-04 08:00)"]
+}
+
+test "a customer with no approval on a job that has overrun is still told to collect" {
+  report = report_after([
+    "estimate a 100",
+    "approve insurer a 100",
+    "work a 150",
+    "approve insurer a 100",
+    "decline owner a",
+  ])
+
+  expect section_of(report, "Jobs") == ["a ($150.00 spent of $100.00): {revise_it}"]
+  expect section_of(report, "Calls to make") == ["owner", "tell them to collect the vehicle"]
+}
+
 test "accepting a cost can leave a job short, and then the party is asked again" {
   events: List<Text> = [
     "estimate a 1000",

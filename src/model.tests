@@ -159,7 +159,14 @@ fn Model.calls(self) -> List<Call> {
     }
   }
 
-  if calls.is_empty() and @departure() != :not_yet and @told is none {
+  is_up_to_the_mechanic = @jobs.values().any(job => {
+    not job.is_done
+      and not job.is_funded()
+      and job.lack() == :used_up
+      and job.caps.has(@terms.customer)
+  })
+
+  if calls.is_empty() and @departure() != :not_yet and @told is none and not is_up_to_the_mechanic {
     calls.push(Call { party: @terms.customer, about: :collect })
   }
 

@@ -450,6 +450,22 @@ spec fn is_news_to(terms: Terms, log: [Entry], name: Text, position: Int) -> Boo
     and every later in position..log.size { not is_answer(log[later].event, terms.customer, name) }
 }
 
+// A customer whose cap covers a job's whole price isn't sent away with it unfinished, unless it
+// depends on a job that's stopped.
+pub proof fn a_full_yes_is_never_sent_away(terms: Terms, log: [Entry], name: Text) {
+  require cap_in_force(terms, log, terms.customer, name) is some(cap) and cap >= price_in(log, name)
+
+  claim if replay(terms, log) returns order
+      and order.calls() returns calls
+      and calls.has(Call { party: terms.customer, about: :collect }) {
+    is_finished(order.jobs, name) or any other: Text {
+      depends_on(order.jobs, name, other) and not is_covered(order.jobs, other)
+    }
+  }
+
+  only_a_go_ahead_holds_the_vehicle(terms, log)
+}
+
 // So storage never runs while approved work is waiting, and a stopped job never strands the
 // vehicle.
 pub proof fn only_a_go_ahead_holds_the_vehicle(terms: Terms, log: [Entry]) {

@@ -32,7 +32,7 @@ None.
 - A later approval doesn't pay for work that was done without one. The garage carries that cost, unless a party accepts it.
 - What a party has accepted on a job, before or after approving, uses up its cap and tolerance as a charge does. An `accept` is taken whatever the cap, and isn't a charge.
 - A job can start only if the caps alone cover what's left of its estimate. Once anything has been charged for it, the tolerances count too.
-- A job stops when what's left of its estimate no longer fits, or when it has overrun its estimate and nobody may be billed any more. That's reported as "caps and tolerances are used up", even where the tolerances don't count yet. While it's stopped, the garage carries all that's spent on it, even what would fit a cap.
+- A job stops when what's left of its estimate no longer fits, or when it has overrun its estimate and nobody may be billed any more. Jobs reports the second as "caps are used up: revise the estimate if there's more to do". "Spent without authority" calls it "caps and tolerances are used up", even where the tolerances don't count yet. While it's stopped, the garage carries all that's spent on it, even what would fit a cap.
 - A cost that runs past the limit is billed up to the limit, and the garage carries the rest.
 - Where several parties approve one job, the insurer pays first, then the rental company, then the owner. Every cap is used before any tolerance. A cost goes to a party that approves later only by a `move`.
 - A move needs two different parties, and an approval in force from the second, even one given after a no. The most that can move is the smaller of the first's charges for the job and what's left of the second's cap, without tolerance. Accepted costs, what the garage carries, storage and payments never move.
@@ -55,7 +55,7 @@ None.
 - A party's balance is its bill, with any storage fee, less its payments, plus its refunds. Money changes no approval, room, call or notice, and an unpaid balance doesn't hold the vehicle.
 - A payment may be a deposit. A refund can be at most what the party is owed at the time of that entry, counting storage up to then, so one of $0.00 is always taken.
 - A payment, a refund or a move isn't a call, and doesn't reset the count of missed calls.
-- The call to collect is suggested once no other call is left. A notice counts whenever it's given to the customer while the vehicle can leave, even if a party has yet to answer, and a reminder doesn't move it.
+- The call to collect is suggested once no other call is left, but not while the customer has an approval in force, even a small-job cap, on a job that's stopped because its caps are used up. A notice counts whenever it's given to the customer while the vehicle can leave, even if that call wasn't suggested, and a reminder doesn't move it.
 - A notice lapses when work is logged, or when the way that the vehicle can leave changes. Storage up to then stays chargeable, and starting it again takes a new notice and a new grace period.
 - With a `storage` term, the customer is billed its rate for each full 24 hours of each period. Part days are free, and aren't added together across periods. The ceiling is for the whole fee. Storage needs no approval and uses no cap.
 - A period that's still open runs to the report's time. That's the `--until` time if there is one, even past the last entry, and otherwise the last entry's. With no entry by then, the report says "Nothing is logged yet."

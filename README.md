@@ -152,15 +152,18 @@ it if that's more. An *answer* is an `approve`, a `decline` or a `withdraw`.
 - A job is funded if an approval is in force, and what's left of the caps covers the rest of its
   estimate. If it has overrun its estimate, at least a cent must be left. The tolerances count towards
   this only once the job has a charge.
-- A stop gives a true reason, except that "caps and tolerances are used up" means only the caps if
-  the job has no charge yet.
+- A stop gives a true reason, except that "caps and tolerances are used up", under "Spent without
+  authority", means only the caps if the job had no charge yet.
 - A new cost is charged only on a job that has the go-ahead.
 - The room that comes with a go-ahead is what's left of the caps and tolerances. The next cost is
   billed up to that room, to the cent, and the garage carries the rest.
 
 **Calls**
 - The calls to make are exactly those that NOTES.md gives. Only the customer is told to collect, and
-  only when the vehicle can leave, no notice stands and no other call is left.
+  only when the vehicle can leave, no notice stands and no other call is left. They aren't told while
+  they have an approval in force on a job that's stopped because its caps are used up.
+- A customer whose cap covers a job's whole price is never told to collect with that job unfinished,
+  unless it depends on a job that isn't funded.
 - When a call asks for a sum, approving its total (`Approval.cap_for`) raises that party's cap and
   funds the job. The caps alone then cover the rest of the estimate, to the cent, without counting a
   small-job cap. So a sum that's asked of anyone but the customer can be more than the job's shortfall.

@@ -41,6 +41,7 @@ fn describe_status(status: Status) -> Text {
       first = if waits_for.is_empty() { "" } else { ", but finish {waits_for.join(", ")} first" }
       "GO AHEAD for up to {dollars(room)} more{first}"
     }
+    :stop(:own(:used_up)) => "STOP, caps are used up: revise the estimate if there's more to do"
     :stop(hold) => "STOP, {describe_hold(hold)}"
     :done => "done"
     :left_undone => "left undone"

@@ -66,6 +66,20 @@ test "the report is as of --until, even past the last entry, unless nothing is l
   })
 }
 
+const nothing_logged = "Nothing is logged yet.\n"
+
+test "with no entry yet, the whole report is one line" with scenarios {
+  brakes = "2027-01-04 08:00 estimate brakes 500\n2027-01-04 08:00 unsafe brakes"
+  with_tool(() => {
+    expect run_command("", input: "") == CommandResult { stdout: nothing_logged }
+    expect run_command("", input: "grace 48h") == CommandResult { stdout: nothing_logged }
+    expect run_command(`--until "2027-01-04 07:59"`, input: brakes)
+      == CommandResult { stdout: nothing_logged }
+    expect section_of(run_command(`--until "2027-01-04 08:00"`, input: brakes).stdout, "Vehicle")
+      == ["can leave by tow only: brakes is unsafe"]
+  })
+}
+
 test "a rented vehicle is refused its repair, stored twice and towed away" with scenarios {
   log = """
     customer rental

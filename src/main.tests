@@ -80,6 +80,26 @@ test "with no entry yet, the whole report is one line" with scenarios {
   })
 }
 
+test "a report says something of the vehicle exactly when an entry has been made by its time" (
+  minutes: List<u8>,
+  until_minute: u8?,
+  has_terms: Bool,
+) {
+  start = logbook.parse_time("2027-01-04", "00:00") else panic("that's a time")
+  var log = if has_terms { "{small_jobs}\ncustomer rental\ncontact rental Mia\n" } else { "" }
+  for n, minute in minutes.sorted() {
+    event = ["estimate job{n} 500", "missed owner", "told rental", "paid owner 5"][minute % 4]
+    log += "2027-01-04 {(minute / 60).zero_pad(2)}:{(minute % 60).zero_pad(2)} {event}\n"
+  }
+
+  report = report_on(log, until_minute.map(minute => start + 1m * Int(minute)))
+  if minutes.any(minute => minute <= (until_minute else minute)) {
+    expect report.starts_with("As of ") and section_of(report, "Vehicle").size == 1
+  } else {
+    expect report == nothing_logged
+  }
+}
+
 test "a rented vehicle is refused its repair, stored twice and towed away" with scenarios {
   log = """
     customer rental

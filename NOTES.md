@@ -58,7 +58,7 @@ None.
 - The call to collect is suggested once no other call is left, but not while the customer has an approval in force, even a small-job cap, on a job that's stopped because its caps are used up. A notice counts whenever it's given to the customer while the vehicle can leave, even if that call wasn't suggested, and a reminder doesn't move it.
 - A notice lapses when work is logged, or when the way that the vehicle can leave changes. Storage up to then stays chargeable, and starting it again takes a new notice and a new grace period.
 - With a `storage` term, the customer is billed its rate for each full 24 hours of each period. Part days are free, and aren't added together across periods. The ceiling is for the whole fee. Storage needs no approval and uses no cap.
-- A period that's still open runs to the report's time. That's the `--until` time if there is one, even past the last entry, and otherwise the last entry's. With no entry by then, the report says "Nothing is logged yet."
+- A period that's still open runs to the report's time. That's the `--until` time if there is one, even past the last entry, and otherwise the last entry's.
 - A line of the log ends at LF, CR LF, CR or any other of Unicode's line breaks.
 - Entries in the same minute count in the order that they're written. Times have no zone, so a grace period ignores daylight saving.
 - An entry that can't be true stops the replay: one that's out of order, an unknown or repeated job, a circular dependency, a `done` that comes before a job that it depends on or that rule 17 forbids, a cost or a change for a finished job (calls, referrals and moves are still taken), accepting more than is unbilled, a move or a refund that the rules above don't allow, or anything but a call, a payment, a refund or a move after the vehicle is collected.

@@ -26,7 +26,8 @@ The last of those stops just after a surprise finding. Its report begins:
         ask them to approve water-pump
 
 The report is as of the `--until` time, even if that's past the last entry, so it can say what
-storage will come to. Without that option, it's as of the last entry. A party's bill looks like this:
+storage will come to. Without that option, it's as of the last entry. With no entry by then, the
+whole report is `Nothing is logged yet.` A party's bill looks like this:
 
     owner is owed $565.00
       rad: $300.00 (cap $1,800.00)
@@ -84,7 +85,8 @@ takes one more entry. A RepairOrder then has `status`, `calls`, `departure`, `st
 `balance(party, at)`. A balance counts every entry so far, and runs an open storage period to `at`.
 Its parts are `owed_by`, which is for repairs alone, `storage_fee`, `paid_by` and `refunded_to`.
 The small-jobs term is `Terms.small_job_limit`, and a cap that it gave has `:small_job` as its
-approval's `basis`.
+approval's `basis`. Until the first entry, `as_of` is none. Check that before you show `departure` or
+`calls`, which answer then as for a vehicle that needs no repairs.
 
 It isn't a package for `stet add`. This is a whole program, for a file in src/:
 
@@ -200,9 +202,9 @@ it if that's more. An *answer* is an `approve`, a `decline` or a `withdraw`.
 The proofs start at the terms and entries, and stop at the library's answers. So reading the log's
 text, `--until`, the report and the exit codes are only tested, by examples and on damaged logs.
 Random logs check that no line is lost at any kind of line break, that an amount with extra digits is
-refused, that a contact keeps its words, and that a yes to the total that's printed in a call funds
-the job. A script runs a million costs, a million payments, moves and refunds, a chain of 2,000 jobs
-and 100,000 small jobs.
+refused, that a contact keeps its words, that a report gives no advice before the first entry, and
+that a yes to the total that's printed in a call funds the job. A script runs a million costs, a
+million payments, moves and refunds, a chain of 2,000 jobs and 100,000 small jobs.
 
 A slow model is compared with the library on random terms and logs, in which entries often have the
 same time. It checks the proved answers again, and also what has no proof: the order of the calls and

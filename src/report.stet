@@ -11,9 +11,9 @@ import ./terms { Party }
 
 // The report is as of `until`, if that's given, and otherwise as of the last entry.
 pub fn write(order: RepairOrder, contacts: Map<Party, Text>, until: Moment? = none) -> Text {
-  // An empty log has the same report at any time.
-  at = until else order.as_of else Moment.epoch()
-  var report = if order.as_of is none { "Nothing is logged yet.\n" } else { "As of {when(at)}\n" }
+  latest = order.as_of else return "Nothing is logged yet.\n"
+  at = until else latest
+  var report = "As of {when(at)}\n"
   report += section("Jobs", job_lines(order))
   report += section("Calls to make", call_lines(order, contacts))
   report += section("Bills", bill_lines(order, at))

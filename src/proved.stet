@@ -567,7 +567,6 @@ pub fn an_untouched_unsafe_job_is_never_done_while_stopped(
 
   var order = replay(terms, log) catch _ { return proof_only(true) }
   if order.status(name) is not some(:stop(_)) { return proof_only(true) }
-  prove facts_of(order.jobs, name) == facts_in(log, name)
   spec jobs = order.jobs
   order.apply(Entry { at, event: :done(name) }) catch _ { return proof_only(true) }
   proof permission.all_before_a_ready_job_are_finished(jobs, name)

@@ -1,7 +1,7 @@
 # Notes
 
 ## Open questions about the spec
-None.
+- **Should a small-job cap pay last?** It doesn't, since it stays in force and takes its turn. That makes no difference when the customer is the owner. But with `customer rental` and a limit of $150, if a small job grows to $2,000 and the owner approves all of it, the rental company still pays the first $150.
 
 ## Rules that must always hold
 1. Nobody is billed for repairs beyond what they approved plus the allowed tolerance, to the cent.
@@ -48,7 +48,7 @@ None.
 - Nobody is asked about the price that they last answered about, unless the job is referred to them again, or they accept a cost on it while their approval is in force. But the customer has the last word: if another party answers or a cost is moved after their answer, and the job still lacks money, they're asked again. Only their no stands after another no.
 - A party other than the customer, whose latest answer is a decline or a withdrawal, isn't asked while the price is at or above the one that it refused. It's asked again if the price falls below that while the job is referred to it, or if the job is referred to it again. A fall alone doesn't bring back one that was never referred the job, or that a later referral replaced. An unclear call after its no still asks for a call back.
 - A shortfall is what the caps alone lack to cover the rest of the estimate, even where a smaller sum would restart the job on its tolerances.
-- The sum in a call is the shortfall. For anyone but the customer, it also includes what's left of a small-job cap, without tolerance. That cap stays in force, keeps what it has paid and still takes its turn, so it's used first if the customer is ahead of that party in the order of paying.
+- The sum in a call is the shortfall. For anyone but the customer, it also includes what's left of a small-job cap, without tolerance. That cap stays in force, and what it has paid stays on the customer's bill.
 - Every call for a sum also gives the total cap to approve: the sum, plus the larger of that party's cap (zero if none) and what it owes on the job.
 - Nobody is asked for money on a job that depends on one that everyone has turned down, with no answer left unclear.
 - Only a job that may go ahead holds the vehicle. One that's refused or unanswered doesn't, but the vehicle needs a tow if that job is unsafe, or has had work logged and hasn't been reassembled.

@@ -75,15 +75,29 @@ time. NOTES.md has the finer rules.
 | `refunded PARTY AMOUNT` | Money was given back. It can't be more than the party is owed at that time. |
 | `move JOB AMOUNT from PARTY to PARTY` | The second party takes on this much of the first's charges for the job, within its own cap. |
 
-A log can't show whether a repair was really made. Any `work` on an unsafe job lets it be logged as
-done, even `work JOB 0` for a free repair, and so does a go-ahead. Parts alone don't. After that `done`,
-the report takes the mechanic's word that the job no longer makes the vehicle unsafe.
+## Limits
+- A log can't show whether a repair was really made. A go-ahead or any `work`, even `work JOB 0`, lets
+  an unsafe job be logged as done, though parts alone don't. The report then takes the mechanic's word.
+- While a job is stopped, even $1 short, the garage carries all that's spent on it. That spending can
+  restart the job, since less of the estimate is left, and no call asks anyone to accept the cost.
+- A customer's approval holds back the call to collect on an overrun, even if she won't pay more,
+  until a `withdraw` or a `done`.
+- An unclear call is forgotten once its job is done, even if it may have been a no.
+- A `told` that's logged just before the last `done` starts no storage, and gets no warning.
+- A small finding ends storage, even if the next line makes it depend on a job that was refused.
+- Refusing a repair doesn't stop a small job that was found for it. That job can still be billed, and
+  holds the vehicle until it's done or declined.
+- A small-job cap doesn't pay last, but keeps its turn. With `customer rental`, the rental company's
+  cap is used before an owner's approval of the whole job. A `move` puts the bill right.
+- A `move` can go to a small-job cap, and so bill the customer for earlier work without a call.
+- The library's `balance(party, at)` isn't the balance as of `at`. It counts every entry so far, and
+  `at` only ends a storage period that's still open. For an earlier balance, replay the log up to then.
 
 ## The library
 src/repairs.stet is the way in, and uses no files or clock. `replay` takes a whole log, and `apply`
 takes one more entry. A RepairOrder then has `status`, `calls`, `departure`, `storage.periods` and
-`balance(party, at)`. A balance counts every entry so far, and runs an open storage period to `at`.
-Its parts are `owed_by`, which is for repairs alone, `storage_fee`, `paid_by` and `refunded_to`.
+`balance(party, at)`.
+A balance's parts are `owed_by`, which is for repairs alone, `storage_fee`, `paid_by` and `refunded_to`.
 The small-jobs term is `Terms.small_job_limit`, and a cap that it gave has `:small_job` as its
 approval's `basis`. Until the first entry, `as_of` is none. Check that before you show `departure` or
 `calls`, which answer then as for a vehicle that needs no repairs.

@@ -1,9 +1,6 @@
-import ./money { Tolerance }
+import ./helpers { usual_terms }
 
-fn job_of(estimate: Amount) -> Job {
-  tolerance = Tolerance { percent: 10 }
-  Job.new(estimate, Terms { tolerances: Map.of(Party.all, party => (party, tolerance)) })
-}
+fn job_of(estimate: Amount) -> Job { Job.new(estimate, usual_terms()) }
 
 test "a job starts only when the caps cover its estimate" {
   var job = job_of(1000)

@@ -17,7 +17,7 @@ data Options {
 
 Options is cli.Cli { log as "LOG", until as "--until TIME" }
 
-fn report_on(bytes: [u8], until: Moment?) -> Text {
+pub fn report_on(bytes: [u8], until: Moment?) -> Text {
   book = logbook.parse(bytes)
 
   // The whole log is checked even if only a part is wanted, since a wrong date could hide an entry.

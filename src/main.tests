@@ -1,5 +1,6 @@
 // These tests run the real main on a simulated machine.
 import server/scenarios { CommandResult, run_command }
+import ./helpers { bills_of, log_of, report_after, section_of }
 
 const stranded: [u8] = embed "../examples/stranded.txt"
 
@@ -69,7 +70,7 @@ test "the report is as of --until, even past the last entry, unless nothing is l
 const nothing_logged = "Nothing is logged yet.\n"
 
 test "with no entry yet, the whole report is one line" with scenarios {
-  brakes = "2027-01-04 08:00 estimate brakes 500\n2027-01-04 08:00 unsafe brakes"
+  brakes = log_of(["estimate brakes 500", "unsafe brakes"])
   with_tool(() => {
     expect run_command("", input: "") == CommandResult { stdout: nothing_logged }
     expect run_command("", input: "grace 48h") == CommandResult { stdout: nothing_logged }
@@ -187,24 +188,6 @@ test "a mistake in the log gives its line, and no report" with scenarios {
         stderr: "repairs: line 2: this entry is dated before the one above it\n",
       }
   })
-}
-
-// The report on these terms and events, all of which are logged in one minute.
-fn report_after(events: List<Text>, terms: Str = "") -> Text {
-  report_on("{terms}\n" + events.map(event => "2027-01-04 08:00 {event}\n").join(""), none)
-}
-
-// The lines under one of a report's headings, without their indents.
-fn section_of(report: Str, title: Str) -> List<Text> {
-  (_, rest) = report.cut_text("\n{title}\n")
-  (body, _) = (rest else "").cut_text("\n\n")
-  body.lines().map(line => "{line.trim()}")
-}
-
-// The bills in the report on a log, as of `until` if that's given.
-fn bills_of(log: Str, until: Str = "") -> List<Text> {
-  (date, clock) = until.cut(' ')
-  section_of(report_on(log, logbook.parse_time(date, clock else "")), "Bills")
 }
 
 test "storage is billed to the customer by the whole days of each period, up to the ceiling" {
@@ -754,7 +737,7 @@ test "a limit for small jobs that's repeated or miswritten is refused" with scen
 // Why the last of these events is refused, when the hub depends on the tyre.
 fn refusal(events: List<Text>) -> Text {
   lines = ["estimate tyre 200", "estimate hub 90", "depends hub on tyre"] + events
-  _ = report_on(lines.map(line => "2027-01-04 08:00 {line}\n").join(""), none) catch bad {
+  _ = report_on(log_of(lines), none) catch bad {
     expect bad.number == lines.size
     return bad.message
   }
@@ -788,7 +771,7 @@ test "an unsafe job that's stopped and was never worked on can't be done" with s
   events = ["estimate brakes 500", "unsafe brakes"] + stopped + ["done brakes"]
   why = "brakes is unsafe and stopped, and has had no work, so log the work first"
   with_tool(() => {
-    expect run_command("", input: events.map(event => "2027-01-04 08:00 {event}\n").join(""))
+    expect run_command("", input: log_of(events))
       == CommandResult { exit_code: 1, stderr: "repairs: line {events.size}: {why}\n" }
   })
 }

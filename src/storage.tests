@@ -1,6 +1,6 @@
 import ./calls { Call }
 import ./events { Entry, Event }
-import ./helpers { after, hour }
+import ./helpers { after, bills_of, hour }
 import ./repairs { replay }
 import ./terms { Terms }
 
@@ -65,4 +65,51 @@ test "a notice lapses if the vehicle turns out to need a tow, or is worked on" {
   expect periods_after([:estimate("hub", 90), :unsafe("hub"), :told(:owner)]) == [(hour(7), none)]
   expect periods_after([:estimate("hub", 90), :unsafe("hub"), :told(:owner), :work("hub", 5)])
     .is_empty()
+}
+
+test "storage is billed to the customer by the whole days of each period, up to the ceiling" {
+  log = """
+    customer rental
+    storage 40 a day up to 200
+    2027-01-04 08:00 estimate a 100
+    2027-01-04 08:00 decline rental a
+    2027-01-04 08:00 told rental
+    2027-01-05 20:00 approve rental a 100
+    2027-01-05 20:00 work a 100
+    2027-01-05 20:00 done a
+    2027-01-06 08:00 told owner
+    2027-01-07 08:00 told rental
+    """
+
+  (until, owed, fee) = each(
+    ("", "$140.00", "$40.00 (1 day at $40.00)"),
+    ("2027-01-09 20:00", "$220.00", "$120.00 (3 days at $40.00)"),
+    ("2027-01-11 08:00", "$300.00", "$200.00 (5 days at $40.00)"),
+    ("2027-01-12 08:00", "$300.00", "$200.00 (6 days at $40.00, limited to $200.00)"),
+  )
+
+  expect bills_of(log, until) == [
+    "insurer owes $0.00",
+    "rental owes {owed}",
+    "a: $100.00 (cap $100.00)",
+    "storage fee: {fee}",
+    "owner owes $0.00",
+  ]
+}
+
+test "a storage fee needs a term and a whole day, but not a rate above zero" {
+  told = "2027-01-04 08:00 told owner"
+  expect bills_of(told, "2027-02-01 08:00").last() == "owner owes $0.00"
+  expect bills_of("storage 45 a day\n{told}", "2027-01-05 07:59").last() == "owner owes $0.00"
+  expect bills_of("grace 9d\nstorage 45 a day\n{told}").last() == "owner owes $0.00"
+  expect bills_of("storage 0 a day\n{told}", "2027-01-05 08:00").last()
+    == "storage fee: $0.00 (1 day at $0.00)"
+}
+
+test "the largest storage rate is limited to the largest amount" {
+  log = "storage 1000000000000000 a day\n2027-01-04 08:00 told owner"
+  most = "$1,000,000,000,000,000.00"
+  (until, days) = each(("2027-12-31 08:00", "361"), ("9999-12-31 23:59", "2,912,074"))
+  expect bills_of(log, until)[2..]
+    == ["owner owes {most}", "storage fee: {most} ({days} days at {most}, limited to {most})"]
 }

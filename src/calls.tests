@@ -1,5 +1,5 @@
 import ./events { Entry, Event }
-import ./helpers { after, hour }
+import ./helpers { after, hour, report_after, section_of }
 import ./repairs { replay }
 import ./terms { Terms }
 
@@ -7,6 +7,10 @@ fn referred() -> List<Event> { [:estimate("radiator", 1000), :refer(:insurer, "r
 
 fn calls_after(events: List<Event>) -> List<(Party, Topic)> {
   after(referred() + events).calls().map(call => (call.party, call.about))
+}
+
+fn declined_by_insurer() -> List<Text> {
+  ["estimate rad 1800", "refer rad to insurer", "decline insurer rad"]
 }
 
 test "the party that a job was referred to is asked, and then the customer" {
@@ -52,6 +56,19 @@ test "a no stands at every higher price, except the customer's" {
   expect calls_after(refused + rise) == [(:owner, :approve("radiator", :unapproved))]
   expect calls_after(refused + [:revise("radiator", 900)] + rise)
     == [(:owner, :approve("radiator", :unapproved))]
+}
+
+test "a party that has refused isn't asked about a higher price, unless it's referred again" {
+  events = declined_by_insurer() + ["approve owner rad 1800", "parts rad 1100", "revise rad 2000"]
+  expect section_of(report_after(events), "Calls to make")
+    == ["owner", "ask for $200.00 more on rad, for a cap of $2,000.00 in all"]
+  expect section_of(report_after(events + ["refer rad to insurer"]), "Calls to make")
+    == ["insurer", "ask for $200.00 more on rad, for a cap of $200.00 in all"]
+}
+
+test "a party that has refused is asked about a lower price" {
+  expect section_of(report_after(declined_by_insurer() + ["revise rad 1200"]), "Calls to make")
+    == ["insurer", "ask them to approve rad"]
 }
 
 test "a customer who agreed to a share is asked again when another party pulls out" {

@@ -1,9 +1,17 @@
 import random
 import ./events { Entry, Event }
-import ./helpers { after, hour }
+import ./helpers { after, hour, report_after, section_of }
 import ./money { Amount }
 import ./repairs { replay }
 import ./terms { Terms }
+
+// The cap that a mechanic would log after a yes to a call for a sum, which is the call's last
+// figure.
+fn cap_agreed(call: Str) -> Amount {
+  figures =
+    call.words().filter_map(word => Dollars.read((try word.strip_prefix("$")).replace(",", "")))
+  figures[figures.size - 1]
+}
 
 test "a report gives each job, call and bill" {
   order = after([
@@ -64,7 +72,17 @@ test "each kind of call is worded" {
   ]
 }
 
-test "a call gives the cap to ask for if the party's cap is below what it has been billed" {
+test "a contact keeps its claim and phone numbers" {
+  report = report_after(
+    ["estimate rad 1800 #front", "refer rad to insurer"],
+    "contact insurer Claim #88213, 1300 555 010 # weekdays",
+  )
+
+  expect section_of(report, "Calls to make")
+    == ["insurer: Claim #88213, 1300 555 010", "ask them to approve rad"]
+}
+
+test "the total in a call covers what was billed under a cap that has since been lowered" {
   order = after([
     :estimate("tyre", 1000),
     :approve(:owner, "tyre", 1000),
@@ -75,14 +93,6 @@ test "a call gives the cap to ask for if the party's cap is below what it has be
 
   expect call_lines(order, Map())
     == ["owner", "  ask for $300.00 more on tyre, for a cap of $900.00 in all"]
-}
-
-// The cap that a mechanic would log after a yes to a call for a sum, which is the call's last
-// figure.
-fn cap_agreed(call: Str) -> Amount {
-  figures =
-    call.words().filter_map(word => Dollars.read((try word.strip_prefix("$")).replace(",", "")))
-  figures[figures.size - 1]
 }
 
 test "a yes to what a call asks for lets the job go ahead, on its caps alone" (seed: u64) {

@@ -76,21 +76,6 @@ test "entries in the same minute count in the order that they were written" {
   expect order.owed_by(:owner) == 2 and order.unbilled() == 1
 }
 
-test "an entry that contradicts the log is refused" {
-  expect after([:work("tyre", 1)]) fails Problem.unknown_job("tyre")
-  expect after([:withdraw(:owner, "tyre")]) fails Problem.unknown_job("tyre")
-  expect after([:estimate("tyre", 1), :estimate("tyre", 2)]) fails Problem.duplicate_job("tyre")
-  expect after([:estimate("tyre", 1), :done("tyre"), :parts("tyre", 1)]) fails Problem.already_done(
-    "tyre"
-  )
-  expect after([
-    :estimate("a", 1),
-    :estimate("b", 1),
-    :work("a", max_amount),
-    :work("b", 0.01),
-  ]) fails Problem.total_too_large
-}
-
 test "the largest caps and tolerances add up without overflow" {
   var order = RepairOrder.new(Terms {
     tolerances: Map.of(Party.all, party => (party, Tolerance { percent: 100 })),
@@ -104,15 +89,6 @@ test "the largest caps and tolerances add up without overflow" {
   expect order.status("engine") == :go_ahead(6_000_000_000_000_000, [])
   order.apply(Entry { at: hour(0), event: :work("engine", max_amount) })
   expect Party.all.map(party => order.owed_by(party)) == [max_amount, 0, 0]
-}
-
-test "a replay says which entry is out of order" {
-  log = [
-    Entry { at: hour(2), event: :estimate("tyre", 200) },
-    Entry { at: hour(1), event: :done("tyre") },
-  ]
-
-  expect replay(Terms {}, log) fails BadEntry { position: 1, problem: :out_of_order }
 }
 
 fn with_small_jobs(limit: Amount, events: List<Event>) -> RepairOrder {

@@ -1,0 +1,199 @@
+// The term for small jobs, which gives the customer a cap without a call.
+import server/scenarios { CommandResult, run_command }
+import ./helpers { report_after, section_of }
+import ./logbook { BadLine }
+import ./main { with_tool }
+
+const small_jobs = "small jobs up to 150"
+
+test "a small finding doesn't stop the job that depends on it" {
+  events: List<Text> = [
+    "estimate rad 1800",
+    "approve owner rad 1800",
+    "finding hose 38",
+    "depends rad on hose",
+    "parts hose 38",
+  ]
+
+  report = report_after(events, "{small_jobs}\ntolerance owner 10%")
+  expect section_of(report, "Jobs") == [
+    "rad ($0.00 spent of $1,800.00): GO AHEAD for up to $1,980.00 more, but finish hose first",
+    "hose ($38.00 spent of $38.00): GO AHEAD for up to $127.00 more",
+  ]
+  expect section_of(report, "Calls to make").is_empty()
+  expect section_of(report, "Bills")[2..] == [
+    "owner owes $38.00",
+    "rad: $0.00 (cap $1,800.00, $1,980.00 with tolerance)",
+    "hose: $38.00 (small-job cap $150.00, $165.00 with tolerance)",
+  ]
+
+  unsigned = report_after(events, "tolerance owner 10%")
+  expect section_of(unsigned, "Jobs") == [
+    "rad ($0.00 spent of $1,800.00): STOP, depends on hose, which is stopped",
+    "hose ($38.00 spent of $38.00): STOP, no approval in force",
+  ]
+  expect section_of(unsigned, "Bills").last() == "the garage carries $38.00"
+}
+
+test "a job is small up to the limit exactly, and its cap isn't a call that got through" {
+  report = report_after(["missed owner", "estimate a 150", "estimate b 150.01"], small_jobs)
+  expect section_of(report, "Jobs") == [
+    "a ($0.00 spent of $150.00): GO AHEAD for up to $150.00 more",
+    "b ($0.00 spent of $150.01): STOP, no approval in force",
+  ]
+  expect section_of(report, "Calls to make") == ["owner (1 missed call)", "ask them to approve b"]
+}
+
+test "a small-job cap pays for nothing earlier, and a call back stays due" {
+  report =
+    report_after(["estimate a 400", "parts a 60", "unclear owner a", "revise a 140"], small_jobs)
+  expect section_of(report, "Jobs")
+    == ["a ($60.00 spent of $140.00): GO AHEAD for up to $150.00 more"]
+  expect section_of(report, "Bills")[2..]
+    == ["owner owes $0.00", "a: $0.00 (small-job cap $150.00)", "the garage carries $60.00"]
+  expect section_of(report, "Calls to make")
+    == ["owner", "confirm their answer on a, which wasn't clear"]
+}
+
+test "a small-job cap stays when the estimate rises, until an approval replaces it" {
+  events: List<Text> = ["finding a 100", "work a 100", "revise a 400"]
+  report = report_after(events, small_jobs)
+  expect section_of(report, "Jobs")
+    == ["a ($100.00 spent of $400.00): STOP, approvals are $250.00 short"]
+  expect section_of(report, "Bills").last() == "a: $100.00 (small-job cap $150.00)"
+  expect section_of(report, "Calls to make")
+    == ["owner", "ask for $250.00 more on a, for a cap of $400.00 in all"]
+
+  (answer, grounds) = each(
+    ("approve owner a 400", "cap $400.00"),
+    ("approve owner a 150", "cap $150.00"),
+    ("approve owner a 50", "cap $50.00, lowered from $150.00"),
+    ("withdraw owner a", "$100.00 authorized before the withdrawal"),
+  )
+
+  expect section_of(report_after(events + [answer], small_jobs), "Bills").last()
+    == "a: $100.00 ({grounds})"
+}
+
+test "a small revision leaves a cap that's in force as it is" {
+  (cap, status) =
+    each((80, "STOP, approvals are $40.00 short"), (400, "GO AHEAD for up to $400.00 more"))
+  report = report_after(["estimate a 400", "approve owner a {cap}", "revise a 120"], small_jobs)
+  expect section_of(report, "Jobs") == ["a ($0.00 spent of $120.00): {status}"]
+  expect section_of(report, "Bills").last() == "a: $0.00 (cap ${cap}.00)"
+}
+
+test "a small-job cap is the customer's, and takes its turn on a shared job" {
+  terms = "{small_jobs}\ncustomer rental"
+  events: List<Text> = ["estimate a 120", "refer a to insurer"]
+  report = report_after(events, terms)
+  expect section_of(report, "Jobs")
+    == ["a ($0.00 spent of $120.00): GO AHEAD for up to $150.00 more"]
+  expect section_of(report, "Calls to make").is_empty()
+  expect section_of(report_after(events + ["approve insurer a 100", "work a 300"], terms), "Bills")
+    == [
+      "insurer owes $100.00",
+      "a: $100.00 (cap $100.00)",
+      "rental owes $150.00",
+      "a: $150.00 (small-job cap $150.00)",
+      "owner owes $0.00",
+      "the garage carries $50.00",
+    ]
+}
+
+test "a small finding holds the vehicle, and so ends its storage" with scenarios {
+  log = """
+    {small_jobs}
+    storage 45 a day
+    2027-01-04 08:00 told owner
+    2027-01-06 09:00 finding wiper 30
+    """
+
+  with_tool(() => {
+    report = run_command(`--until "2027-01-10 08:00"`, input: log).stdout
+    expect section_of(report, "Vehicle")
+      == ["can't leave until the approved work is done or withdrawn"]
+    expect section_of(report, "Storage")[0]
+      == "may be charged from 2027-01-04 08:00 until 2027-01-06 09:00 (told at 2027-01-04 08:00)"
+    expect section_of(report, "Bills")[2] == "owner owes $90.00"
+  })
+}
+
+test "a customer who said no isn't billed for a job that becomes small, and is asked again" {
+  no = each("decline owner a", "withdraw owner a")
+  report = report_after(["estimate a 400", no, "revise a 140", "work a 140"], small_jobs)
+  expect section_of(report, "Jobs") == ["a ($140.00 spent of $140.00): STOP, no approval in force"]
+  expect section_of(report, "Bills")[2..] == ["owner owes $0.00", "the garage carries $140.00"]
+  expect section_of(report, "Calls to make") == ["owner", "ask them to approve a"]
+}
+
+test "another party's no, or an unclear call, doesn't stop the small-jobs term" {
+  call = each("decline insurer a", "unclear owner a")
+  report = report_after(["estimate a 400", call, "revise a 140", "work a 140"], small_jobs)
+  expect section_of(report, "Bills").last() == "a: $140.00 (small-job cap $150.00)"
+}
+
+test "a cost moves to a customer who said no only once they approve" {
+  events: List<Text> = [
+    "estimate a 400",
+    "decline owner a",
+    "approve insurer a 400",
+    "work a 140",
+    "revise a 140",
+  ]
+
+  move = "move a 140 from insurer to owner"
+  expect report_after(events + [move], small_jobs) fails BadLine {
+    number: 7,
+    message: "the owner has no approval in force on a",
+  }
+
+  report = report_after(events + ["approve owner a 140", move], small_jobs)
+  expect section_of(report, "Bills").last() == "a: $140.00 (cap $140.00)"
+}
+
+test "the insurer is asked for all of a small job that has grown" {
+  events: List<Text> = ["finding a 100", "revise a 2000", "refer a to insurer"]
+  report = report_after(events, small_jobs)
+  expect section_of(report, "Jobs")
+    == ["a ($0.00 spent of $2,000.00): STOP, approvals are $1,850.00 short"]
+  expect section_of(report, "Calls to make")
+    == ["insurer", "ask for $2,000.00 more on a, for a cap of $2,000.00 in all"]
+
+  repaired = report_after(events + ["approve insurer a 2000", "work a 2000"], small_jobs)
+  expect section_of(repaired, "Bills") == [
+    "insurer owes $2,000.00",
+    "a: $2,000.00 (cap $2,000.00)",
+    "rental owes $0.00",
+    "owner owes $0.00",
+    "a: $0.00 (small-job cap $150.00)",
+  ]
+}
+
+test "only another party's call leaves out what's left of a cap, and only a small-job cap" {
+  begun: List<Text> = ["finding a 100", "parts a 60"]
+  grown: List<Text> = ["revise a 2000", "refer a to insurer"]
+  (events, party, sum, total) = each(
+    (begun + grown, "insurer", "$1,940.00", "$1,940.00"),
+    (begun + grown + ["decline insurer a"], "owner", "$1,850.00", "$2,000.00"),
+    (begun + ["approve owner a 150"] + grown, "insurer", "$1,850.00", "$1,850.00"),
+    (begun + ["parts a 100"] + grown, "insurer", "$1,840.00", "$1,840.00"),
+    (begun + ["approve insurer a 500"] + grown, "insurer", "$1,440.00", "$1,940.00"),
+  )
+
+  expect section_of(report_after(events, "{small_jobs}\ntolerance owner 10%"), "Calls to make")
+    == [party, "ask for {sum} more on a, for a cap of {total} in all"]
+}
+
+test "a limit for small jobs that's repeated or miswritten is refused" with scenarios {
+  (terms, why) = each(
+    ("{small_jobs}\nsmall jobs up to 200", "line 2: small jobs is set twice"),
+    ("small jobs 150", `line 1: expected small jobs up to AMOUNT, but found "small jobs 150"`),
+    ("small jobs up to 150.001", `line 1: expected an amount such as 1250.50, but found "150.001"`),
+  )
+
+  with_tool(() => {
+    expect run_command("", input: terms)
+      == CommandResult { exit_code: 1, stderr: "repairs: {why}\n" }
+  })
+}

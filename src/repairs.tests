@@ -90,70 +90,3 @@ test "the largest caps and tolerances add up without overflow" {
   order.apply(Entry { at: hour(0), event: :work("engine", max_amount) })
   expect Party.all.map(party => order.owed_by(party)) == [max_amount, 0, 0]
 }
-
-fn with_small_jobs(limit: Amount, events: List<Event>) -> RepairOrder {
-  replay(Terms { small_job_limit: limit }, events.map(event => Entry { at: hour(0), event }))
-}
-
-test "each small job has the whole limit as its cap" {
-  order = with_small_jobs(150, [:estimate("a", 150), :estimate("b", 0), :estimate("c", 150.01)])
-  expect order.status(each("a", "b")) == :go_ahead(150, [])
-  expect order.status("c") == :stop(:own(:unapproved))
-}
-
-test "a revision goes by its estimate, and not by what's been spent" {
-  order = with_small_jobs(150, [:estimate("a", 400), :parts("a", 300), :revise("a", 140)])
-  expect order.status("a") == :go_ahead(150, [])
-  expect order.owed_by(:owner) == 0 and order.unbilled() == 300
-}
-
-test "a small revision doesn't undo a no, but a new approval does" {
-  earlier: List<Event> = each(
-    [:estimate("a", 400)],
-    [:estimate("a", 100)],
-    [:estimate("a", 400), :approve(:owner, "a", 400)],
-    [:estimate("a", 400), :approve(:owner, "a", 0)],
-  )
-
-  // None of these is a yes from the customer, though each changes their last reply.
-  between: List<Event> = each(
-    [],
-    [:unclear(:owner, "a")],
-    [:refer(:owner, "a")],
-    [:approve(:insurer, "a", 0), :withdraw(:insurer, "a")],
-  )
-
-  events = earlier + [:withdraw(:owner, "a")] + between + [:revise("a", 90), :work("a", 20)]
-  order = with_small_jobs(150, events)
-  expect order.status("a") == :stop(:own(:unapproved))
-  expect order.owed_by(:owner) == 0 and order.unbilled() == 20
-  expect with_small_jobs(150, events + [:approve(:owner, "a", 80)]).status("a") == :go_ahead(80, [])
-}
-
-test "another party's withdrawal doesn't stop a small revision" {
-  refused: List<Event> = [:approve(:insurer, "a", 400), :withdraw(:insurer, "a")]
-  order = with_small_jobs(150, [:estimate("a", 400)] + refused + [:revise("a", 140)])
-  expect order.status("a") == :go_ahead(150, [])
-}
-
-test "a small revision sets aside no answer" {
-  order = with_small_jobs(150, [
-    :estimate("a", 400),
-    :approve(:insurer, "a", 50),
-    :withdraw(:owner, "a"),
-    :revise("a", 140),
-    :revise("a", 400),
-  ])
-
-  expect order.status("a") == :stop(:own(:short(350)))
-  expect order.calls() == [Call { party: :owner, about: :collect }]
-}
-
-test "the customer's no stands after another no, though the job has been small since" {
-  resized: List<Event> = [:revise("a", 140), :revise("a", 400)]
-  refusal: List<Event> = [:withdraw(:insurer, "a")]
-  later = each(resized + refusal, refusal + resized)
-  order = with_small_jobs(150, [:estimate("a", 400), :withdraw(:owner, "a")] + later)
-  expect order.status("a") == :stop(:own(:unapproved))
-  expect order.calls() == [Call { party: :owner, about: :collect }]
-}

@@ -35,13 +35,23 @@ test "a small finding doesn't stop the job that depends on it" {
   expect section_of(unsigned, "Bills").last() == "the garage carries $38.00"
 }
 
-test "a job is small up to the limit exactly, and its cap isn't a call that got through" {
-  report = report_after(["missed owner", "estimate a 150", "estimate b 150.01"], small_jobs)
+test "each job up to the limit has the whole limit as its cap, which isn't a call that got through" {
+  events: List<Text> = ["missed owner", "estimate a 150", "estimate b 0", "estimate c 150.01"]
+  report = report_after(events, small_jobs)
   expect section_of(report, "Jobs") == [
     "a ($0.00 spent of $150.00): GO AHEAD for up to $150.00 more",
-    "b ($0.00 spent of $150.01): STOP, no approval in force",
+    "b ($0.00 spent of $0.00): GO AHEAD for up to $150.00 more",
+    "c ($0.00 spent of $150.01): STOP, no approval in force",
   ]
-  expect section_of(report, "Calls to make") == ["owner (1 missed call)", "ask them to approve b"]
+  expect section_of(report, "Calls to make") == ["owner (1 missed call)", "ask them to approve c"]
+}
+
+test "a revision goes by its estimate, and not by what's been spent" {
+  report = report_after(["estimate a 400", "parts a 300", "revise a 140"], small_jobs)
+  expect section_of(report, "Jobs")
+    == ["a ($300.00 spent of $140.00): GO AHEAD for up to $150.00 more"]
+  expect section_of(report, "Bills")[2..]
+    == ["owner owes $0.00", "a: $0.00 (small-job cap $150.00)", "the garage carries $300.00"]
 }
 
 test "a small-job cap pays for nothing earlier, and a call back stays due" {
@@ -127,10 +137,59 @@ test "a customer who said no isn't billed for a job that becomes small, and is a
   expect section_of(report, "Calls to make") == ["owner", "ask them to approve a"]
 }
 
+test "a small revision doesn't undo a no, but a new approval does" {
+  earlier: List<Text> = each(
+    ["estimate a 400"],
+    ["estimate a 100"],
+    ["estimate a 400", "approve owner a 400"],
+    ["estimate a 400", "approve owner a 0"],
+  )
+
+  // None of these is a yes from the customer, though each changes their last reply.
+  between: List<Text> = each(
+    [],
+    ["unclear owner a"],
+    ["refer a to owner"],
+    ["approve insurer a 0", "withdraw insurer a"],
+  )
+
+  events = earlier + ["withdraw owner a"] + between + ["revise a 90", "work a 20"]
+  report = report_after(events, small_jobs)
+  expect section_of(report, "Jobs") == ["a ($20.00 spent of $90.00): STOP, no approval in force"]
+  expect section_of(report, "Bills")[2..] == ["owner owes $0.00", "the garage carries $20.00"]
+  expect section_of(report_after(events + ["approve owner a 80"], small_jobs), "Jobs")
+    == ["a ($20.00 spent of $90.00): GO AHEAD for up to $80.00 more"]
+}
+
+test "a small revision sets aside no answer" {
+  answered: List<Text> = ["estimate a 400", "approve insurer a 50", "withdraw owner a"]
+  report = report_after(answered + ["revise a 140", "revise a 400"], small_jobs)
+  expect section_of(report, "Jobs")
+    == ["a ($0.00 spent of $400.00): STOP, approvals are $350.00 short"]
+  expect section_of(report, "Calls to make") == ["owner", "tell them to collect the vehicle"]
+}
+
+test "the customer's no stands after another no, though the job has been small since" {
+  resized: List<Text> = ["revise a 140", "revise a 400"]
+  refusal: List<Text> = ["withdraw insurer a"]
+  later = each(resized + refusal, refusal + resized)
+  report = report_after(["estimate a 400", "withdraw owner a"] + later, small_jobs)
+  expect section_of(report, "Jobs") == ["a ($0.00 spent of $400.00): STOP, no approval in force"]
+  expect section_of(report, "Calls to make") == ["owner", "tell them to collect the vehicle"]
+}
+
 test "another party's no, or an unclear call, doesn't stop the small-jobs term" {
-  call = each("decline insurer a", "unclear owner a")
-  report = report_after(["estimate a 400", call, "revise a 140", "work a 140"], small_jobs)
-  expect section_of(report, "Bills").last() == "a: $140.00 (small-job cap $150.00)"
+  calls: List<Text> = each(
+    ["decline insurer a"],
+    ["approve insurer a 400", "withdraw insurer a"],
+    ["unclear owner a"],
+  )
+
+  events = ["estimate a 400"] + calls + ["revise a 140"]
+  expect section_of(report_after(events, small_jobs), "Jobs")
+    == ["a ($0.00 spent of $140.00): GO AHEAD for up to $150.00 more"]
+  expect section_of(report_after(events + ["work a 140"], small_jobs), "Bills").last()
+    == "a: $140.00 (small-job cap $150.00)"
 }
 
 test "a cost moves to a customer who said no only once they approve" {

@@ -1,8 +1,11 @@
-// These tests run the real main on a simulated machine.
+// The command as a whole: its options and exit codes, whole reports, and logs that are empty or
+// damaged. A test of a rule goes in the file for that rule's subject.
 import server/scenarios { CommandResult, run_command }
-import ./helpers { bills_of, log_of, report_after, section_of }
+import ./helpers { log_of, section_of }
 
 const stranded: [u8] = embed "../examples/stranded.txt"
+
+const nothing_logged = "Nothing is logged yet.\n"
 
 // Sets up a simulated machine, on which `run_command` runs the real main.
 pub fn with_tool(scene: fn()) {
@@ -45,62 +48,6 @@ test "the example's whole log" with scenarios {
     expect run_command("stranded") == CommandResult { stdout: expected }
     expect run_command("-", input: stranded.utf8_lossy()) == CommandResult { stdout: expected }
   })
-}
-
-test "--until includes the entries of that minute, and no later ones" with scenarios {
-  with_tool(() => {
-    report = run_command(`stranded --until "2027-01-06 13:00"`).stdout
-    expect report.starts_with("As of 2027-01-06 13:00\n")
-    expect report.contains("GO AHEAD for up to $605.00 more, but finish water-pump first\n")
-    expect report.contains("(2 missed calls)\n    ask them to approve trailer-hitch\n")
-  })
-}
-
-test "the report is as of --until, even past the last entry, unless nothing is logged by then"
-    with scenarios {
-  with_tool(() => {
-    expect run_command(`stranded --until "2027-03-01 00:00"`).stdout
-      == run_command("stranded").stdout.replace("As of 2027-01-08 08:15", "As of 2027-03-01 00:00")
-
-    early = run_command(`--until "2027-01-04 07:59"`, input: "2027-01-04 08:00 told owner").stdout
-    expect early.starts_with("Nothing is logged yet.\n")
-    expect early == run_command("", input: "").stdout
-  })
-}
-
-const nothing_logged = "Nothing is logged yet.\n"
-
-test "with no entry yet, the whole report is one line" with scenarios {
-  brakes = log_of(["estimate brakes 500", "unsafe brakes"])
-  with_tool(() => {
-    expect run_command("", input: "") == CommandResult { stdout: nothing_logged }
-    expect run_command("", input: "grace 48h") == CommandResult { stdout: nothing_logged }
-    expect run_command(`--until "2027-01-04 07:59"`, input: brakes)
-      == CommandResult { stdout: nothing_logged }
-    expect section_of(run_command(`--until "2027-01-04 08:00"`, input: brakes).stdout, "Vehicle")
-      == ["can leave by tow only: brakes is unsafe"]
-  })
-}
-
-test "a report says something of the vehicle exactly when an entry has been made by its time" (
-  minutes: List<u8>,
-  until_minute: u8?,
-  has_terms: Bool,
-) {
-  start = logbook.parse_time("2027-01-04", "00:00") else panic("that's a time")
-  terms = "small jobs up to 150\ncustomer rental\ncontact rental Mia\n"
-  var log: Text = if has_terms { terms } else { "" }
-  for n, minute in minutes.sorted() {
-    event = ["estimate job{n} 500", "missed owner", "told rental", "paid owner 5"][minute % 4]
-    log += "2027-01-04 {(minute / 60).zero_pad(2)}:{(minute % 60).zero_pad(2)} {event}\n"
-  }
-
-  report = report_on(log, until_minute.map(minute => start + 1m * Int(minute)))
-  if minutes.any(minute => minute <= (until_minute else minute)) {
-    expect report.starts_with("As of ") and section_of(report, "Vehicle").size == 1
-  } else {
-    expect report == nothing_logged
-  }
 }
 
 test "a rented vehicle is refused its repair, stored twice and towed away" with scenarios {
@@ -170,6 +117,56 @@ test "a rented vehicle is refused its repair, stored twice and towed away" with 
       == CommandResult { stdout: waiting }
     expect run_command("", input: log) == CommandResult { stdout: gone }
   })
+}
+
+test "--until includes the entries of that minute, and no later ones" with scenarios {
+  with_tool(() => {
+    report = run_command(`stranded --until "2027-01-06 13:00"`).stdout
+    expect report.starts_with("As of 2027-01-06 13:00\n")
+    expect report.contains("GO AHEAD for up to $605.00 more, but finish water-pump first\n")
+    expect report.contains("(2 missed calls)\n    ask them to approve trailer-hitch\n")
+  })
+}
+
+test "the report is as of --until, even past the last entry" with scenarios {
+  with_tool(() => {
+    expect run_command(`stranded --until "2027-03-01 00:00"`).stdout
+      == run_command("stranded").stdout.replace("As of 2027-01-08 08:15", "As of 2027-03-01 00:00")
+  })
+}
+
+test "until the first entry, the whole report is one line" with scenarios {
+  brakes = log_of(["estimate brakes 500", "unsafe brakes"])
+  too_early = `--until "2027-01-04 07:59"`
+  (options, log) =
+    each(("", ""), ("", "grace 48h"), (too_early, brakes), (too_early, log_of(["told owner"])))
+
+  with_tool(() => {
+    expect run_command(options, input: log) == CommandResult { stdout: nothing_logged }
+    expect section_of(run_command(`--until "2027-01-04 08:00"`, input: brakes).stdout, "Vehicle")
+      == ["can leave by tow only: brakes is unsafe"]
+  })
+}
+
+test "a report says something of the vehicle exactly when an entry has been made by its time" (
+  minutes: List<u8>,
+  until_minute: u8?,
+  has_terms: Bool,
+) {
+  start = logbook.parse_time("2027-01-04", "00:00") else panic("that's a time")
+  terms = "small jobs up to 150\ncustomer rental\ncontact rental Mia\n"
+  var log: Text = if has_terms { terms } else { "" }
+  for n, minute in minutes.sorted() {
+    event = ["estimate job{n} 500", "missed owner", "told rental", "paid owner 5"][minute % 4]
+    log += "2027-01-04 {(minute / 60).zero_pad(2)}:{(minute % 60).zero_pad(2)} {event}\n"
+  }
+
+  report = report_on(log, until_minute.map(minute => start + 1m * Int(minute)))
+  if minutes.any(minute => minute <= (until_minute else minute)) {
+    expect report.starts_with("As of ") and section_of(report, "Vehicle").size == 1
+  } else {
+    expect report == nothing_logged
+  }
 }
 
 test "a mistake in the log gives its line, and no report" with scenarios {

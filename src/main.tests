@@ -189,6 +189,31 @@ test "a mistake in the log gives its line, and no report" with scenarios {
   })
 }
 
+test "a miswritten line is refused with the form that it should have" with scenarios {
+  (log, form, found) = each(
+    (log_of(["depends a b"]), "depends JOB on JOB", "depends a b"),
+    (log_of(["collected today"]), "collected by itself", "collected today"),
+    (log_of(["fixed a"]), "an event such as estimate, approve or work", "fixed a"),
+    ("tolerance owner", "tolerance PARTY PERCENT [up to AMOUNT]", "tolerance owner"),
+  )
+
+  with_tool(() => {
+    expect run_command("", input: log) == CommandResult {
+      exit_code: 1,
+      stderr: "repairs: line 1: expected {form}, but found \"{found}\"\n",
+    }
+  })
+}
+
+test "each party can have one contact" with scenarios {
+  with_tool(() => {
+    expect run_command("", input: "contact owner Mia\ncontact owner Jo")
+      == CommandResult { exit_code: 1, stderr: "repairs: line 2: contact owner is set twice\n" }
+    expect run_command("", input: "contact owner Mia\ncontact rental Jo")
+      == CommandResult { stdout: nothing_logged }
+  })
+}
+
 test "an amount with three digits after the point is refused, not read as a small one"
     with scenarios {
   (line, amount) = each(

@@ -39,6 +39,21 @@ test "after a yes to an overrun, the next step is the mechanic's" {
     == ["may be charged from 2027-01-04 08:00 (told at 2027-01-04 08:00)"]
 }
 
+test "a customer who only repeats her cap on an overrun isn't told to collect until she withdraws" {
+  events: List<Text> = [
+    "estimate a 100",
+    "approve owner a 100",
+    "work a 150",
+    "approve owner a 100",
+  ]
+  report = report_after(events)
+  expect section_of(report, "Calls to make").is_empty()
+  expect section_of(report, "Bills")[2..]
+    == ["owner owes $100.00", "a: $100.00 (cap $100.00)", "the garage carries $50.00"]
+  expect section_of(report_after(events + ["withdraw owner a"]), "Calls to make")
+    == ["owner", "tell them to collect the vehicle"]
+}
+
 test "a customer with no approval on a job that has overrun is still told to collect" {
   report = report_after([
     "estimate a 100",
@@ -85,6 +100,23 @@ test "a shortfall is what the caps lack, though the tolerance can restart the jo
     report_after(events + ["work a 10"], "tolerance owner 10%"),
     "Spent without authority",
   ) == ["2027-01-04 08:00 a, $10.00: approvals are $300.00 short"]
+}
+
+test "the garage carries all that's spent on a job that's $1 short, which then restarts" {
+  report = report_after([
+    "estimate a 1000",
+    "approve owner a 1000",
+    "parts a 400",
+    "revise a 1001",
+    "work a 300",
+  ])
+
+  expect section_of(report, "Jobs")
+    == ["a ($700.00 spent of $1,001.00): GO AHEAD for up to $600.00 more"]
+  expect section_of(report, "Calls to make").is_empty()
+  expect section_of(report, "Bills")[2] == "owner owes $400.00"
+  expect section_of(report, "Spent without authority")
+    == ["2027-01-04 08:00 a, $300.00: approvals are $1.00 short"]
 }
 
 test "the total in a call covers what was billed to the tolerance" {

@@ -73,6 +73,17 @@ test "an unsafe job that's stopped and was never worked on can't be done" with s
   })
 }
 
+test "a `done` that's too soon is refused for that, even if the job is also unsafe" with scenarios {
+  jobs: List<Text> = ["estimate brakes 500", "unsafe brakes", "estimate hub 90"]
+  with_tool(() => {
+    expect run_command("", input: log_of(jobs + ["depends brakes on hub", "done brakes"]))
+      == CommandResult {
+        exit_code: 1,
+        stderr: "repairs: line 5: brakes can't be done before hub, which it depends on\n",
+      }
+  })
+}
+
 test "a job can be done if it has had any work, may go ahead or isn't unsafe" {
   between: List<Text> = each(
     ["unsafe brakes", "decline owner brakes", "work brakes 0"],

@@ -127,6 +127,24 @@ test "a vehicle that's held isn't said to be free to go" {
     == "can't leave until the approved work is done or withdrawn"
 }
 
+test "a tow is explained by each job that's unsafe or in pieces" {
+  jobs: List<Text> = ["estimate brakes 500", "unsafe brakes", "estimate hub 90"]
+  expect section_of(report_after(jobs + ["work brakes 0", "work hub 0"]), "Vehicle")
+    == ["can leave by tow only: brakes is unsafe, hub is in pieces"]
+}
+
+test "the jobs to finish first are listed in the order of their `depends`" {
+  names: List<Text> = ["a", "b", "c"]
+  report = report_after(
+    names.map(name => "estimate {name} 100")
+      + ["depends a on c", "depends a on b"]
+      + names.map(name => "approve owner {name} 100")
+  )
+
+  expect section_of(report, "Jobs")[0]
+    == "a ($0.00 spent of $100.00): GO AHEAD for up to $100.00 more, but finish c, b first"
+}
+
 test "a bill says why a cost is still payable" {
   ordered: List<Event> = [
     :estimate("tyre", 200),

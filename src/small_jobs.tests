@@ -1,6 +1,6 @@
 // The term for small jobs, which gives the customer a cap without a call.
 import server/scenarios { CommandResult, run_command }
-import ./helpers { report_after, section_of }
+import ./helpers { bills_of, report_after, section_of }
 import ./logbook { BadLine }
 import ./main { with_tool }
 
@@ -111,6 +111,35 @@ test "a small-job cap is the customer's, and takes its turn on a shared job" {
     ]
 }
 
+test "a small-job cap doesn't pay last, and a move puts the bill right" {
+  terms = "{small_jobs}\ncustomer rental"
+  grown: List<Text> = ["finding a 100", "revise a 2000", "refer a to owner"]
+  expect section_of(report_after(grown, terms), "Calls to make")
+    == ["owner", "ask for $2,000.00 more on a, for a cap of $2,000.00 in all"]
+
+  repaired = grown + ["approve owner a 2000", "work a 2000"]
+  expect section_of(report_after(repaired, terms), "Bills")[1..] == [
+    "rental owes $150.00",
+    "a: $150.00 (small-job cap $150.00)",
+    "owner owes $1,850.00",
+    "a: $1,850.00 (cap $2,000.00)",
+  ]
+
+  moved = report_after(repaired + ["move a 150 from rental to owner"], terms)
+  expect section_of(moved, "Bills")[1..] == [
+    "rental owes $0.00",
+    "a: $0.00 (small-job cap $150.00)",
+    "owner owes $2,000.00",
+    "a: $2,000.00 (cap $2,000.00)",
+  ]
+}
+
+test "a move can put earlier work on a small-job cap" {
+  insured: List<Text> = ["estimate a 400", "approve insurer a 400", "work a 140", "revise a 140"]
+  report = report_after(insured + ["move a 140 from insurer to owner"], small_jobs)
+  expect section_of(report, "Bills").last() == "a: $140.00 (small-job cap $150.00)"
+}
+
 test "a small finding holds the vehicle, and so ends its storage" with scenarios {
   log = """
     {small_jobs}
@@ -127,6 +156,42 @@ test "a small finding holds the vehicle, and so ends its storage" with scenarios
       == "may be charged from 2027-01-04 08:00 until 2027-01-06 09:00 (told at 2027-01-04 08:00)"
     expect section_of(report, "Bills")[2] == "owner owes $90.00"
   })
+}
+
+test "a small finding ends storage, even if the next line stops it" {
+  log = """
+    {small_jobs}
+    storage 45 a day
+    2027-01-04 08:00 estimate rad 1800
+    2027-01-04 08:00 decline owner rad
+    2027-01-04 08:00 told owner
+    2027-01-06 08:00 finding hose 38
+    2027-01-06 08:00 depends hose on rad
+    """
+
+  expect bills_of(log, "2027-01-20 08:00").last() == "storage fee: $90.00 (2 days at $45.00)"
+}
+
+test "a small finding goes ahead and is billed, despite a refused repair and an unclear call" {
+  events: List<Text> = [
+    "estimate rad 1800",
+    "finding hose 38",
+    "depends rad on hose",
+    "decline owner rad",
+    "unclear owner hose",
+  ]
+
+  report = report_after(events, small_jobs)
+  expect section_of(report, "Jobs")[1]
+    == "hose ($0.00 spent of $38.00): GO AHEAD for up to $150.00 more"
+  expect section_of(report, "Vehicle")
+    == ["can't leave until the approved work is done or withdrawn"]
+  expect section_of(report, "Calls to make")
+    == ["owner", "confirm their answer on hose, which wasn't clear"]
+
+  finished = report_after(events + ["work hose 38", "done hose"], small_jobs)
+  expect section_of(finished, "Bills")[2] == "owner owes $38.00"
+  expect section_of(finished, "Calls to make") == ["owner", "tell them to collect the vehicle"]
 }
 
 test "a customer who said no isn't billed for a job that becomes small, and is asked again" {

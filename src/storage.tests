@@ -1,6 +1,7 @@
 import ./calls { Call }
 import ./events { Entry, Event }
-import ./helpers { after, bills_of, hour }
+import ./helpers { after, bills_of, hour, log_of, section_of }
+import ./main { report_on }
 import ./repairs { replay }
 import ./terms { Terms }
 
@@ -104,6 +105,21 @@ test "a storage fee needs a term and a whole day, but not a rate above zero" {
   expect bills_of("grace 9d\nstorage 45 a day\n{told}").last() == "owner owes $0.00"
   expect bills_of("storage 0 a day\n{told}", "2027-01-05 08:00").last()
     == "storage fee: $0.00 (1 day at $0.00)"
+}
+
+test "a notice that's logged one line before the last job is done starts no storage" {
+  worked: List<Text> = ["estimate a 900", "approve owner a 900", "work a 900"]
+  collected = "2027-01-20 08:00 collected"
+  early = "storage 45 a day\n{log_of(worked + ["told owner", "done a"])}{collected}"
+  expect section_of(report_on(early, none), "Storage") == ["none may be charged"]
+  expect bills_of(early)[2..] == ["owner owes $900.00", "a: $900.00 (cap $900.00)"]
+
+  in_time = "storage 45 a day\n{log_of(worked + ["done a", "told owner"])}{collected}"
+  expect bills_of(in_time)[2..] == [
+    "owner owes $1,620.00",
+    "a: $900.00 (cap $900.00)",
+    "storage fee: $720.00 (16 days at $45.00)",
+  ]
 }
 
 test "the largest storage rate is limited to the largest amount" {

@@ -17,8 +17,17 @@ pub data BadLine { number: Int, message: Text }
 
 type Mistake { message: Text }
 
+// One line of the terms.
+type Term =
+  | customer(Party)
+  | grace(Grace)
+  | storage(StorageRate)
+  | small_jobs(limit: Amount)
+  | contact(party: Party, details: Text)
+  | tolerance(party: Party, tolerance: Tolerance)
+
 pub fn parse(bytes: [u8]) -> Logbook {
-  var book = Logbook {}, settings_seen = Set<Text>(), number = 0
+  var book = Logbook {}, terms_seen = Set<Text>(), number = 0
   text = with_line_feeds(bytes.strip_prefix("\u{feff}") else bytes)
   for raw_line in text.split('\n') {
     number += 1
@@ -32,14 +41,18 @@ pub fn parse(bytes: [u8]) -> Logbook {
         book.entries.push(parse_entry(words))
         book.line_numbers.push(number)
       } else {
-        setting = book.set_term(words)
+        term = parse_term(words)
 
         // Either of these would change, unnoticed, the terms that earlier approvals were given on.
         if not book.entries.is_empty() {
           fail Mistake { message: "the terms have to come before the first entry" }
         }
 
-        if not settings_seen.add(setting) { fail Mistake { message: "{setting} is set twice" } }
+        if not terms_seen.add(term.title()) {
+          fail Mistake { message: "{term.title()} is set twice" }
+        }
+
+        book.set_term(term)
       }
     } catch mistake {
       fail BadLine { number, message: mistake.message }
@@ -70,30 +83,46 @@ fn without_comment(words: [Str]) -> [Str] {
   words
 }
 
-// Returns the name of the term that was set.
-fn Logbook.set_term(edit self, words: [Str]) -> Text {
+fn Logbook.set_term(edit self, term: Term) {
+  match term {
+    :customer(party) => @terms.customer = party
+    :grace(length) => @terms.grace = length
+    :storage(rate) => @terms.storage_rate = rate
+    :small_jobs(limit) => @terms.small_job_limit = limit
+    :contact(party, details) => @contacts[party] = details
+    :tolerance(party, tolerance) => @terms.tolerances[party] = tolerance
+  }
+}
+
+// A log can have only one term with each title.
+fn Term.title(self) -> Text {
+  match self {
+    :customer(_) => "customer"
+    :grace(_) => "grace"
+    :storage(_) => "storage"
+    :small_jobs(_) => "small jobs"
+    :contact(party, _) => "contact {party.name}"
+    :tolerance(party, _) => "tolerance {party.name}"
+  }
+}
+
+fn parse_term(words: [Str]) -> Term {
   match words {
-    ["customer", party] => @terms.customer = parse_party(party)
-    ["grace", length] => @terms.grace = parse_grace(length)
-    ["storage", daily, "a", "day"] => @terms.storage_rate = StorageRate {
-      daily: parse_amount(daily),
-    }
-    ["storage", daily, "a", "day", "up", "to", ceiling] => @terms.storage_rate = StorageRate {
-      daily: parse_amount(daily),
-      ceiling: parse_amount(ceiling),
-    }
-    ["small", "jobs", "up", "to", limit] => @terms.small_job_limit = parse_amount(limit)
-    ["contact", party, _, ..] => @contacts[parse_party(party)] = words[2..].join(" ")
-    ["tolerance", party, percent] => @terms.tolerances[parse_party(party)] = Tolerance {
+    ["customer", party] => :customer(parse_party(party))
+    ["grace", length] => :grace(parse_grace(length))
+    ["storage", daily, "a", "day"] => :storage(StorageRate { daily: parse_amount(daily) })
+    ["storage", daily, "a", "day", "up", "to", ceiling] =>
+      :storage(StorageRate { daily: parse_amount(daily), ceiling: parse_amount(ceiling) })
+    ["small", "jobs", "up", "to", limit] => :small_jobs(parse_amount(limit))
+    ["contact", party, _, ..] => :contact(parse_party(party), words[2..].join(" "))
+    ["tolerance", party, percent] =>
+      :tolerance(parse_party(party), Tolerance { percent: parse_percent(percent) })
+    ["tolerance", party, percent, "up", "to", ceiling] => :tolerance(parse_party(party), Tolerance {
       percent: parse_percent(percent),
-    }
-    ["tolerance", party, percent, "up", "to", ceiling] => @terms.tolerances[parse_party(
-      party
-    )] = Tolerance { percent: parse_percent(percent), ceiling: parse_amount(ceiling) }
+      ceiling: parse_amount(ceiling),
+    })
     else => fail expected(term_form(words[0]), words.join(" "))
   }
-
-  words[..if words[0] is "contact" | "tolerance" | "small" { 2 } else { 1 }].join(" ")
 }
 
 table term_form(word: Str) -> Str {

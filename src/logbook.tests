@@ -181,6 +181,8 @@ test "a mistake is reported with its line" {
 
 test "the terms can't be changed" {
   expect complaint("tolerance owner 5%\ntolerance owner 9%") == "2: tolerance owner is set twice"
+  expect complaint("customer owner\ncustomer rental") == "2: customer is set twice"
+  expect complaint("grace 1h\ngrace 2h") == "2: grace is set twice"
   expect complaint("2027-01-04 08:30 missed owner\ngrace 1h")
     == "2: the terms have to come before the first entry"
 }

@@ -40,6 +40,5 @@ pub fn section_of(report: Str, title: Str) -> List<Text> {
 
 // The bills in the report on a log, as of `until` if that's given.
 pub fn bills_of(log: Str, until: Str = "") -> List<Text> {
-  (date, clock) = until.cut(' ')
-  section_of(report_on(log, logbook.parse_time(date, clock else "")), "Bills")
+  section_of(report_on(log, logbook.parse_time(until)), "Bills")
 }

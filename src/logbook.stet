@@ -137,7 +137,7 @@ table term_form(word: Str) -> Str {
 
 fn parse_entry(words: [Str]) -> Entry {
   [date, clock, _, ..] = words else fail expected("DATE TIME EVENT", words.join(" "))
-  at = parse_time(date, clock)
+  at = parse_date_and_clock(date, clock)
     else fail expected("a time such as 2027-01-04 08:30", "{date} {clock}")
   Entry { at, event: parse_event(words[2..]) }
 }
@@ -168,24 +168,29 @@ fn parse_event(words: [Str]) -> Event {
   }
 }
 
-fn event_form(word: Str) -> Text {
-  match word {
-    "estimate" | "finding" | "revise" | "parts" | "work" => "{word} JOB AMOUNT"
-    "depends" => "depends JOB on JOB"
-    "unsafe" | "reassembled" | "done" => "{word} JOB"
-    "refer" => "refer JOB to PARTY"
-    "missed" | "told" => "{word} PARTY"
-    "unclear" | "decline" | "withdraw" => "{word} PARTY JOB"
-    "approve" | "accept" => "{word} PARTY JOB AMOUNT"
-    "collected" => "collected by itself"
-    "paid" | "refunded" => "{word} PARTY AMOUNT"
-    "move" => "move JOB AMOUNT from PARTY to PARTY"
-    else => "an event such as estimate, approve or work"
-  }
+table event_form(word: Str) -> Text {
+  "estimate" or "finding" or "revise"  => "{word} JOB AMOUNT"
+  "depends"                            => "depends JOB on JOB"
+  "unsafe" or "reassembled" or "done"  => "{word} JOB"
+  "refer"                              => "refer JOB to PARTY"
+  "missed" or "told"                   => "{word} PARTY"
+  "unclear" or "decline" or "withdraw" => "{word} PARTY JOB"
+  "approve" or "accept"                => "{word} PARTY JOB AMOUNT"
+  "parts" or "work"                    => "{word} JOB AMOUNT"
+  "collected"                          => "collected by itself"
+  "paid" or "refunded"                 => "{word} PARTY AMOUNT"
+  "move"                               => "move JOB AMOUNT from PARTY to PARTY"
+  else                                 => "an event such as estimate, approve or work"
+}
+
+// Reads a time such as "2027-01-04 08:30".
+pub fn parse_time(text: Str) -> Moment? {
+  (date, clock) = text.cut(' ')
+  parse_date_and_clock(date, try clock)
 }
 
 // Times are read off the workshop's clock, to the minute, and are held as if that showed UTC.
-pub fn parse_time(date: Str, clock: Str) -> Moment? {
+fn parse_date_and_clock(date: Str, clock: Str) -> Moment? {
   if clock.size != "HH:MM".size { return none }
   day = try time.Date.parse(date)
   day.at(try time.TimeOfDay.parse(clock))
@@ -201,15 +206,16 @@ fn parse_decimal(word: Str) -> Hundredths? {
 }
 
 // A third digit after the point is refused even if it's a zero, since 1.100 is a slip for 1,100.
-fn parse_dollars(word: Str) -> Hundredths? {
+fn parse_dollars(word: Str) -> Dollars? {
   (_, cents) = word.cut('.')
   if cents is some(digits) and digits.size > 2 { return none }
-  parse_decimal(word.trim_prefix("$"))
+  number = try parse_decimal(word.trim_prefix("$"))
+  Dollars.units(number.units)
 }
 
 fn parse_amount(word: Str) -> Amount {
-  number = parse_dollars(word) else fail expected("an amount such as 1250.50", word)
-  Amount.of(Dollars.units(number.units)) else fail expected("at most {max_amount}", word)
+  dollars = parse_dollars(word) else fail expected("an amount such as 1250.50", word)
+  Amount.of(dollars) else fail expected("at most {max_amount}", word)
 }
 
 fn parse_percent(word: Str) -> Percent {

@@ -38,8 +38,7 @@ fn main() -> u8 {
   options = cli.read<Options>("repairs") catch e { return cli.report(e) }
   var until: Moment? = none
   if options.until is some(text) {
-    (date, clock) = text.cut(' ')
-    until = logbook.parse_time(date, clock else "")
+    until = logbook.parse_time(text)
     if until is none {
       return cli.report(cli.invalid("repairs", `--until needs a time such as "2027-01-04 08:30"`))
     }

@@ -153,7 +153,7 @@ test "a report says something of the vehicle exactly when an entry has been made
   until_minute: u8?,
   has_terms: Bool,
 ) {
-  start = logbook.parse_time("2027-01-04", "00:00") else panic("that's a time")
+  start = logbook.parse_time("2027-01-04 00:00") else panic("that's a time")
   terms = "small jobs up to 150\ncustomer rental\ncontact rental Mia\n"
   var log: Text = if has_terms { terms } else { "" }
   for n, minute in minutes.sorted() {

@@ -1,5 +1,6 @@
 // Whom the mechanic should phone, and what about.
 import ./job { Gap, Job }
+import ./money { Amount }
 import ./permission { Jobs, depends_on, prerequisites }
 import ./terms { Party }
 
@@ -150,4 +151,38 @@ fn about_job(jobs: Jobs, name: Text, customer: Party) -> List<Call> {
   // There's no point in asking for a job that couldn't go ahead whatever the answer.
   if prerequisites(jobs, name).any(other => is_turned_down(jobs[other], customer)) { return calls }
   calls + [Call { party, about: :approve(name, gap) }]
+}
+
+// ## What sets an answer aside
+// Each of these entries can make a job a new question for one party, though its price is the same.
+// No other entry does.
+
+// The job is put to the party, even if it has answered before.
+pub fn record_referral(edit job: Job, party: Party) {
+  job.refer_to(party)
+  job.ask_again(party)
+}
+
+// What another party will pay decides what's left to the customer.
+pub fn record_yes(edit job: Job, customer: Party, party: Party, cap: Amount) {
+  job.approve(party, cap)
+  if party != customer { job.ask_again(customer) }
+}
+
+// A customer who agreed to a share may take on more. One who said no has no reason to reconsider.
+pub fn record_no(edit job: Job, customer: Party, party: Party) {
+  job.withdraw(party)
+  if job.approval(customer).cap is not none { job.ask_again(customer) }
+}
+
+// An accepted cost leaves less of the party's cap for the rest of the job.
+pub fn record_acceptance(edit job: Job, party: Party, amount: Amount) {
+  job.accept(party, amount)
+  if job.approval(party).cap is not none { job.ask_again(party) }
+}
+
+// A move can leave the job short, which changes what's left to the customer.
+pub fn record_move(edit job: Job, customer: Party, amount: Amount, from: Party, to: Party) {
+  job.move(amount, from, to)
+  job.ask_again(customer)
 }

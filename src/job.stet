@@ -91,11 +91,7 @@ pub fn Job.finish(edit self) {
   @is_apart = false
 }
 
-// Puts the job to a party, even one that has answered before.
-pub fn Job.refer_to(edit self, party: Party) {
-  @referred_to = party
-  @ask_again(party)
-}
+pub fn Job.refer_to(edit self, party: Party) { @referred_to = party }
 
 // Sets aside the party's last answer, but not its approval. A call back that's due stays due.
 pub fn Job.ask_again(edit self, party: Party) {
@@ -214,13 +210,11 @@ pub fn Job.carry(edit self, cost: Amount) {
 }
 
 // Moves a cost that the garage was carrying to the bill of a party that has agreed to pay it.
-// That leaves less of its cap for the rest of the job, which makes its approval a new question.
 pub fn Job.accept(edit self, party: Party, amount: Amount) {
   require amount <= @unbilled
 
   @approvals[Int(party)].accept(amount)
   @unbilled -= amount
-  if @approval(party).cap is not none { @ask_again(party) }
 }
 
 // The most of one party's charges that another can take on. No tolerance counts.

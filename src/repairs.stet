@@ -303,17 +303,18 @@ fn RepairOrder.record(edit self, entry: Entry) {
       old @storage.periods
     }
 
+  customer = @terms.customer
   match entry.event {
     :estimate(name, amount) => @jobs[name] = Job.new(amount, @terms)
     :revise(name, amount) => @jobs[name].revise(amount, @terms)
     :depends(name, other) => @jobs[name].depend_on(other)
     :unsafe(name) => @jobs[name].mark_unsafe()
-    :refer(party, name) => @jobs[name].refer_to(party)
+    :refer(party, name) => calls.record_referral(edit @jobs[name], party)
     :missed(party) => @missed[Int(party)] += 1
     :unclear(party, name) => @jobs[name].note_unclear(party)
-    :approve(party, name, cap) => @approve(party, name, cap)
-    :withdraw(party, name) => @withdraw(party, name)
-    :accept(party, name, amount) => @jobs[name].accept(party, amount)
+    :approve(party, name, cap) => calls.record_yes(edit @jobs[name], customer, party, cap)
+    :withdraw(party, name) => calls.record_no(edit @jobs[name], customer, party)
+    :accept(party, name, amount) => calls.record_acceptance(edit @jobs[name], party, amount)
     :parts(name, cost) => @spend(entry.at, name, cost)
     :work(name, cost) => {
       @spend(entry.at, name, cost)
@@ -321,11 +322,11 @@ fn RepairOrder.record(edit self, entry: Entry) {
     }
     :reassembled(name) => @jobs[name].reassemble()
     :done(name) => @jobs[name].finish()
-    :told(party) => if party == @terms.customer and @can_leave() { @storage.give_notice(entry.at) }
+    :told(party) => if party == customer and @can_leave() { @storage.give_notice(entry.at) }
     :collected => @collected_at = entry.at
     :paid(party, amount) => @paid[Int(party)] += amount
     :refunded(party, amount) => @refunded[Int(party)] += amount
-    :move(name, amount, from, to) => @move(name, amount, from, to)
+    :move(name, amount, from, to) => calls.record_move(edit @jobs[name], customer, amount, from, to)
   }
 }
 
@@ -396,27 +397,6 @@ fn RepairOrder.check_known(self, name: Str) {
 fn RepairOrder.check_unfinished(self, name: Str) {
   @check_known(name)
   if @jobs[name].is_done { fail Problem.already_done(name) }
-}
-
-// What another party will pay decides what's left to the customer, so that's a new question.
-fn RepairOrder.approve(edit self, party: Party, name: Str, cap: Amount) {
-  edit job = @jobs[name]
-  job.approve(party, cap)
-  if party != @terms.customer { job.ask_again(@terms.customer) }
-}
-
-// A customer who agreed to a share may take on more. One who said no has no reason to reconsider.
-fn RepairOrder.withdraw(edit self, party: Party, name: Str) {
-  edit job = @jobs[name]
-  job.withdraw(party)
-  if job.approval(@terms.customer).cap is not none { job.ask_again(@terms.customer) }
-}
-
-// A move can leave the job short, so what's left to the customer is a new question.
-fn RepairOrder.move(edit self, name: Str, amount: Amount, from: Party, to: Party) {
-  edit job = @jobs[name]
-  job.move(amount, from, to)
-  job.ask_again(@terms.customer)
 }
 
 // Who pays for a cost is settled when it's incurred, so no later withdrawal can move it.

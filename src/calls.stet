@@ -1,4 +1,5 @@
 // Whom the mechanic should phone, and what about.
+import ./departure { departure_after, way_out }
 import ./job { Gap, Job }
 import ./money { Amount }
 import ./permission { Jobs, depends_on, prerequisites }
@@ -11,102 +12,28 @@ pub type Topic =
   | approve(job: Text, gap: Gap)  // A sum here is what to ask for, which can exceed the shortfall.
   | collect
 
-spec fn Call.job(self) -> Text? {
-  if @about is :confirm(job) | :approve(job, _) { job } else { none }
+// ## The calls to make
+
+// These are for a vehicle that's still at the garage. The customer is to be told to collect it once
+// there's nothing left to ask anyone, unless the next step is the mechanic's.
+pub fn to_make(jobs: Jobs, customer: Party, has_notice: Bool) -> List<Call> {
+  claim every call: Call { result.has(call) == is_due(jobs, customer, has_notice, call) }
+
+  questions = about_jobs(jobs, customer)
+  if not questions.is_empty() { return questions }
+  if has_notice or departure_after(jobs) is :not_yet { return [] }
+  if jobs.any((_, job) => awaits_mechanic(job, customer)) { return [] }
+  [Call { party: customer, about: :collect }]
 }
 
-// The party might pay for the job, and has no yes or no that stands at its present price.
-pub spec fn is_yet_to_answer(job: Job, customer: Party, party: Party) -> Bool {
-  price = max(job.estimate, job.spent)
-  if party == customer or job.approval(party).cap is not none {
-    job.reply(party) != :answered(price)
-  } else {
-    job.referred_to == party and not (job.reply(party) is :answered(refused) and refused <= price)
-  }
-}
-
-// Parties are asked from the lowest place to the highest.
-pub spec fn place_in_line(job: Job, customer: Party, party: Party) -> Int {
-  if party == customer { return 4 }
-  if job.approval(party).cap is not none { Int(party) } else { 3 }
-}
-
-pub spec fn is_next(job: Job, customer: Party, party: Party) -> Bool {
-  opaque
-  is_yet_to_answer(job, customer, party) and every other: Party {
-    if is_yet_to_answer(job, customer, other) {
-      place_in_line(job, customer, party) <= place_in_line(job, customer, other)
-    }
-  }
-}
-
-pub spec fn is_refused(job: Job, customer: Party) -> Bool {
-  opaque
-  not job.is_done and not job.is_funded() and every party: Party {
-    not is_yet_to_answer(job, customer, party) and job.reply(party) != :unclear
-  }
-}
-
-pub spec fn is_hopeless(jobs: Jobs, customer: Party, name: Str) -> Bool {
-  any other: Text {
-    depends_on(jobs, name, other) and jobs.get(other) is some(job) and is_refused(job, customer)
-  }
-}
-
-// Whether a call would settle an open question about a job.
-pub spec fn is_question(jobs: Jobs, customer: Party, call: Call) -> Bool {
-  opaque
-  match call.about {
-    :confirm(name) =>
-      jobs.get(name) is some(job) and not job.is_done and job.reply(call.party) == :unclear
-    :approve(name, gap) => jobs.get(name) is some(job)
-      and not job.is_done
-      and gap_to_ask(job, customer, call.party) == gap
-      and is_next(job, customer, call.party)
-      and job.reply(call.party) != :unclear
-      and not is_hopeless(jobs, customer, name)
-    :collect => false
-  }
-}
-
-// Who to ask next for the money that a job lacks: others who have approved part of it, then the
-// party that it was referred to, and last the customer. Only the customer is asked about a higher
-// price than one that they refused.
-fn next_to_ask(job: Job, customer: Party) -> Party? {
-  claim every party: Party { (result == party) == is_next(job, customer, party) }
-  claim (result is none) == every party: Party { not is_yet_to_answer(job, customer, party) }
-
-  approvers = Party.all.filter(party => party != customer and job.approval(party).cap is not none)
-  candidates = approvers + [job.referred_to else customer, customer]
-  candidates.first_where(
-    party => not job.has_answered(party) and (party == customer or not job.has_refused(party))
-  )
-}
-
-// What to ask the party for. A sum that's asked of anyone but the customer doesn't count on a
-// small-job cap, which would leave the customer a share that they never agreed to.
-pub fn gap_to_ask(job: Job, customer: Party, party: Party) -> Gap? {
-  gap = try job.gap()
-  approval = job.approval(customer)
-  if gap is :short(amount) and party != customer and approval.basis == :small_job {
-    return :short(amount + approval.room(:cap))
-  }
-
-  gap
-}
-
-// The job can't go ahead, and everyone who might have paid for it has had their say.
-fn is_turned_down(job: Job, customer: Party) -> Bool {
-  claim result == is_refused(job, customer)
-
-  not job.is_done
-    and job.gap() is not none
-    and next_to_ask(job, customer) is none
-    and not Party.all.any(party => job.reply(party) is :unclear)
+// The customer has approved the job and its caps are used up, so it's for the mechanic to revise
+// its estimate or finish it.
+fn awaits_mechanic(job: Job, customer: Party) -> Bool {
+  not job.is_done and job.gap() == :used_up and job.approval(customer).cap is not none
 }
 
 // The calls that would settle the open questions about the jobs, in the order of the jobs.
-pub fn about_jobs(jobs: Jobs, customer: Party) -> List<Call> {
+fn about_jobs(jobs: Jobs, customer: Party) -> List<Call> {
   claim every call: Call { result.has(call) == is_question(jobs, customer, call) }
 
   var calls = List<Call>()
@@ -153,6 +80,42 @@ fn about_job(jobs: Jobs, name: Text, customer: Party) -> List<Call> {
   calls + [Call { party, about: :approve(name, gap) }]
 }
 
+// Who to ask next for the money that a job lacks: others who have approved part of it, then the
+// party that it was referred to, and last the customer. Only the customer is asked about a higher
+// price than one that they refused.
+fn next_to_ask(job: Job, customer: Party) -> Party? {
+  claim every party: Party { (result == party) == is_next(job, customer, party) }
+  claim (result is none) == every party: Party { not is_yet_to_answer(job, customer, party) }
+
+  approvers = Party.all.filter(party => party != customer and job.approval(party).cap is not none)
+  candidates = approvers + [job.referred_to else customer, customer]
+  candidates.first_where(
+    party => not job.has_answered(party) and (party == customer or not job.has_refused(party))
+  )
+}
+
+// What to ask the party for. A sum that's asked of anyone but the customer doesn't count on a
+// small-job cap, which would leave the customer a share that they never agreed to.
+pub fn gap_to_ask(job: Job, customer: Party, party: Party) -> Gap? {
+  gap = try job.gap()
+  approval = job.approval(customer)
+  if gap is :short(amount) and party != customer and approval.basis == :small_job {
+    return :short(amount + approval.room(:cap))
+  }
+
+  gap
+}
+
+// The job can't go ahead, and everyone who might have paid for it has had their say.
+fn is_turned_down(job: Job, customer: Party) -> Bool {
+  claim result == is_refused(job, customer)
+
+  not job.is_done
+    and job.gap() is not none
+    and next_to_ask(job, customer) is none
+    and not Party.all.any(party => job.reply(party) is :unclear)
+}
+
 // ## What sets an answer aside
 // Each of these entries can make a job a new question for one party, though its price is the same.
 // No other entry does.
@@ -185,4 +148,75 @@ pub fn record_acceptance(edit job: Job, party: Party, amount: Amount) {
 pub fn record_move(edit job: Job, customer: Party, amount: Amount, from: Party, to: Party) {
   job.move(amount, from, to)
   job.ask_again(customer)
+}
+
+// ## The rules that the claims above are stated in
+
+pub spec fn is_due(jobs: Jobs, customer: Party, has_notice: Bool, call: Call) -> Bool {
+  if call.about is not :collect { return is_question(jobs, customer, call) }
+  call.party == customer
+    and way_out(jobs, none) is :by_tow | :driven
+    and not has_notice
+    and (every other: Call { not is_question(jobs, customer, other) })
+    and every _, job in jobs {
+      job.is_done or job.gap() != :used_up or job.approval(customer).cap is none
+    }
+}
+
+// Whether a call would settle an open question about a job.
+pub spec fn is_question(jobs: Jobs, customer: Party, call: Call) -> Bool {
+  opaque
+  match call.about {
+    :confirm(name) =>
+      jobs.get(name) is some(job) and not job.is_done and job.reply(call.party) == :unclear
+    :approve(name, gap) => jobs.get(name) is some(job)
+      and not job.is_done
+      and gap_to_ask(job, customer, call.party) == gap
+      and is_next(job, customer, call.party)
+      and job.reply(call.party) != :unclear
+      and not is_hopeless(jobs, customer, name)
+    :collect => false
+  }
+}
+
+spec fn Call.job(self) -> Text? {
+  if @about is :confirm(job) | :approve(job, _) { job } else { none }
+}
+
+pub spec fn is_next(job: Job, customer: Party, party: Party) -> Bool {
+  opaque
+  is_yet_to_answer(job, customer, party) and every other: Party {
+    if is_yet_to_answer(job, customer, other) {
+      place_in_line(job, customer, party) <= place_in_line(job, customer, other)
+    }
+  }
+}
+
+// The party might pay for the job, and has no yes or no that stands at its present price.
+pub spec fn is_yet_to_answer(job: Job, customer: Party, party: Party) -> Bool {
+  price = max(job.estimate, job.spent)
+  if party == customer or job.approval(party).cap is not none {
+    job.reply(party) != :answered(price)
+  } else {
+    job.referred_to == party and not (job.reply(party) is :answered(refused) and refused <= price)
+  }
+}
+
+// Parties are asked from the lowest place to the highest.
+pub spec fn place_in_line(job: Job, customer: Party, party: Party) -> Int {
+  if party == customer { return 4 }
+  if job.approval(party).cap is not none { Int(party) } else { 3 }
+}
+
+pub spec fn is_hopeless(jobs: Jobs, customer: Party, name: Str) -> Bool {
+  any other: Text {
+    depends_on(jobs, name, other) and jobs.get(other) is some(job) and is_refused(job, customer)
+  }
+}
+
+pub spec fn is_refused(job: Job, customer: Party) -> Bool {
+  opaque
+  not job.is_done and not job.is_funded() and every party: Party {
+    not is_yet_to_answer(job, customer, party) and job.reply(party) != :unclear
+  }
 }

@@ -2,7 +2,7 @@
 // only by applying the next entry of the log.
 part proofs/repairs
 
-import ./calls { Call, is_question }
+import ./calls { Call, is_due }
 import ./departure { Departure, departure_after, way_out }
 import ./events { Entry, Event, Problem }
 import ./history {
@@ -454,42 +454,15 @@ pub fn RepairOrder.departure(self) -> Departure {
 
 fn RepairOrder.can_leave(self) -> Bool { @departure() is :by_tow | :driven }
 
-// A job that the customer has approved has used up its caps, so it's for the mechanic to revise its
-// estimate or finish it.
-fn RepairOrder.awaits_mechanic(self) -> Bool {
-  @jobs.any((_, job) => {
-    not job.is_done and job.gap() == :used_up and job.approval(@terms.customer).cap is not none
-  })
-}
-
-// The customer is to be told to collect once there's nothing left to ask anyone, unless the next
-// step is the mechanic's.
+// Whom to phone now, and what about.
 pub fn RepairOrder.calls(self) -> List<Call> {
   claim every call: Call {
     result.has(call)
-      == if call.about is :collect {
-        call.party == @terms.customer
-          and @way_out() is :by_tow | :driven
-          and not @storage.has_notice()
-          and (every other: Call { not is_question(@jobs, @terms.customer, other) })
-          and every _, job in @jobs {
-            job.is_done or job.gap() != :used_up or job.approval(@terms.customer).cap is none
-          }
-      } else {
-        @collected_at is none and is_question(@jobs, @terms.customer, call)
-      }
+      == (@collected_at is none and is_due(@jobs, @terms.customer, @storage.has_notice(), call))
   }
 
   if @collected_at is not none { return [] }
-  questions = calls.about_jobs(@jobs, @terms.customer)
-  if questions.is_empty()
-      and @can_leave()
-      and not @storage.has_notice()
-      and not @awaits_mechanic() {
-    return [Call { party: @terms.customer, about: :collect }]
-  }
-
-  questions
+  calls.to_make(@jobs, @terms.customer, @storage.has_notice())
 }
 
 // How many calls have failed since the party was last reached.

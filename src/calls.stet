@@ -1,16 +1,23 @@
 // Whom the mechanic should phone, and what about.
 import ./departure { departure_after, way_out }
-import ./job { Gap, Job }
-import ./money { Amount }
+import ./job { Job }
+import ./money { Amount, Dollars }
 import ./permission { Jobs, depends_on, prerequisites }
 import ./terms { Party }
 
 pub data Call { party: Party, about: Topic }
 
 pub type Topic =
-  | confirm(job: Text)            // The last call about this job ended without a clear answer.
-  | approve(job: Text, gap: Gap)  // A sum here is what to ask for, which can exceed the shortfall.
+  | confirm(job: Text)  // The last call about this job ended without a clear answer.
+  | approve(job: Text, request: Request)
   | collect
+
+// What to ask a party for. There's a case for each kind of Gap, but the sum depends on who is
+// asked.
+pub type Request =
+  | unapproved
+  | short(sum: Dollars)  // This is the job's shortfall, or more: see `request_to`.
+  | used_up
 
 // ## The calls to make
 
@@ -72,12 +79,12 @@ fn about_job(jobs: Jobs, name: Text, customer: Party) -> List<Call> {
   }
 
   party = next_to_ask(job, customer) else return calls
-  gap = gap_to_ask(job, customer, party) else return calls
+  request = request_to(job, customer, party) else return calls
   if job.reply(party) is :unclear { return calls }
 
   // There's no point in asking for a job that couldn't go ahead whatever the answer.
   if prerequisites(jobs, name).any(other => is_turned_down(jobs[other], customer)) { return calls }
-  calls + [Call { party, about: :approve(name, gap) }]
+  calls + [Call { party, about: :approve(name, request) }]
 }
 
 // Who to ask next for the money that a job lacks: others who have approved part of it, then the
@@ -94,16 +101,17 @@ fn next_to_ask(job: Job, customer: Party) -> Party? {
   )
 }
 
-// What to ask the party for. A sum that's asked of anyone but the customer doesn't count on a
-// small-job cap, which would leave the customer a share that they never agreed to.
-pub fn gap_to_ask(job: Job, customer: Party, party: Party) -> Gap? {
-  gap = try job.gap()
+// Returns none if the job lacks nothing. A sum that's asked of anyone but the customer doesn't
+// count on a small-job cap, which would leave the customer a share that they never agreed to.
+pub fn request_to(job: Job, customer: Party, party: Party) -> Request? {
   approval = job.approval(customer)
-  if gap is :short(amount) and party != customer and approval.basis == :small_job {
-    return :short(amount + approval.room(:cap))
+  match try job.gap() {
+    :unapproved => :unapproved
+    :short(shortfall) if party != customer and approval.basis == :small_job =>
+      :short(shortfall + approval.room(:cap))
+    :short(shortfall) => :short(shortfall)
+    :used_up => :used_up
   }
-
-  gap
 }
 
 // The job can't go ahead, and everyone who might have paid for it has had their say.
@@ -169,9 +177,9 @@ pub spec fn is_question(jobs: Jobs, customer: Party, call: Call) -> Bool {
   match call.about {
     :confirm(name) =>
       jobs.get(name) is some(job) and not job.is_done and job.reply(call.party) == :unclear
-    :approve(name, gap) => jobs.get(name) is some(job)
+    :approve(name, request) => jobs.get(name) is some(job)
       and not job.is_done
-      and gap_to_ask(job, customer, call.party) == gap
+      and request_to(job, customer, call.party) == request
       and is_next(job, customer, call.party)
       and job.reply(call.party) != :unclear
       and not is_hopeless(jobs, customer, name)

@@ -1,7 +1,7 @@
 // Compares the library with a slow model that's written from NOTES.md. The model counts in cents,
 // hands them out one at a time, and calls nothing of the library's.
 import random
-import ./calls { Call }
+import ./calls { Call, Request }
 import ./departure { Departure }
 import ./events { Entry, Event }
 import ./helpers { hour }
@@ -74,13 +74,16 @@ fn ModelJob.lack(self) -> Gap {
 }
 
 // Only the customer is asked for a sum that counts on a small-job cap.
-fn ModelJob.request(self, party: Party) -> Gap {
-  if party == @terms.customer or not @has_small_job_cap or @lack() is not :short(_) {
-    return @lack()
+fn ModelJob.request(self, party: Party) -> Request {
+  if @lack() == :unapproved { return :unapproved }
+  if @lack() == :used_up { return :used_up }
+  counted = if party != @terms.customer and @has_small_job_cap {
+    payers.filter(other => other != @terms.customer)
+  } else {
+    payers
   }
 
-  others = payers.filter(other => other != @terms.customer)
-  :short(Dollars.units(@estimate - @spent - others.sum(other => @room(other, false))))
+  :short(Dollars.units(@estimate - @spent - counted.sum(other => @room(other, false))))
 }
 
 fn ModelJob.set_estimate(edit self, cents: Int) {

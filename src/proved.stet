@@ -3,7 +3,7 @@
 part proofs/proved
 
 import ./approval { Basis }
-import ./calls { Call, gap_to_ask, is_hopeless, is_next, is_question, is_yet_to_answer }
+import ./calls { Call, is_hopeless, is_next, is_question, is_yet_to_answer, request_to }
 import ./departure { is_ready }
 import ./events { Entry, Event }
 import ./history {

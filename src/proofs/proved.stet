@@ -59,8 +59,8 @@ proof fn an_open_job_has_a_question(jobs: Jobs, customer: Party, name: Text) {
     prove every party: Party {
       if is_next(jobs[name], customer, party) and not is_hopeless(jobs, customer, name) {
         is_question(jobs, customer, Call { party, about: :confirm(name) })
-          or (gap_to_ask(jobs[name], customer, party) is some(gap)
-            and is_question(jobs, customer, Call { party, about: :approve(name, gap) }))
+          or (request_to(jobs[name], customer, party) is some(request)
+            and is_question(jobs, customer, Call { party, about: :approve(name, request) }))
       }
     }
   }

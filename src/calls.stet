@@ -97,8 +97,16 @@ fn next_to_ask(job: Job, customer: Party) -> Party? {
   approvers = Party.all.filter(party => party != customer and job.approval(party).cap is not none)
   candidates = approvers + [job.referred_to else customer, customer]
   candidates.first_where(
-    party => not job.has_answered(party) and (party == customer or not job.has_refused(party))
+    party => not has_answered(job, party) and (party == customer or not has_standing_no(job, party))
   )
+}
+
+// The party's last answer, yes or no, was about this very price.
+fn has_answered(job: Job, party: Party) -> Bool { job.reply(party) == :answered(job.price()) }
+
+// The party's last answer was a no, to this price or a lower one.
+fn has_standing_no(job: Job, party: Party) -> Bool {
+  job.approval(party).cap is none and job.reply(party) is :answered(price) and price <= job.price()
 }
 
 // Returns none if the job lacks nothing. A sum that's asked of anyone but the customer doesn't
@@ -116,7 +124,7 @@ pub fn request_to(job: Job, customer: Party, party: Party) -> Request? {
 
 // The job can't go ahead, and everyone who might have paid for it has had their say.
 fn is_turned_down(job: Job, customer: Party) -> Bool {
-  claim result == is_refused(job, customer)
+  claim result == has_nobody_left_to_ask(job, customer)
 
   not job.is_done
     and job.gap() is not none
@@ -210,19 +218,26 @@ pub spec fn is_yet_to_answer(job: Job, customer: Party, party: Party) -> Bool {
   }
 }
 
-// Parties are asked from the lowest place to the highest.
+// Parties are asked from the lowest place to the highest. Those who have approved part of the job
+// come first, in the order that they pay. The referred party is behind them all, and the customer
+// is last.
 pub spec fn place_in_line(job: Job, customer: Party, party: Party) -> Int {
-  if party == customer { return 4 }
-  if job.approval(party).cap is not none { Int(party) } else { 3 }
+  behind_every_approver = Party.all.size
+  if party == customer { return behind_every_approver + 1 }
+  if job.approval(party).cap is not none { Int(party) } else { behind_every_approver }
 }
 
+// No answer could start the job, since it depends on one that everybody has turned down.
 pub spec fn is_hopeless(jobs: Jobs, customer: Party, name: Str) -> Bool {
   any other: Text {
-    depends_on(jobs, name, other) and jobs.get(other) is some(job) and is_refused(job, customer)
+    depends_on(jobs, name, other)
+      and jobs.get(other) is some(job)
+      and has_nobody_left_to_ask(job, customer)
   }
 }
 
-pub spec fn is_refused(job: Job, customer: Party) -> Bool {
+// The job lacks money, and nobody is yet to answer or has left an answer unclear.
+pub spec fn has_nobody_left_to_ask(job: Job, customer: Party) -> Bool {
   opaque
   not job.is_done and not job.is_funded() and every party: Party {
     not is_yet_to_answer(job, customer, party) and job.reply(party) != :unclear

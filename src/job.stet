@@ -60,14 +60,6 @@ pub fn Job.reply(self, party: Party) -> Reply { @replies[Int(party)] }
 // What the whole job is now expected to cost.
 pub fn Job.price(self) -> Amount { max(@estimate, @spent) }
 
-// The party's last answer, yes or no, was about this very price.
-pub fn Job.has_answered(self, party: Party) -> Bool { @reply(party) == :answered(@price()) }
-
-// The party's last answer was a no, to this price or a lower one.
-pub fn Job.has_refused(self, party: Party) -> Bool {
-  @approval(party).cap is none and @reply(party) is :answered(price) and price <= @price()
-}
-
 pub fn Job.prevents_driving(self) -> Bool { @is_apart or (@is_unsafe and not @is_done) }
 
 pub fn Job.revise(edit self, estimate: Amount, terms: Terms) {

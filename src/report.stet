@@ -41,6 +41,10 @@ fn describe_status(status: Status) -> Text {
       first = if waits_for.is_empty() { "" } else { ", but finish {waits_for.join(", ")} first" }
       "GO AHEAD for up to {dollars(room)} more{first}"
     }
+
+    // A status is about now, so it gives the mechanic's next step. `describe_hold` also explains
+    // past costs, where that advice would be out of date. This leaves out the tolerances, which
+    // don't count until the job has a charge, and so may not be used up.
     :stop(:own(:used_up)) => "STOP, caps are used up: revise the estimate if there's more to do"
     :stop(hold) => "STOP, {describe_hold(hold)}"
     :done => "done"

@@ -3,13 +3,21 @@ import ./approval { Approval }
 import ./departure { Departure }
 import ./events { Entry, Event }
 import ./history {
-  Facts, Said, amount_accepted, amount_moved, basis_after, cap_after, cap_given, cost_incurred,
-  facts_after, reopens, said_after,
+  Facts, Said, amount_accepted, amount_moved, amount_paid, amount_refunded, basis_after, cap_after,
+  cap_given, cost_incurred, facts_after, reopens, said_after,
 }
 import ./money { max_amount }
 import ./permission { Jobs, depends_on, is_finished, is_permitted, needs }
+import ./repairs { RepairOrder }
 import ./storage { Period, Storage }
 import ./terms { Party, Terms }
+
+pub spec fn can_take(order: RepairOrder, entry: Entry) -> Bool {
+  (order.as_of else entry.at) <= entry.at
+    and (order.collected_at is none or may_follow_collection(entry.event))
+    and fits_jobs(entry.event, order.jobs, order.spent.units)
+    and fits_account(entry, order)
+}
 
 // Whether an event could be true of a vehicle that's still at the garage.
 pub spec fn fits_jobs(event: Event, jobs: Jobs, spent: Int) -> Bool {
@@ -44,7 +52,15 @@ spec fn is_left_unsafe(jobs: Jobs, name: Str) -> Bool {
   jobs.get(name) is some(job) and job.is_unsafe and not job.is_funded() and not job.has_had_work
 }
 
-pub spec fn may_follow_collection(event: Event) -> Bool {
+spec fn fits_account(entry: Entry, order: RepairOrder) -> Bool {
+  match entry.event {
+    :paid(party, amount) => order.paid_by(party).units + amount.units <= max_amount.units
+    :refunded(party, amount) => amount.units <= max(-order.balance(party, entry.at).units, 0)
+    else => true
+  }
+}
+
+spec fn may_follow_collection(event: Event) -> Bool {
   event is :missed(_)
     | :told(_)
     | :unclear(_, _)
@@ -134,6 +150,14 @@ pub spec fn dependencies_follow(event: Event, before: Jobs, after: Jobs) -> Bool
   }
 }
 
+pub spec fn money_follows(event: Event, before: RepairOrder, after: RepairOrder) -> Bool {
+  every party: Party {
+    after.paid_by(party).units == before.paid_by(party).units + amount_paid(event, party)
+      and after.refunded_to(party).units
+        == before.refunded_to(party).units + amount_refunded(event, party)
+  }
+}
+
 // A notice counts only if the customer gets it while the vehicle can leave. It lapses as soon as
 // work is logged or the way that the vehicle can leave changes. Nothing else changes storage.
 pub spec fn storage_follows(
@@ -154,19 +178,44 @@ pub spec fn storage_follows(
     }
 }
 
-pub spec fn periods_never_overlap(periods: [Period]) -> Bool {
+// Each party is credited with its own payments and refunds, and no others.
+pub spec fn money_fits(order: RepairOrder, log: [Entry]) -> Bool {
+  every party: Party {
+    order.paid_by(party).units == log.sum(entry => amount_paid(entry.event, party))
+      and order.refunded_to(party).units == log.sum(entry => amount_refunded(entry.event, party))
+      and order.refunded_to(party) <= order.paid_by(party)
+  }
+}
+
+// The vehicle is collected when the log says so, and storage runs only while it's waiting to be.
+pub spec fn storage_fits(order: RepairOrder, log: [Entry]) -> Bool {
+  opaque
+  periods = order.storage.periods
+  (every at: Moment {
+    (order.collected_at == at) == log.has(Entry { at, event: :collected })
+  })
+    and (if order.storage.has_notice() { order.way_out() is :by_tow | :driven })
+    and (if order.collected_at is some(at) {
+      every period in periods { period.has_ended_by(at) }
+    })
+    and periods_never_overlap(periods)
+    and no_work_is_done_in_storage(periods, log)
+    and nothing_is_later(order.as_of, periods, log)
+}
+
+spec fn periods_never_overlap(periods: [Period]) -> Bool {
   every i in 0..periods.size, j in i + 1..periods.size {
     periods[i].has_ended_by(periods[j].told_at)
   }
 }
 
-pub spec fn no_work_is_done_in_storage(periods: [Period], log: [Entry]) -> Bool {
+spec fn no_work_is_done_in_storage(periods: [Period], log: [Entry]) -> Bool {
   every entry in log, period in periods {
     if entry.event is :work(_, _) and entry.at > period.told_at { period.has_ended_by(entry.at) }
   }
 }
 
-pub spec fn nothing_is_later(as_of: Moment?, periods: [Period], log: [Entry]) -> Bool {
+spec fn nothing_is_later(as_of: Moment?, periods: [Period], log: [Entry]) -> Bool {
   latest = as_of else return periods.is_empty() and log.is_empty()
   (every entry in log { entry.at <= latest }) and every period in periods {
     period.told_at <= latest and (period.until else latest) <= latest

@@ -1,9 +1,7 @@
 // Entries that can't be true, and the reasons that are given for refusing them.
 import server/scenarios { CommandResult, run_command }
-import ./events { Entry, Problem }
 import ./helpers { after, hour, log_of, report_after, section_of }
 import ./main { report_on, with_tool }
-import ./money { max_amount }
 import ./repairs { BadEntry, replay }
 import ./terms { Terms }
 

@@ -6,18 +6,19 @@ import ./calls { Call, is_due }
 import ./departure { Departure, departure_after, way_out }
 import ./events { Entry, Event, Problem }
 import ./history {
-  amount_accepted, amount_paid, amount_refunded, any_cost, basis_in, cap_in_force, cost_incurred,
-  facts_in, highest_cap, is_logged, last_said,
+  amount_accepted, any_cost, basis_in, cap_in_force, cost_incurred, facts_in, highest_cap,
+  is_logged, last_said,
 }
 import ./job { Job }
-import ./money { Amount, Dollars, max_amount }
+import ./money { Amount, Dollars }
 import ./permission {
-  Hold, Jobs, are_in_order, hold_on, is_finished, is_permitted, needs, prerequisites, waits_for,
+  Hold, Jobs, are_in_order, hold_on, is_finished, is_permitted, needs, waits_for,
 }
 import ./promises {
   approval_in, cap_of, facts_of, said_in, spent_on, total_carried, total_owed, total_spent,
   total_storage,
 }
+import ./refusals
 import ./storage { Fee, Storage }
 import ./terms { Party, Terms }
 
@@ -34,7 +35,7 @@ pub type RepairOrder {
   missed: [Int; 3] = [0; 3],
   paid: [Amount; 3] = [0; 3],
   refunded: [Amount; 3] = [0; 3],
-  collected_at: Moment? = none,
+  pub readonly collected_at: Moment? = none,
   // When the latest entry was made.
   pub readonly as_of: Moment? = none,
 }
@@ -80,8 +81,7 @@ pub fn replay(terms: Terms, log: [Entry]) -> RepairOrder {
     result.spent.units == total_spent(result.jobs) == log.sum(entry => any_cost(entry.event))
   }
 
-  // Each party is credited with its own payments and refunds, and no others.
-  claim if succeeds { result.money_fits(log) }
+  claim if succeeds { promises.money_fits(result, log) }
 
   // The estimates, marks, dependencies and replies that the rules go by are the ones in the log.
   claim if succeeds {
@@ -108,7 +108,7 @@ pub fn replay(terms: Terms, log: [Entry]) -> RepairOrder {
     }
   }
 
-  claim if succeeds { result.storage_fits(log) }
+  claim if succeeds { promises.storage_fits(result, log) }
   claim if succeeds { are_in_order(result.jobs) }
 
   var order = RepairOrder.new(terms)
@@ -139,8 +139,8 @@ pub fn replay(terms: Terms, log: [Entry]) -> RepairOrder {
       said_in(order.jobs, party, name) == last_said(terms, log[..position], party, name)
     }
 
-    invariant order.storage_fits(log[..position])
-    invariant order.money_fits(log[..position])
+    invariant promises.storage_fits(order, log[..position])
+    invariant promises.money_fits(order, log[..position])
 
     spec before = order
     order.apply(entry) catch problem { fail BadEntry { position, problem } }
@@ -152,55 +152,9 @@ pub fn replay(terms: Terms, log: [Entry]) -> RepairOrder {
   order
 }
 
-// The vehicle is collected when the log says so, and storage runs only while it's waiting to be.
-pub spec fn RepairOrder.storage_fits(self, log: [Entry]) -> Bool {
-  opaque
-  (every at: Moment {
-    (@collected_at == at) == log.has(Entry { at, event: :collected })
-  })
-    and (if @storage.has_notice() { @way_out() is :by_tow | :driven })
-    and (if @collected_at is some(at) {
-      every period in @storage.periods { period.has_ended_by(at) }
-    })
-    and promises.periods_never_overlap(@storage.periods)
-    and promises.no_work_is_done_in_storage(@storage.periods, log)
-    and promises.nothing_is_later(@as_of, @storage.periods, log)
-}
-
-pub spec fn RepairOrder.money_fits(self, log: [Entry]) -> Bool {
-  every party: Party {
-    @paid_by(party).units == log.sum(entry => amount_paid(entry.event, party))
-      and @refunded_to(party).units == log.sum(entry => amount_refunded(entry.event, party))
-      and @refunded_to(party) <= @paid_by(party)
-  }
-}
-
-pub spec fn RepairOrder.money_follows(self, event: Event, before: RepairOrder) -> Bool {
-  every party: Party {
-    @paid_by(party).units == before.paid_by(party).units + amount_paid(event, party)
-      and @refunded_to(party).units
-        == before.refunded_to(party).units + amount_refunded(event, party)
-  }
-}
-
-pub spec fn RepairOrder.can_take(self, entry: Entry) -> Bool {
-  (@as_of else entry.at) <= entry.at
-    and (@collected_at is none or promises.may_follow_collection(entry.event))
-    and promises.fits_jobs(entry.event, @jobs, @spent.units)
-    and @fits_account(entry)
-}
-
-pub spec fn RepairOrder.fits_account(self, entry: Entry) -> Bool {
-  match entry.event {
-    :paid(party, amount) => @paid_by(party).units + amount.units <= max_amount.units
-    :refunded(party, amount) => amount.units <= max(-@balance(party, entry.at).units, 0)
-    else => true
-  }
-}
-
 // Fails with a Problem, and changes nothing, if the entry contradicts the log so far.
 pub fn RepairOrder.apply(edit self, entry: Entry) {
-  claim succeeds == (old self).can_take(entry)
+  claim succeeds == promises.can_take(old self, entry)
   claim if fails { identical(self, old self) }
   claim identical(@terms, old @terms) and @storage.grace == old @storage.grace
 
@@ -254,15 +208,14 @@ pub fn RepairOrder.apply(edit self, entry: Entry) {
   }
 
   claim if succeeds and entry.event is :told(_) { @way_out() == (old self).way_out() }
-  claim if succeeds { @money_follows(entry.event, old self) }
+  claim if succeeds { promises.money_follows(entry.event, old self, self) }
 
   // Money changes no approval, room, call or notice.
   claim if entry.event is :paid(_, _) | :refunded(_, _) {
     identical(self, RepairOrder { ..old self, paid: @paid, refunded: @refunded, as_of: @as_of })
   }
 
-  if @as_of is some(latest) and entry.at < latest { fail Problem.out_of_order }
-  @check(entry)
+  refusals.check(self, entry)
 
   // A notice says how the vehicle can leave. It lapses if that changes, or if work starts again.
   announced: Departure? = if @storage.has_notice() { @departure() } else { none }
@@ -291,7 +244,7 @@ fn RepairOrder.record(edit self, entry: Entry) {
 
   claim @collected_at == if entry.event is :collected { entry.at } else { old @collected_at }
   claim if entry.event is :told(_) { identical(@jobs, old @jobs) }
-  claim @money_follows(entry.event, old self)
+  claim promises.money_follows(entry.event, old self, self)
   claim if entry.event is :paid(_, _) | :refunded(_, _) {
     identical(self, RepairOrder { ..old self, paid: @paid, refunded: @refunded })
   }
@@ -328,75 +281,6 @@ fn RepairOrder.record(edit self, entry: Entry) {
     :refunded(party, amount) => @refunded[Int(party)] += amount
     :move(name, amount, from, to) => calls.record_move(edit @jobs[name], customer, amount, from, to)
   }
-}
-
-fn RepairOrder.check(self, entry: Entry) {
-  claim succeeds
-    == ((@collected_at is none or promises.may_follow_collection(entry.event))
-      and promises.fits_jobs(entry.event, @jobs, @spent.units)
-      and @fits_account(entry))
-
-  event = entry.event
-  if @collected_at is not none and not event.is_call() and not event.settles_account() {
-    fail Problem.already_collected
-  }
-
-  match event {
-    :estimate(name, _) => if @jobs.has(name) { fail Problem.duplicate_job(name) }
-    :revise(name, _) | :unsafe(name) | :reassembled(name) => @check_unfinished(name)
-    :depends(name, other) => {
-      @check_unfinished(name)
-      @check_known(other)
-      if name == other or prerequisites(@jobs, other).has(name) {
-        fail Problem.circular(name, other)
-      }
-    }
-    :missed(_) | :told(_) | :collected => {}
-    :refer(_, name) | :unclear(_, name) | :approve(_, name, _) | :withdraw(_, name) =>
-      @check_known(name)
-    :accept(_, name, amount) => {
-      @check_known(name)
-      unbilled = @jobs[name].unbilled
-      if amount > unbilled { fail Problem.too_much_accepted(name, unbilled) }
-    }
-    :parts(name, cost) | :work(name, cost) => {
-      @check_unfinished(name)
-      if @spent + cost > max_amount { fail Problem.total_too_large }
-    }
-    :done(name) => {
-      @check_unfinished(name)
-      if waits_for(@jobs, name).first() is some(other) { fail Problem.done_too_soon(name, other) }
-
-      // All that it depends on is done, so only its own approvals can stop it.
-      job = @jobs[name]
-      if job.is_unsafe and not job.has_had_work and job.gap() is not none {
-        fail Problem.done_without_work(name)
-      }
-    }
-    :paid(party, amount) => if @paid_by(party) + amount > max_amount {
-      fail Problem.too_much_paid(party)
-    }
-    :refunded(party, amount) => {
-      owed = max(-@balance(party, entry.at), 0)
-      if amount > owed { fail Problem.too_much_refunded(party, owed) }
-    }
-    :move(name, amount, from, to) => {
-      @check_known(name)
-      if from == to { fail Problem.moved_to_same_party(to) }
-      if @jobs[name].approval(to).cap is none { fail Problem.moved_without_approval(name, to) }
-      most = @jobs[name].movable(from, to)
-      if amount > most { fail Problem.too_much_moved(name, most) }
-    }
-  }
-}
-
-fn RepairOrder.check_known(self, name: Str) {
-  if not @jobs.has(name) { fail Problem.unknown_job(name) }
-}
-
-fn RepairOrder.check_unfinished(self, name: Str) {
-  @check_known(name)
-  if @jobs[name].is_done { fail Problem.already_done(name) }
 }
 
 // Who pays for a cost is settled when it's incurred, so no later withdrawal can move it.

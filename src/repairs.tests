@@ -1,5 +1,5 @@
 import ./helpers { after, hour }
-import ./money { Tolerance }
+import ./money { Tolerance, max_amount }
 
 test "each party owes for the jobs that it approved" {
   order = after([

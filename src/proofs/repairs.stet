@@ -2,7 +2,7 @@
 part of repairs
 
 proof fn storage_still_fits(before: RepairOrder, after: RepairOrder, log: [Entry], entry: Entry) {
-  require before.storage_fits(log)
+  require promises.storage_fits(before, log)
   require promises.storage_follows(
     entry,
     after.terms.customer,
@@ -17,7 +17,7 @@ proof fn storage_still_fits(before: RepairOrder, after: RepairOrder, log: [Entry
   require if entry.event is :collected { before.collected_at is none }
   require if entry.event is :told(_) { after.way_out() == before.way_out() }
 
-  claim after.storage_fits(log + [entry])
+  claim promises.storage_fits(after, log + [entry])
 }
 
 proof fn jobs_stay_in_order(before: Jobs, after: Jobs, event: Event, spent: Int) {

@@ -3,8 +3,8 @@ import ./approval { Approval }
 import ./departure { Departure }
 import ./events { Entry, Event }
 import ./history {
-  Facts, Said, amount_accepted, amount_moved, amount_paid, amount_refunded, basis_after, cap_after,
-  cap_given, cost_incurred, facts_after, reopens, said_after,
+  Facts, Said, amount_accepted, amount_moved, amount_paid, amount_refunded, any_cost, basis_after,
+  cap_after, cap_given, cost_incurred, facts_after, reopens, said_after,
 }
 import ./money { max_amount }
 import ./permission { Jobs, depends_on, is_finished, is_permitted, needs }
@@ -72,9 +72,22 @@ spec fn may_follow_collection(event: Event) -> Bool {
     | :move(_, _, _, _)
 }
 
+// All that an entry does to the jobs.
+pub spec fn jobs_follow(event: Event, before: Jobs, after: Jobs, terms: Terms) -> Bool {
+  approvals_follow(event, before, after, terms)
+    and charges_are_authorized(event, before, after, terms)
+    and only_a_move_lowers_a_bill(event, before, after)
+    and cost_is_counted(event, before, after)
+    and total_spent(after) == total_spent(before) + any_cost(event)
+    and authorized_cost_is_billed(event, before, after)
+    and facts_follow(event, before, after)
+    and replies_follow(event, before, after, terms)
+    and dependencies_follow(event, before, after)
+}
+
 // A party's approval changes only by what that party says about that job, or by the small-jobs
 // term.
-pub spec fn approvals_follow(event: Event, before: Jobs, after: Jobs, terms: Terms) -> Bool {
+spec fn approvals_follow(event: Event, before: Jobs, after: Jobs, terms: Terms) -> Bool {
   every party: Party, name: Text {
     was = approval_in(before, terms, party, name)
     now = approval_in(after, terms, party, name)
@@ -90,7 +103,7 @@ pub spec fn approvals_follow(event: Event, before: Jobs, after: Jobs, terms: Ter
 // A move shifts exactly its amount, and nothing else takes a charge back. Any other new charge
 // needs a cost on that job, permission for the job, and an approval that's in force and has room
 // for it.
-pub spec fn charges_are_authorized(event: Event, before: Jobs, after: Jobs, terms: Terms) -> Bool {
+spec fn charges_are_authorized(event: Event, before: Jobs, after: Jobs, terms: Terms) -> Bool {
   every party: Party, name: Text {
     was = approval_in(before, terms, party, name)
     now = approval_in(after, terms, party, name)
@@ -103,21 +116,21 @@ pub spec fn charges_are_authorized(event: Event, before: Jobs, after: Jobs, term
   }
 }
 
-pub spec fn only_a_move_lowers_a_bill(event: Event, before: Jobs, after: Jobs) -> Bool {
+spec fn only_a_move_lowers_a_bill(event: Event, before: Jobs, after: Jobs) -> Bool {
   every party: Party {
     relief = if event is :move(_, amount, from, _) and from == party { amount.units } else { 0 }
     total_owed(after, party) >= total_owed(before, party) - relief
   }
 }
 
-pub spec fn cost_is_counted(event: Event, before: Jobs, after: Jobs) -> Bool {
+spec fn cost_is_counted(event: Event, before: Jobs, after: Jobs) -> Bool {
   every name: Text {
     spent_on(after, name) == spent_on(before, name) + cost_incurred(event, name)
   }
 }
 
 // With permission, the garage carries only what the approvals have no room for.
-pub spec fn authorized_cost_is_billed(event: Event, before: Jobs, after: Jobs) -> Bool {
+spec fn authorized_cost_is_billed(event: Event, before: Jobs, after: Jobs) -> Bool {
   every name, was in before {
     cost = cost_incurred(event, name)
     if cost > 0 and is_permitted(before, name) {
@@ -134,7 +147,7 @@ pub spec fn facts_follow(event: Event, before: Jobs, after: Jobs) -> Bool {
   }
 }
 
-pub spec fn replies_follow(event: Event, before: Jobs, after: Jobs, terms: Terms) -> Bool {
+spec fn replies_follow(event: Event, before: Jobs, after: Jobs, terms: Terms) -> Bool {
   every party: Party, name: Text {
     price = max(facts_of(before, name).estimate else 0, spent_on(before, name))
     has_cap = approval_in(before, terms, party, name).cap is not none

@@ -1,6 +1,6 @@
 // The library's front door. A RepairOrder is all that's known about one vehicle, and it changes
 // only by applying the next entry of the log.
-part proofs/repairs
+part recording, proofs/repairs
 
 import ./calls { Call, is_due }
 import ./departure { Departure, departure_after, way_out }
@@ -158,30 +158,7 @@ pub fn RepairOrder.apply(edit self, entry: Entry) {
   claim if fails { identical(self, old self) }
   claim identical(@terms, old @terms) and @storage.grace == old @storage.grace
 
-  claim if succeeds {
-    promises.approvals_follow(entry.event, old @jobs, @jobs, @terms)
-  }
-
-  claim if succeeds {
-    promises.charges_are_authorized(entry.event, old @jobs, @jobs, @terms)
-  }
-
-  claim if succeeds { promises.cost_is_counted(entry.event, old @jobs, @jobs) }
-  claim if succeeds {
-    promises.authorized_cost_is_billed(entry.event, old @jobs, @jobs)
-  }
-
-  claim if succeeds {
-    total_spent(@jobs) == total_spent(old @jobs) + any_cost(entry.event)
-  }
-
-  claim promises.only_a_move_lowers_a_bill(entry.event, old @jobs, @jobs)
-  claim if succeeds { promises.facts_follow(entry.event, old @jobs, @jobs) }
-  claim if succeeds {
-    promises.replies_follow(entry.event, old @jobs, @jobs, @terms)
-  }
-
-  claim if succeeds { promises.dependencies_follow(entry.event, old @jobs, @jobs) }
+  claim if succeeds { promises.jobs_follow(entry.event, old @jobs, @jobs, @terms) }
 
   claim every period in @storage.periods {
     entry == Entry { at: period.told_at, event: :told(@terms.customer) }
@@ -226,80 +203,6 @@ pub fn RepairOrder.apply(edit self, entry: Entry) {
 
   if entry.event.party_reached() is some(party) { @missed[Int(party)] = 0 }
   @as_of = entry.at
-}
-
-fn RepairOrder.record(edit self, entry: Entry) {
-  proved require if entry.event is :estimate(name, _) { not @jobs.has(name) }
-
-  claim promises.approvals_follow(entry.event, old @jobs, @jobs, @terms)
-  claim promises.charges_are_authorized(entry.event, old @jobs, @jobs, @terms)
-  claim promises.cost_is_counted(entry.event, old @jobs, @jobs)
-  claim promises.authorized_cost_is_billed(entry.event, old @jobs, @jobs)
-  claim total_spent(@jobs) == total_spent(old @jobs) + any_cost(entry.event)
-  claim promises.only_a_move_lowers_a_bill(entry.event, old @jobs, @jobs)
-  claim @spent.units == old @spent.units + any_cost(entry.event)
-  claim promises.facts_follow(entry.event, old @jobs, @jobs)
-  claim promises.replies_follow(entry.event, old @jobs, @jobs, @terms)
-  claim promises.dependencies_follow(entry.event, old @jobs, @jobs)
-
-  claim @collected_at == if entry.event is :collected { entry.at } else { old @collected_at }
-  claim if entry.event is :told(_) { identical(@jobs, old @jobs) }
-  claim promises.money_follows(entry.event, old self, self)
-  claim if entry.event is :paid(_, _) | :refunded(_, _) {
-    identical(self, RepairOrder { ..old self, paid: @paid, refunded: @refunded })
-  }
-
-  claim @storage.periods
-    == if entry.event == :told(@terms.customer) and (old self).way_out() is :by_tow | :driven {
-      (old @storage).periods_with_notice(entry.at)
-    } else {
-      old @storage.periods
-    }
-
-  customer = @terms.customer
-  match entry.event {
-    :estimate(name, amount) => @jobs[name] = Job.new(amount, @terms)
-    :revise(name, amount) => @jobs[name].revise(amount, @terms)
-    :depends(name, other) => @jobs[name].depend_on(other)
-    :unsafe(name) => @jobs[name].mark_unsafe()
-    :refer(party, name) => calls.record_referral(edit @jobs[name], party)
-    :missed(party) => @missed[Int(party)] += 1
-    :unclear(party, name) => @jobs[name].note_unclear(party)
-    :approve(party, name, cap) => calls.record_yes(edit @jobs[name], customer, party, cap)
-    :withdraw(party, name) => calls.record_no(edit @jobs[name], customer, party)
-    :accept(party, name, amount) => calls.record_acceptance(edit @jobs[name], party, amount)
-    :parts(name, cost) => @spend(entry.at, name, cost)
-    :work(name, cost) => {
-      @spend(entry.at, name, cost)
-      @jobs[name].note_work()
-    }
-    :reassembled(name) => @jobs[name].reassemble()
-    :done(name) => @jobs[name].finish()
-    :told(party) => if party == customer and @can_leave() { @storage.give_notice(entry.at) }
-    :collected => @collected_at = entry.at
-    :paid(party, amount) => @paid[Int(party)] += amount
-    :refunded(party, amount) => @refunded[Int(party)] += amount
-    :move(name, amount, from, to) => calls.record_move(edit @jobs[name], customer, amount, from, to)
-  }
-}
-
-// Who pays for a cost is settled when it's incurred, so no later withdrawal can move it.
-fn RepairOrder.spend(edit self, at: Moment, name: Str, cost: Amount) {
-  // These hold of work just as they do of parts.
-  claim promises.approvals_follow(:parts(name, cost), old @jobs, @jobs, @terms)
-  claim promises.charges_are_authorized(:parts(name, cost), old @jobs, @jobs, @terms)
-  claim total_spent(@jobs) == total_spent(old @jobs) + cost.units
-  claim promises.only_a_move_lowers_a_bill(:parts(name, cost), old @jobs, @jobs)
-  claim promises.replies_follow(:parts(name, cost), old @jobs, @jobs, @terms)
-
-  hold = hold_on(@jobs, name)
-  var amount = cost
-  if hold is none { amount = @jobs[name].bill(cost) } else { @jobs[name].carry(cost) }
-
-  @spent += cost
-  if amount > 0 {
-    @unauthorized.push(Unauthorized { at, job: name, amount, reason: hold else :own(:used_up) })
-  }
 }
 
 pub type Status =

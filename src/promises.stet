@@ -4,13 +4,16 @@ import ./departure { Departure }
 import ./events { Entry, Event }
 import ./history {
   Facts, Said, amount_accepted, amount_moved, amount_paid, amount_refunded, any_cost, basis_after,
-  cap_after, cap_given, cost_incurred, facts_after, reopens, said_after,
+  basis_in, cap_after, cap_given, cap_in_force, cost_incurred, facts_after, facts_in, highest_cap,
+  is_logged, last_said, reopens, said_after,
 }
 import ./money { max_amount }
 import ./permission { Jobs, depends_on, is_finished, is_permitted, needs }
 import ./repairs { RepairOrder }
 import ./storage { Period, Storage }
 import ./terms { Party, Terms }
+
+// ## Which entries can be true
 
 pub spec fn can_take(order: RepairOrder, entry: Entry) -> Bool {
   (order.as_of else entry.at) <= entry.at
@@ -71,6 +74,8 @@ spec fn may_follow_collection(event: Event) -> Bool {
     | :refunded(_, _)
     | :move(_, _, _, _)
 }
+
+// ## What one entry changes
 
 // All that an entry does to the jobs.
 pub spec fn jobs_follow(event: Event, before: Jobs, after: Jobs, terms: Terms) -> Bool {
@@ -191,12 +196,60 @@ pub spec fn storage_follows(
     }
 }
 
+// ## What holds after a whole log
+
+// Nobody is billed beyond what the log shows that they approved, plus their tolerance.
+pub spec fn bills_are_within_caps(jobs: Jobs, terms: Terms, log: [Entry]) -> Bool {
+  every party: Party, name: Text {
+    terms.tolerance(party).permits(
+      highest_cap(terms, log, party, name),
+      approval_in(jobs, terms, party, name).owed().units
+        - log.sum(entry => amount_accepted(entry.event, party, name)),
+    )
+  }
+}
+
+// The approvals, costs, estimates, marks, dependencies and replies that the rules go by are the
+// ones in the log. A Job's own claim says that each cost is either billed or carried.
+pub spec fn jobs_fit(jobs: Jobs, terms: Terms, log: [Entry]) -> Bool {
+  approvals_fit(jobs, terms, log)
+    and (every name: Text {
+      spent_on(jobs, name) == log.sum(entry => cost_incurred(entry.event, name))
+    })
+    and (every name: Text { facts_of(jobs, name) == facts_in(log, name) })
+    and (every name: Text, other: Text {
+      needs(jobs, name, other) == is_logged(log, :depends(name, other))
+    })
+    and every party: Party, name: Text {
+      said_in(jobs, party, name) == last_said(terms, log, party, name)
+    }
+}
+
+spec fn approvals_fit(jobs: Jobs, terms: Terms, log: [Entry]) -> Bool {
+  every party: Party, name: Text {
+    approval = approval_in(jobs, terms, party, name)
+    approval.tolerance == terms.tolerance(party)
+      and approval.highest_cap.units == highest_cap(terms, log, party, name)
+      and approval.accepted.units == log.sum(entry => amount_accepted(entry.event, party, name))
+      and cap_of(approval) == cap_in_force(terms, log, party, name)
+      and approval.basis == basis_in(terms, log, party, name)
+  }
+}
+
 // Each party is credited with its own payments and refunds, and no others.
 pub spec fn money_fits(order: RepairOrder, log: [Entry]) -> Bool {
   every party: Party {
     order.paid_by(party).units == log.sum(entry => amount_paid(entry.event, party))
       and order.refunded_to(party).units == log.sum(entry => amount_refunded(entry.event, party))
       and order.refunded_to(party) <= order.paid_by(party)
+  }
+}
+
+// Storage never starts before the customer has been told, and the grace period has passed.
+pub spec fn storage_waits_for_notice(periods: [Period], terms: Terms, log: [Entry]) -> Bool {
+  every period in periods {
+    log.has(Entry { at: period.told_at, event: :told(terms.customer) })
+      and period.told_at <= period.from == period.told_at + terms.grace
   }
 }
 
@@ -234,6 +287,8 @@ spec fn nothing_is_later(as_of: Moment?, periods: [Period], log: [Entry]) -> Boo
     period.told_at <= latest and (period.until else latest) <= latest
   }
 }
+
+// ## What an order holds, in the terms that history.stet uses for a log
 
 pub spec fn total_owed(jobs: Jobs, party: Party) -> Int {
   jobs.values().sum(job => job.approval(party).charged.units + job.approval(party).accepted.units)

@@ -45,3 +45,5 @@ fn RepairOrder.spend(edit self, at: Moment, name: Str, cost: Amount) {
     @unauthorized.push(Unauthorized { at, job: name, amount, reason: hold else :own(:used_up) })
   }
 }
+
+fn RepairOrder.can_leave(self) -> Bool { @departure() is :by_tow | :driven }

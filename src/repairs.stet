@@ -1,29 +1,24 @@
 // The library's front door. A RepairOrder is all that's known about one vehicle, and it changes
 // only by applying the next entry of the log.
+//
+// Make one with `replay`, or with `new` and `apply`. Then ask it for a job's `status`, the `calls`
+// to make, the vehicle's `departure` or a party's `balance`. refusals.stet says which entries can't
+// be true, recording.stet what the others do, and promises.stet what the claims here mean.
 part recording, proofs/repairs
 
 import ./calls { Call, is_due }
 import ./departure { Departure, departure_after, way_out }
 import ./events { Entry, Event, Problem }
-import ./history {
-  amount_accepted, any_cost, basis_in, cap_in_force, cost_incurred, facts_in, highest_cap,
-  is_logged, last_said,
-}
+import ./history { any_cost }
 import ./job { Job }
 import ./money { Amount, Dollars }
 import ./permission {
   Hold, Jobs, are_in_order, hold_on, is_finished, is_permitted, needs, waits_for,
 }
-import ./promises {
-  approval_in, cap_of, facts_of, said_in, spent_on, total_carried, total_owed, total_spent,
-  total_storage,
-}
+import ./promises { total_carried, total_owed, total_spent, total_storage }
 import ./refusals
 import ./storage { Fee, Storage }
 import ./terms { Party, Terms }
-
-// A cost that the garage couldn't bill when it was incurred.
-pub data Unauthorized { at: Moment, job: Text, amount: Amount, reason: Hold }
 
 pub type RepairOrder {
   pub readonly terms: Terms,
@@ -40,41 +35,30 @@ pub type RepairOrder {
   pub readonly as_of: Moment? = none,
 }
 
-pub fn RepairOrder.new(take terms: Terms) -> RepairOrder {
-  RepairOrder { storage: Storage.new(terms.grace), terms }
-}
+// A cost that the garage couldn't bill when it was incurred.
+pub data Unauthorized { at: Moment, job: Text, amount: Amount, reason: Hold }
 
 // `position` counts the log's entries from 0.
 pub data BadEntry { position: Int, problem: Problem }
 
+pub type Status =
+  | go_ahead(room: Dollars, waits_for: List<Text>)  // Up to `room` more may be billed for it.
+  | stop(Hold)
+  | done
+  | left_undone  // The vehicle was collected without it.
+
+// ## Giving it the log
+
+pub fn RepairOrder.new(take terms: Terms) -> RepairOrder {
+  RepairOrder { storage: Storage.new(terms.grace), terms }
+}
+
+// Applies each entry in turn. Fails with a BadEntry at the first that can't be true.
 pub fn replay(terms: Terms, log: [Entry]) -> RepairOrder {
   claim if succeeds { identical(result.terms, terms) }
-
-  // Nobody is billed beyond what the log shows that they approved, plus their tolerance.
+  claim if succeeds { promises.bills_are_within_caps(result.jobs, terms, log) }
   claim if succeeds {
-    every party: Party, name: Text {
-      terms.tolerance(party).permits(
-        highest_cap(terms, log, party, name),
-        approval_in(result.jobs, terms, party, name).owed().units
-          - log.sum(entry => amount_accepted(entry.event, party, name)),
-      )
-    }
-  }
-
-  claim if succeeds {
-    every party: Party, name: Text {
-      approval = approval_in(result.jobs, terms, party, name)
-      cap_of(approval) == cap_in_force(terms, log, party, name)
-        and approval.basis == basis_in(terms, log, party, name)
-        and approval.tolerance == terms.tolerance(party)
-    }
-  }
-
-  // No cost is lost. A Job's own claim says that what's spent is either billed or carried.
-  claim if succeeds {
-    every name: Text {
-      spent_on(result.jobs, name) == log.sum(entry => cost_incurred(entry.event, name))
-    }
+    promises.jobs_fit(result.jobs, terms, log) and are_in_order(result.jobs)
   }
 
   claim if succeeds {
@@ -82,63 +66,15 @@ pub fn replay(terms: Terms, log: [Entry]) -> RepairOrder {
   }
 
   claim if succeeds { promises.money_fits(result, log) }
-
-  // The estimates, marks, dependencies and replies that the rules go by are the ones in the log.
   claim if succeeds {
-    every name: Text { facts_of(result.jobs, name) == facts_in(log, name) }
-  }
-
-  claim if succeeds {
-    every name: Text, other: Text {
-      needs(result.jobs, name, other) == is_logged(log, :depends(name, other))
-    }
-  }
-
-  claim if succeeds {
-    every party: Party, name: Text {
-      said_in(result.jobs, party, name) == last_said(terms, log, party, name)
-    }
-  }
-
-  // Storage never starts before the customer has been told, and the grace period has passed.
-  claim if succeeds {
-    every period in result.storage.periods {
-      log.has(Entry { at: period.told_at, event: :told(terms.customer) })
-        and period.told_at <= period.from == period.told_at + terms.grace
-    }
+    promises.storage_waits_for_notice(result.storage.periods, terms, log)
   }
 
   claim if succeeds { promises.storage_fits(result, log) }
-  claim if succeeds { are_in_order(result.jobs) }
 
   var order = RepairOrder.new(terms)
   for position, entry in log {
-    invariant every party: Party, name: Text {
-      approval = approval_in(order.jobs, terms, party, name)
-      approval.tolerance == terms.tolerance(party)
-        and approval.highest_cap.units == highest_cap(terms, log[..position], party, name)
-        and approval.accepted.units
-          == log[..position].sum(done => amount_accepted(done.event, party, name))
-        and cap_of(approval) == cap_in_force(terms, log[..position], party, name)
-        and approval.basis == basis_in(terms, log[..position], party, name)
-    }
-
-    invariant every name: Text {
-      facts_of(order.jobs, name) == facts_in(log[..position], name)
-    }
-
-    invariant every name: Text, other: Text {
-      needs(order.jobs, name, other) == is_logged(log[..position], :depends(name, other))
-    }
-
-    invariant every name: Text {
-      spent_on(order.jobs, name) == log[..position].sum(done => cost_incurred(done.event, name))
-    }
-
-    invariant every party: Party, name: Text {
-      said_in(order.jobs, party, name) == last_said(terms, log[..position], party, name)
-    }
-
+    invariant promises.jobs_fit(order.jobs, terms, log[..position])
     invariant promises.storage_fits(order, log[..position])
     invariant promises.money_fits(order, log[..position])
 
@@ -205,11 +141,7 @@ pub fn RepairOrder.apply(edit self, entry: Entry) {
   @as_of = entry.at
 }
 
-pub type Status =
-  | go_ahead(room: Dollars, waits_for: List<Text>)  // Up to `room` more may be billed for it.
-  | stop(Hold)
-  | done
-  | left_undone  // The vehicle was collected without it.
+// ## Asking where things stand
 
 // What may be done about a job now. Returns none if there's no such job.
 pub fn RepairOrder.status(self, name: Str) -> Status? {
@@ -231,16 +163,6 @@ pub fn RepairOrder.status(self, name: Str) -> Status? {
   :go_ahead(job.room(:tolerance), waits_for(@jobs, name))
 }
 
-pub spec fn RepairOrder.way_out(self) -> Departure { way_out(@jobs, @collected_at) }
-
-pub fn RepairOrder.departure(self) -> Departure {
-  claim result == @way_out()
-
-  if @collected_at is some(at) { :collected(at) } else { departure_after(@jobs) }
-}
-
-fn RepairOrder.can_leave(self) -> Bool { @departure() is :by_tow | :driven }
-
 // Whom to phone now, and what about.
 pub fn RepairOrder.calls(self) -> List<Call> {
   claim every call: Call {
@@ -254,6 +176,26 @@ pub fn RepairOrder.calls(self) -> List<Call> {
 
 // How many calls have failed since the party was last reached.
 pub fn RepairOrder.missed_calls(self, party: Party) -> Int { @missed[Int(party)] }
+
+// Whether the vehicle can leave, and how.
+pub fn RepairOrder.departure(self) -> Departure {
+  claim result == @way_out()
+
+  if @collected_at is some(at) { :collected(at) } else { departure_after(@jobs) }
+}
+
+// What the party owes in all, which is below zero if it's owed money. Every entry so far counts,
+// and an open storage period runs to `at`.
+pub fn RepairOrder.balance(self, party: Party, at: Moment) -> Dollars {
+  claim result.units
+    == total_owed(@jobs, party)
+      + (if party == @terms.customer { total_storage(@terms, @storage.periods, at) } else { 0 })
+      - @paid_by(party).units
+      + @refunded_to(party).units
+
+  bill = @owed_by(party) + (@storage_fee(party, at)?.amount else 0)
+  bill - @paid_by(party) + @refunded_to(party)
+}
 
 // The party's bill for repairs alone.
 pub fn RepairOrder.owed_by(self, party: Party) -> Dollars {
@@ -278,22 +220,12 @@ pub fn RepairOrder.paid_by(self, party: Party) -> Amount { @paid[Int(party)] }
 
 pub fn RepairOrder.refunded_to(self, party: Party) -> Amount { @refunded[Int(party)] }
 
-// What the party owes in all, which is below zero if it's owed money. Every entry so far counts,
-// and an open storage period runs to `at`.
-pub fn RepairOrder.balance(self, party: Party, at: Moment) -> Dollars {
-  claim result.units
-    == total_owed(@jobs, party)
-      + (if party == @terms.customer { total_storage(@terms, @storage.periods, at) } else { 0 })
-      - @paid_by(party).units
-      + @refunded_to(party).units
-
-  bill = @owed_by(party) + (@storage_fee(party, at)?.amount else 0)
-  bill - @paid_by(party) + @refunded_to(party)
-}
-
 // What the garage has spent and can't bill to anyone.
 pub fn RepairOrder.unbilled(self) -> Dollars {
   claim result.units == total_carried(@jobs)
 
   @jobs.values().sum(job => job.unbilled)
 }
+
+// What `departure` has to answer, for claims to use.
+pub spec fn RepairOrder.way_out(self) -> Departure { way_out(@jobs, @collected_at) }

@@ -83,7 +83,7 @@ fn about_job(jobs: Jobs, name: Text, customer: Party) -> List<Call> {
   if job.reply(party) is :unclear { return calls }
 
   // There's no point in asking for a job that couldn't go ahead whatever the answer.
-  if prerequisites(jobs, name).any(other => is_turned_down(jobs[other], customer)) { return calls }
+  if needs_a_turned_down_job(jobs, customer, name) { return calls }
   calls + [Call { party, about: :approve(name, request) }]
 }
 
@@ -120,6 +120,12 @@ pub fn request_to(job: Job, customer: Party, party: Party) -> Request? {
     :short(shortfall) => :short(shortfall)
     :used_up => :used_up
   }
+}
+
+fn needs_a_turned_down_job(jobs: Jobs, customer: Party, name: Str) -> Bool {
+  claim result == is_hopeless(jobs, customer, name)
+
+  prerequisites(jobs, name).any(other => is_turned_down(jobs[other], customer))
 }
 
 // The job can't go ahead, and everyone who might have paid for it has had their say.

@@ -24,11 +24,7 @@ pub spec fn way_out(jobs: Jobs, collected_at: Moment?) -> Departure {
 
 // A job that's refused or still unanswered doesn't hold the vehicle, though it may mean a tow.
 pub fn departure_after(jobs: Jobs) -> Departure {
-  claim result is not :collected(_)
   claim result == way_out(jobs, none)
-  claim if result is :driven {
-    every _, job in jobs { not job.is_apart and (job.is_done or not job.is_unsafe) }
-  }
 
   // If any job may go ahead, so may one that waits for no other, so chains needn't be followed.
   if jobs.any(

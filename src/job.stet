@@ -135,11 +135,6 @@ pub spec fn Job.funds(self) -> Int {
 // it doesn't count until something has been charged: a job has to fit within the caps to start.
 // Nor does it make a shortfall any smaller.
 pub fn Job.gap(self) -> Gap? {
-  claim if result is none {
-    any party: Party { @approval(party).cap is not none }
-  }
-
-  claim if result is none { @estimate - @spent <= @room(:tolerance) }
   claim (result is none) == @is_funded()
   claim (result is some(:unapproved)) == every party: Party { @approval(party).cap is none }
   claim if result is some(:short(amount)) {

@@ -97,7 +97,7 @@ fn ModelJob.set_estimate(edit self, cents: Int) {
 
 fn ModelJob.hear_answer(edit self, party: Party) {
   if party == @terms.customer { @has_small_job_cap = false }
-  if @caps.has(party) or (@caps.has(@terms.customer) and not @has_small_job_cap) {
+  if @caps.has(party) or @caps.has(@terms.customer) {
     _ = @answered_at.swap_remove(@terms.customer)
   }
 

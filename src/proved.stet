@@ -464,6 +464,13 @@ pub proof fn a_full_yes_is_never_sent_away(terms: Terms, log: [Entry], name: Tex
   }
 
   only_a_go_ahead_holds_the_vehicle(terms, log)
+  if replay(terms, log) returns order {
+    // The cap leaves the job funded, or else stopped in the way that holds back the call.
+    prove order.jobs.get(name) is some(job)
+      and job.approval(terms.customer).cap is some(cap)
+      and cap >= job.price()
+    prove order.jobs[name].is_funded() or order.jobs[name].gap() == :used_up
+  }
 }
 
 // So storage never runs while approved work is waiting, and a stopped job never strands the

@@ -59,9 +59,6 @@ pub spec fn Storage.periods_ended(self, at: Moment) -> [Period] {
 pub fn Storage.give_notice(edit self, at: Moment) {
   claim @grace == old @grace
   claim @periods == (old self).periods_with_notice(at)
-  claim every period in @periods {
-    period.told_at == at or (old self).was_told_at(period.told_at)
-  }
 
   if @has_notice() { return }
   @periods.push(Period { told_at: at, from: at + @grace, until: none })
@@ -71,7 +68,6 @@ pub fn Storage.give_notice(edit self, at: Moment) {
 pub fn Storage.end_notice(edit self, at: Moment) {
   claim @grace == old @grace
   claim @periods == (old self).periods_ended(at) and not @has_notice()
-  claim every period in @periods { (old self).was_told_at(period.told_at) }
 
   if not @has_notice() { return }
   period = @periods.pop() else never

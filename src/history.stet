@@ -1,6 +1,5 @@
-// What a log says, for claims to compare with. These read only the log, and share nothing with the
-// code that replays it. Amounts are in cents.
-import ./approval { Basis }
+// What a log says, for claims to compare with. These read only the entries and the terms, and use
+// nothing of the code that replays them, so one slip can't change both. Amounts are in cents.
 import ./events { Entry, Event }
 import ./terms { Party, Terms }
 
@@ -95,7 +94,7 @@ pub spec fn most_agreed(terms: Terms, log: [Entry], party: Party, name: Str) -> 
 pub spec fn highest_cap(terms: Terms, log: [Entry], party: Party, name: Str) -> Int {
   last = log.last() else return 0
   earlier = log[..log.size - 1]
-  given = cap_given(terms, last.event, party, name, basis_in(terms, earlier, party, name))
+  given = cap_given(terms, last.event, party, name, grounds_in(terms, earlier, party, name))
   max(highest_cap(terms, earlier, party, name), given else 0)
 }
 
@@ -103,7 +102,7 @@ pub spec fn highest_cap(terms: Terms, log: [Entry], party: Party, name: Str) -> 
 pub spec fn cap_in_force(terms: Terms, log: [Entry], party: Party, name: Str) -> Int? {
   last = log.last() else return none
   earlier = log[..log.size - 1]
-  given = cap_given(terms, last.event, party, name, basis_in(terms, earlier, party, name))
+  given = cap_given(terms, last.event, party, name, grounds_in(terms, earlier, party, name))
   cap_after(last.event, party, name, given, cap_in_force(terms, earlier, party, name))
 }
 
@@ -112,11 +111,16 @@ pub spec fn cap_after(event: Event, party: Party, name: Str, given: Int?, before
   given else before
 }
 
-// The small-jobs term gives a cap only to a party that has never answered or had one, which is
-// when `basis` is none.
-pub spec fn cap_given(terms: Terms, event: Event, party: Party, name: Str, basis: Basis?) -> Int? {
+// The small-jobs term gives a cap only to a party that has never answered or had one.
+pub spec fn cap_given(
+  terms: Terms,
+  event: Event,
+  party: Party,
+  name: Str,
+  grounds: Grounds,
+) -> Int? {
   if cap_approved(event, party, name) is some(cap) { return cap }
-  if basis is none { small_job_cap(terms, event, party, name) } else { none }
+  if grounds is :nothing { small_job_cap(terms, event, party, name) } else { none }
 }
 
 pub spec fn cap_approved(event: Event, party: Party, name: Str) -> Int? {
@@ -131,19 +135,21 @@ pub spec fn small_job_cap(terms: Terms, event: Event, party: Party, name: Str) -
   if is_small and party == terms.customer { limit.units } else { none }
 }
 
-// What the party's cap for the job rests on, or its lack of one.
-pub spec fn basis_in(terms: Terms, log: [Entry], party: Party, name: Str) -> Basis? {
-  last = log.last() else return none
-  basis_after(terms, last.event, party, name, basis_in(terms, log[..log.size - 1], party, name))
+// What a party's cap for a job rests on, or its lack of one.
+pub spec type Grounds = nothing | answer | small_job
+
+pub spec fn grounds_in(terms: Terms, log: [Entry], party: Party, name: Str) -> Grounds {
+  last = log.last() else return :nothing
+  grounds_after(terms, last.event, party, name, grounds_in(terms, log[..log.size - 1], party, name))
 }
 
-pub spec fn basis_after(
+pub spec fn grounds_after(
   terms: Terms,
   event: Event,
   party: Party,
   name: Str,
-  before: Basis?,
-) -> Basis? {
+  before: Grounds,
+) -> Grounds {
   if is_answer(event, party, name) { return :answer }
   if cap_given(terms, event, party, name, before) is not none { :small_job } else { before }
 }

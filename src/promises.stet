@@ -3,9 +3,9 @@ import ./approval { Approval }
 import ./departure { Departure }
 import ./events { Entry, Event }
 import ./history {
-  Facts, Said, amount_accepted, amount_moved, amount_paid, amount_refunded, any_cost, basis_after,
-  basis_in, cap_after, cap_given, cap_in_force, cost_incurred, facts_after, facts_in, highest_cap,
-  is_logged, last_said, reopens, said_after,
+  Facts, Grounds, Said, amount_accepted, amount_moved, amount_paid, amount_refunded, any_cost,
+  cap_after, cap_given, cap_in_force, cost_incurred, facts_after, facts_in, grounds_after,
+  grounds_in, highest_cap, is_logged, last_said, reopens, said_after,
 }
 import ./money { max_amount }
 import ./permission { Jobs, depends_on, is_finished, is_permitted, needs }
@@ -96,10 +96,10 @@ spec fn approvals_follow(event: Event, before: Jobs, after: Jobs, terms: Terms) 
   every party: Party, name: Text {
     was = approval_in(before, terms, party, name)
     now = approval_in(after, terms, party, name)
-    given = cap_given(terms, event, party, name, was.basis)
+    given = cap_given(terms, event, party, name, grounds_of(was))
     now.tolerance == was.tolerance
       and cap_of(now) == cap_after(event, party, name, given, cap_of(was))
-      and now.basis == basis_after(terms, event, party, name, was.basis)
+      and grounds_of(now) == grounds_after(terms, event, party, name, grounds_of(was))
       and now.highest_cap.units == max(was.highest_cap.units, given else 0)
       and now.accepted.units == was.accepted.units + amount_accepted(event, party, name)
   }
@@ -232,7 +232,7 @@ spec fn approvals_fit(jobs: Jobs, terms: Terms, log: [Entry]) -> Bool {
       and approval.highest_cap.units == highest_cap(terms, log, party, name)
       and approval.accepted.units == log.sum(entry => amount_accepted(entry.event, party, name))
       and cap_of(approval) == cap_in_force(terms, log, party, name)
-      and approval.basis == basis_in(terms, log, party, name)
+      and grounds_of(approval) == grounds_in(terms, log, party, name)
   }
 }
 
@@ -333,6 +333,14 @@ pub spec fn approval_in(jobs: Jobs, terms: Terms, party: Party, name: Str) -> Ap
 
 pub spec fn cap_of(approval: Approval) -> Int? {
   if approval.cap is some(cap) { cap.units } else { none }
+}
+
+pub spec fn grounds_of(approval: Approval) -> Grounds {
+  match approval.basis {
+    none => :nothing
+    some(:answer) => :answer
+    some(:small_job) => :small_job
+  }
 }
 
 pub spec fn spent_on(jobs: Jobs, name: Str) -> Int {

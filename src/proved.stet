@@ -2,22 +2,21 @@
 // that the library gives for it.
 part proofs/proved
 
-import ./approval { Basis }
 import ./calls { Call, is_hopeless, is_next, is_question, is_yet_to_answer, request_to }
 import ./departure { is_ready }
 import ./events { Entry, Event }
 import ./history {
-  amount_accepted, amount_moved, amount_paid, amount_refunded, any_cost, basis_in, cap_approved,
-  cap_in_force, cost_incurred, facts_in, is_answer, is_logged, is_work, last_said, most_agreed,
-  price_in,
+  Grounds, amount_accepted, amount_moved, amount_paid, amount_refunded, any_cost, cap_approved,
+  cap_in_force, cost_incurred, facts_in, grounds_in, is_answer, is_logged, is_work, last_said,
+  most_agreed, price_in,
 }
 import ./money { Amount, max_amount }
 import ./permission {
   Chain, Jobs, are_in_order, depends_on, is_covered, is_finished, is_permitted, needs,
 }
 import ./promises {
-  approval_in, cap_of, facts_of, said_in, spent_on, total_carried, total_owed, total_spent,
-  total_storage,
+  approval_in, cap_of, facts_of, grounds_of, said_in, spent_on, total_carried, total_owed,
+  total_spent, total_storage,
 }
 import ./repairs { RepairOrder, replay }
 import ./storage { Period }
@@ -132,7 +131,7 @@ pub proof fn only_a_small_job_has_a_cap_without_a_call(
   claim if replay(terms, log) returns order
       and order.jobs.get(name) is some(job)
       and job.approval(party).cap is some(cap) {
-    has_grounds(terms, log, party, name, cap.units, job.approval(party).basis)
+    has_grounds(terms, log, party, name, cap.units, grounds_of(job.approval(party)))
   }
 
   a_cap_has_grounds(terms, log, party, name)
@@ -144,9 +143,9 @@ spec fn has_grounds(
   party: Party,
   name: Text,
   cap: Int,
-  basis: Basis?,
+  grounds: Grounds,
 ) -> Bool {
-  if basis == :small_job {
+  if grounds == :small_job {
     party == terms.customer
       and terms.small_job_limit is some(limit)
       and cap == limit.units

@@ -14,7 +14,7 @@ proof fn a_no_stands(terms: Terms, log: [Entry], party: Party, name: Text, posit
   require every later in position..log.size { not is_yes(log[later].event, party, name) }
 
   claim cap_in_force(terms, log, party, name) is none
-  claim basis_in(terms, log, party, name) is not none
+  claim grounds_in(terms, log, party, name) is not :nothing
 
   if position < log.size - 1 {
     a_no_stands(terms, log[..log.size - 1], party, name, position)
@@ -22,13 +22,13 @@ proof fn a_no_stands(terms: Terms, log: [Entry], party: Party, name: Text, posit
 }
 
 proof fn a_cap_has_grounds(terms: Terms, log: [Entry], party: Party, name: Text) {
-  spec basis = basis_in(terms, log, party, name)
-  claim if basis is none {
+  spec grounds = grounds_in(terms, log, party, name)
+  claim if grounds is :nothing {
     every entry in log { not is_answer(entry.event, party, name) }
   }
 
   claim if cap_in_force(terms, log, party, name) is some(cap) {
-    basis is not none and has_grounds(terms, log, party, name, cap, basis)
+    grounds is not :nothing and has_grounds(terms, log, party, name, cap, grounds)
   }
 
   if log.size > 0 { a_cap_has_grounds(terms, log[..log.size - 1], party, name) }
@@ -38,7 +38,7 @@ proof fn only_a_no_ends_a_cap(terms: Terms, log: [Entry], party: Party, name: Te
   require not is_logged(log, :withdraw(party, name))
 
   claim if cap_in_force(terms, log, party, name) is none {
-    basis_in(terms, log, party, name) is none
+    grounds_in(terms, log, party, name) is :nothing
   }
 
   if log.size > 0 {

@@ -1,5 +1,6 @@
-// What a log says, for claims to compare with. These read only the entries and the terms, and use
-// nothing of the code that replays them, so one slip can't change both. Amounts are in cents.
+// What a log says, for claims to compare with. These read only the entries and the terms. The one
+// function that they share with the code that replays them is `Terms.tolerance`, which has a claim
+// of its own. Amounts are in cents.
 import ./events { Entry, Event }
 import ./terms { Party, Terms }
 

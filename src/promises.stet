@@ -1,4 +1,5 @@
-// The rules that repairs.stet claims, and the terms that they're stated in. Amounts are in cents.
+// The rules that `apply` and `replay` claim, which tie a RepairOrder to what history.stet says that
+// its log means. proved.stet builds on them. Amounts are in cents.
 import ./approval { Approval }
 import ./departure { Departure }
 import ./events { Entry, Event }
@@ -345,4 +346,8 @@ pub spec fn grounds_of(approval: Approval) -> Grounds {
 
 pub spec fn spent_on(jobs: Jobs, name: Str) -> Int {
   if jobs.get(name) is some(job) { job.spent.units } else { 0 }
+}
+
+pub spec fn carried_on(jobs: Jobs, name: Str) -> Int {
+  if jobs.get(name) is some(job) { job.unbilled.units } else { 0 }
 }

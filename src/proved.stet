@@ -1,5 +1,11 @@
 // What must never happen to the people who rely on the library, stated from a log to the answer
-// that the library gives for it.
+// that the library gives for it. Start here to see what's proved. These rules rest on:
+// - history.stet, which says what a log means, without looking at a RepairOrder.
+// - promises.stet, which ties a RepairOrder to that meaning. `apply` and `replay` claim its rules.
+// - src/proofs/, whose lemmas only help the prover, and promise nothing to a user.
+// The files in proofs/found/, at the project's top, are searches that Stet saved to go faster.
+//
+// A rule about the next entry has to call `apply`, so it's a function that claims to return true.
 part proofs/proved
 
 import ./calls { Call, is_hopeless, is_next, is_question, is_yet_to_answer, request_to }
@@ -15,13 +21,17 @@ import ./permission {
   Chain, Jobs, are_in_order, depends_on, is_covered, is_finished, is_permitted, needs,
 }
 import ./promises {
-  approval_in, cap_of, facts_of, grounds_of, said_in, spent_on, total_carried, total_owed,
-  total_spent, total_storage,
+  approval_in, cap_of, carried_on, facts_of, grounds_of, said_in, spent_on, total_carried,
+  total_owed, total_spent, total_storage,
 }
 import ./repairs { RepairOrder, replay }
 import ./storage { Period }
 import ./terms { Party, Terms }
 
+// ## Bills
+
+// A party's bill for repairs is within the sum, over the jobs, of its highest cap, the tolerance on
+// that and what it has accepted.
 pub proof fn no_bill_is_above_what_was_agreed(terms: Terms, log: [Entry], party: Party) {
   claim if replay(terms, log) returns order and order.owed_by(party) returns bill {
     bill.units <= order.jobs.keys().sum(name => most_agreed(terms, log, party, name))
@@ -87,10 +97,6 @@ pub fn no_move_takes_a_bill_past_the_cap(
   )
 }
 
-spec fn carried_on(jobs: Jobs, name: Str) -> Int {
-  if jobs.get(name) is some(job) { job.unbilled.units } else { 0 }
-}
-
 // Once a party has said no, at `position`, no entry raises its bill for that job until it approves,
 // unless it accepts a cost. That holds whether or not it had a cap, and however small the job
 // becomes.
@@ -118,6 +124,21 @@ pub fn nothing_is_billed_after_a_no(
 spec fn is_yes(event: Event, party: Party, name: Text) -> Bool {
   event is :approve(who, job, _) and who == party and job == name
 }
+
+// All the parts and work in the log are on the three bills for repairs, or carried by the garage.
+pub proof fn the_bills_add_up_to_what_was_spent(terms: Terms, log: [Entry]) {
+  claim if replay(terms, log) returns order {
+    order.owed_by(:insurer).units
+        + order.owed_by(:rental).units
+        + order.owed_by(:owner).units
+        + order.unbilled().units
+      == log.sum(entry => any_cost(entry.event))
+  }
+
+  if replay(terms, log) returns order { totals_add_up(order.jobs) }
+}
+
+// ## Small jobs
 
 // A cap is one that the party approved, or else it's marked as a small-job cap. That's only ever
 // the customer's, for the limit in the terms, on a job that has been estimated within it and that
@@ -202,18 +223,10 @@ pub fn an_estimate_changes_no_cap_or_answer(
   )
 }
 
-pub proof fn the_bills_add_up_to_what_was_spent(terms: Terms, log: [Entry]) {
-  claim if replay(terms, log) returns order {
-    order.owed_by(:insurer).units
-        + order.owed_by(:rental).units
-        + order.owed_by(:owner).units
-        + order.unbilled().units
-      == log.sum(entry => any_cost(entry.event))
-  }
+// ## Balances
 
-  if replay(terms, log) returns order { totals_add_up(order.jobs) }
-}
-
+// The three balances, what's been paid and not refunded, and what the garage carries add up to all
+// the parts, work and storage.
 pub proof fn the_balances_add_up(terms: Terms, log: [Entry], at: Moment) {
   claim if replay(terms, log) returns order
       and order.balance(:insurer, at) returns insurer
@@ -243,8 +256,11 @@ pub proof fn only_what_was_paid_is_refunded(terms: Terms, log: [Entry], party: P
   claim if replay(terms, log) returns _ { net_paid(log, party) >= 0 }
 }
 
-// Each job in `chain` depends on the next. The last is any unfinished job that the first leads to,
-// or the first itself.
+// ## Going ahead
+
+// A job goes ahead only if it, and every unfinished job that it depends on, has a cap in force and
+// room for the rest of its estimate. Each job in `chain` depends on the next, and the last is any
+// of those jobs.
 pub proof fn no_job_goes_ahead_of_an_approval(terms: Terms, log: [Entry], chain: [Text]) {
   require chain.size > 0 and not is_logged(log, :done(chain[chain.size - 1]))
   require every i in 1..chain.size { is_logged(log, :depends(chain[i - 1], chain[i])) }
@@ -290,6 +306,8 @@ pub fn a_go_ahead_is_honored(take order: RepairOrder, entry: Entry, name: Text) 
       == carried.units + max(cost_incurred(entry.event, name) - room.units, 0)
   )
 }
+
+// ## Calls for money
 
 // Approving the total in a call funds the job, and lowers no cap. The caps then cover the rest of
 // the estimate exactly, so none of it is left to a tolerance and nobody has been asked for too
@@ -407,6 +425,8 @@ pub proof fn the_customer_is_asked_last(
   }
 }
 
+// ## The call to collect
+
 // The customer isn't sent away with a job unpaid for that they haven't answered about, unless it
 // depends on one that they've turned down.
 pub proof fn no_job_is_dropped_unasked(terms: Terms, log: [Entry], name: Text) {
@@ -424,8 +444,9 @@ pub proof fn no_job_is_dropped_unasked(terms: Terms, log: [Entry], name: Text) {
   }
 }
 
-// Nor on an answer that they gave before another party's, or before a move, at `position`. Only a
-// no still stands after another no.
+// The customer isn't sent away with a job unpaid for on an answer that they gave before another
+// party's, or before a move, at `position`, unless it depends on a job that's turned down. Only
+// their no still stands after another no.
 pub proof fn the_customer_has_the_last_word(terms: Terms, log: [Entry], name: Text, position: Int) {
   require is_news_to(terms, log, name, position)
 
@@ -472,8 +493,9 @@ pub proof fn a_full_yes_is_never_sent_away(terms: Terms, log: [Entry], name: Tex
   }
 }
 
-// So storage never runs while approved work is waiting, and a stopped job never strands the
-// vehicle.
+// ## Leaving
+
+// The vehicle is held exactly when some job may go ahead, so a stopped job never strands it.
 pub proof fn only_a_go_ahead_holds_the_vehicle(terms: Terms, log: [Entry]) {
   claim if replay(terms, log) returns order
       and order.departure() returns departure
@@ -502,6 +524,56 @@ pub proof fn only_a_go_ahead_holds_the_vehicle(terms: Terms, log: [Entry]) {
   }
 }
 
+// The vehicle can't be driven away until each job that was logged as unsafe is done.
+pub proof fn an_unsafe_vehicle_is_never_called_drivable(terms: Terms, log: [Entry], name: Text) {
+  require is_logged(log, :unsafe(name)) and not is_logged(log, :done(name))
+
+  claim if replay(terms, log) returns order { order.departure() != :driven }
+
+  prove if replay(terms, log) returns order { facts_of(order.jobs, name) == facts_in(log, name) }
+}
+
+// An unsafe job with no work logged can't be done while it's stopped, for whatever reason.
+pub fn an_untouched_unsafe_job_is_never_done_while_stopped(
+  terms: Terms,
+  log: [Entry],
+  at: Moment,
+  name: Text,
+) -> ProofOnly<Bool> {
+  proved require is_logged(log, :unsafe(name))
+  proved require every entry in log { not is_work(entry.event, name) }
+
+  claim result
+
+  var order = replay(terms, log) catch _ { return proof_only(true) }
+  if order.status(name) is not some(:stop(_)) { return proof_only(true) }
+  spec jobs = order.jobs
+  order.apply(Entry { at, event: :done(name) }) catch _ { return proof_only(true) }
+  proof permission.all_before_a_ready_job_are_finished(jobs, name)
+  proof_only(false)
+}
+
+// After work on a job, at `position`, the vehicle can't be driven away until that job is
+// reassembled or done.
+pub proof fn a_vehicle_in_pieces_is_never_called_drivable(
+  terms: Terms,
+  log: [Entry],
+  name: Text,
+  position: Int,
+) {
+  require log.get(position) is some(entry) and is_work(entry.event, name)
+  require every later in position..log.size {
+    log[later].event != :reassembled(name) and log[later].event != :done(name)
+  }
+
+  claim if replay(terms, log) returns order { order.departure() != :driven }
+
+  stays_apart(log, name, position)
+}
+
+// ## Storage
+
+// No period of storage runs past the time that the vehicle is collected.
 pub proof fn storage_stops_when_the_vehicle_is_collected(terms: Terms, log: [Entry], at: Moment) {
   require log.has(Entry { at, event: :collected })
 
@@ -527,8 +599,9 @@ pub proof fn storage_is_billed_only_for_whole_days(
   }
 }
 
-// Each of those days begins after the customer's notice and its grace period. It's over by the time
-// that the notice lapses, and before any work or collection that follows the notice.
+// Each day of storage that's billed begins after the customer's notice and its grace period. It's
+// over by the time that the notice lapses, and before any work or collection that follows the
+// notice.
 pub proof fn a_billed_day_is_under_a_standing_notice(
   terms: Terms,
   log: [Entry],
@@ -549,48 +622,4 @@ pub proof fn a_billed_day_is_under_a_standing_notice(
         }
       }
   }
-}
-
-pub proof fn an_unsafe_vehicle_is_never_called_drivable(terms: Terms, log: [Entry], name: Text) {
-  require is_logged(log, :unsafe(name)) and not is_logged(log, :done(name))
-
-  claim if replay(terms, log) returns order { order.departure() != :driven }
-
-  prove if replay(terms, log) returns order { facts_of(order.jobs, name) == facts_in(log, name) }
-}
-
-// Nor can a `done` clear such a job while it's stopped, for whatever reason, with no work logged.
-pub fn an_untouched_unsafe_job_is_never_done_while_stopped(
-  terms: Terms,
-  log: [Entry],
-  at: Moment,
-  name: Text,
-) -> ProofOnly<Bool> {
-  proved require is_logged(log, :unsafe(name))
-  proved require every entry in log { not is_work(entry.event, name) }
-
-  claim result
-
-  var order = replay(terms, log) catch _ { return proof_only(true) }
-  if order.status(name) is not some(:stop(_)) { return proof_only(true) }
-  spec jobs = order.jobs
-  order.apply(Entry { at, event: :done(name) }) catch _ { return proof_only(true) }
-  proof permission.all_before_a_ready_job_are_finished(jobs, name)
-  proof_only(false)
-}
-
-pub proof fn a_vehicle_in_pieces_is_never_called_drivable(
-  terms: Terms,
-  log: [Entry],
-  name: Text,
-  position: Int,
-) {
-  require log.get(position) is some(entry) and entry.event is :work(job, _) and job == name
-  require every later in position..log.size {
-    log[later].event != :reassembled(name) and log[later].event != :done(name)
-  }
-
-  claim if replay(terms, log) returns order { order.departure() != :driven }
-
-  stays_apart(log, name, position)
 }

@@ -113,7 +113,7 @@ proof fn some_job_is_ready(jobs: Jobs, name: Text) {
 }
 
 proof fn stays_apart(log: [Entry], name: Text, position: Int) {
-  require log.get(position) is some(entry) and entry.event is :work(job, _) and job == name
+  require log.get(position) is some(entry) and is_work(entry.event, name)
   require every later in position..log.size {
     log[later].event != :reassembled(name) and log[later].event != :done(name)
   }

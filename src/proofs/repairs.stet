@@ -30,7 +30,13 @@ proof fn jobs_stay_in_order(before: Jobs, after: Jobs, event: Event, spent: Int)
   if event is :depends(from, to) {
     permission.no_cycle_appears(before, after, from, to)
   } else {
-    prove not needs(before, "", "") by { permission.direct_needs_are_dependencies(before, "") }
-    permission.no_cycle_appears(before, after, "", "")
+    // The lemma allows for one new link, and this event adds none. So it's given a link that can't
+    // exist, from a job to itself, and any name will do for that.
+    spec any_job: Text = ""
+    prove not needs(before, any_job, any_job) by {
+      permission.direct_needs_are_dependencies(before, any_job)
+    }
+
+    permission.no_cycle_appears(before, after, any_job, any_job)
   }
 }

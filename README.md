@@ -1,41 +1,74 @@
 # Repairs the Customer Approved
 
-A library, with a small command, that replays a remote garage's log for one vehicle. It says what
-work may go ahead, whom to call, what the owner, the insurer and the rental company each owe, when
-the vehicle can leave and when storage may be charged. Each balance counts storage fees, payments and
-refunds.
+At a remote garage, a stranded vehicle's owner, insurer and rental company may each approve different
+repairs, over a bad phone line. The mechanic keeps a log for the vehicle, and this program reads it.
+It says what work may go ahead, whom to call, what each party owes, when the vehicle can leave and
+when storage may be charged. It's a library, with a small command that drives it.
+
+## Running it
+This log is in examples/radiator.txt. It begins with the garage's terms, and then says what happened.
+
+    contact owner Mia Chen, 0491 570 006
+    tolerance owner 10%
+    storage 45 a day
+
+    2027-01-04 08:00 estimate radiator 1800
+    2027-01-04 09:10 approve insurer radiator 1500
+    2027-01-04 09:20 approve owner radiator 300
+    2027-01-04 09:20 paid owner 100
+    2027-01-04 10:00 parts radiator 1100
+    2027-01-06 09:00 work radiator 750
+    2027-01-06 09:00 done radiator
+    2027-01-06 11:00 finding brakes 420
+    2027-01-06 11:00 unsafe brakes
+    2027-01-06 11:15 missed owner
+
+Build the command, and give it the log:
 
     stet build
-    tmp/main examples/stranded.txt
-    tmp/main examples/stranded.txt --until "2027-01-06 12:00"
+    tmp/main examples/radiator.txt
 
-The last of those stops just after a surprise finding. Its report begins:
+It prints this report:
 
-    As of 2027-01-06 12:00
+    As of 2027-01-06 11:15
 
     Jobs
-      radiator ($1,300.00 spent of $1,800.00): STOP, depends on water-pump, which is stopped
-      trailer-hitch ($0.00 spent of $350.00): STOP, no approval in force
-      aircon ($240.00 spent of $600.00): GO AHEAD for up to $420.00 more
-      water-pump ($0.00 spent of $420.00): STOP, no approval in force
+      radiator ($1,850.00 spent of $1,800.00): done
+      brakes ($0.00 spent of $420.00): STOP, no approval in force
 
     Calls to make
-      rental: Red Dust Campers (2 missed calls)
-        ask them to approve trailer-hitch
-      owner: Mia Chen, 0491 570 006
-        ask them to approve water-pump
+      owner: Mia Chen, 0491 570 006 (1 missed call)
+        ask them to approve brakes
 
-The report is as of the `--until` time, even if that's past the last entry, so it can say what
-storage will come to. Without that option, it's as of the last entry. With no entry by then, the
-whole report is `Nothing is logged yet.` A party's bill looks like this:
+    Bills
+      insurer owes $1,500.00
+        radiator: $1,500.00 (cap $1,500.00)
+      rental owes $0.00
+      owner owes $230.00
+        radiator: $330.00 (cap $300.00, $330.00 with tolerance)
+        less paid: $100.00
+      the garage carries $20.00
 
-    owner is owed $565.00
-      rad: $300.00 (cap $1,800.00)
-      storage fee: $135.00 (3 days at $45.00)
-      less paid: $1,000.00
+    Spent without authority
+      2027-01-06 09:00 radiator, $20.00: caps and tolerances are used up
 
-With no file, it reads standard input. It exits with 1 for a mistake in the log, with 2 for a wrong
-option or a file that can't be read, and with 3 if the report couldn't be written.
+    Vehicle
+      can leave by tow only: brakes is unsafe
+
+    Storage
+      can't begin until the vehicle can leave and the owner is then told to collect it
+
+The radiator ran $50 over its caps. Mia's tolerance of 10% covers $30 of that, and the garage carries
+the other $20. Nobody has approved the brakes, so the next step is to phone her again. What a party
+owes is its balance, which is its repairs and any storage fee, less its payments, plus its refunds.
+
+A report is as of the last entry. To get one for another time, add an option such as
+`--until "2027-01-04 09:10"`. That time may be past the last entry, to see what storage will come to.
+With no entry by then, the whole report is `Nothing is logged yet.` There's a longer log to try in
+examples/stranded.txt.
+
+With no file, the command reads standard input. It exits with 1 for a mistake in the log, with 2 for a
+wrong option or a file that can't be read, and with 3 if the report couldn't be written.
 
 ## The log
 A PARTY is `owner`, `insurer` or `rental`. A JOB is any one word, and an AMOUNT is like `1250.50`,
@@ -96,8 +129,8 @@ time. NOTES.md has the finer rules.
 ## The library
 src/repairs.stet is the way in, and uses no files or clock. `replay` takes a whole log, and `apply`
 takes one more entry. A RepairOrder then has `status`, `calls`, `departure`, `storage.periods` and
-`balance(party, at)`.
-A balance's parts are `owed_by`, which is for repairs alone, `storage_fee`, `paid_by` and `refunded_to`.
+`balance(party, at)`. A balance's parts are `owed_by`, which is for repairs alone, `storage_fee`,
+`paid_by` and `refunded_to`. When a call asks for a sum, `Approval.cap_for` gives the total to approve.
 The small-jobs term is `Terms.small_job_limit`, and a cap that it gave has `:small_job` as its
 approval's `basis`. Until the first entry, `as_of` is none. Check that before you show `departure` or
 `calls`, which answer then as for a vehicle that needs no repairs.
@@ -122,110 +155,38 @@ fn main() {
 ```
 
 ## What's proved
-These hold for every log that the library accepts, whether it's replayed whole or an entry at a time.
-src/proved.stet states the main ones from the log to the answer.
+These promises hold for every log that the library accepts.
 
-A *charge* is a cost that's billed under a cap or its tolerance, and not by an `accept`. The garage
-*carries* any cost that's billed to nobody. A job's *price* is its estimate, or what's been spent on
-it if that's more. An *answer* is an `approve`, a `decline` or a `withdraw`.
+- **Nobody is overbilled.** To the cent, a party's bill for a job is at most the highest cap that it
+  gave or got for a small job, plus the tolerance on that, plus any costs that it accepted.
+- **A no stops the bill, but doesn't cancel it.** After a no, a party is billed nothing more for that
+  job unless it approves it or accepts a cost. A bill for repairs goes down only by a move.
+- **A go-ahead can be trusted.** A job gets one only if the approvals cover the rest of its estimate,
+  and that of each unfinished job that it depends on. Its next cost is then billed up to the amount
+  that was given.
+- **No money is lost.** Every cent of parts and work is billed to one party or carried by the garage,
+  and the balances add up with storage, payments and refunds.
+- **Storage needs a notice.** Only the customer pays for it, and only for whole days that begin after
+  they were told to collect and the grace period has passed.
+- **An unfit vehicle is never called drivable.** That covers a job that was logged as unsafe and isn't
+  done, and work that hasn't been followed by `reassembled` or `done`.
 
-**Bills**
-- On each job, nobody is billed more than the highest cap that they gave or got for a small job,
-  plus the tolerance on it, plus what they accepted afterwards. This is exact to the cent, and a
-  party's whole bill for repairs is within the sum of those limits.
-- No new charge takes a party's bill for a job, counting what it has accepted, past its latest cap
-  and the tolerance on that. After a no, whether or not it had a cap, the party is billed nothing
-  more on that job, however it's revised, unless it approves it or accepts a cost.
-- A party's bill for a job, or for all its repairs, goes down only by a move.
-- A move takes exactly its amount off one party's charges for the job and adds it to the other's. It
-  never takes a bill past the latest cap, even into the tolerance, and it changes no accepted cost and
-  nothing that the garage carries.
-- Every cent that's logged for a job is billed to one party or carried by the garage. The three
-  bills for repairs and what the garage carries add up to all the parts and work in the log.
-- A cost on a shared job uses every cap before any tolerance, and goes to the insurer, then the
-  rental company, then the owner.
+Some finer rules are proved too. No new charge takes a bill past the latest cap and its tolerance, and
+no move takes one past the cap. A small-job cap goes only to a customer who has never said yes or no to
+that job. The calls that are due, and the entries that are refused, are exactly those that NOTES.md
+gives. When a call names a sum, a yes to its total covers the rest of the estimate.
 
-**Small jobs**
-- An estimate or a revision at or under the limit gives the customer a cap of the limit, if they have
-  no cap on that job and have never said no to it.
-- Every cap in force was either approved by its party, or is marked as a small-job cap.
-- A small-job cap in force is always the customer's, and for exactly the limit. Its job was at some
-  time estimated at or under the limit, and they have never said yes or no to it. A log without the
-  term has no such cap.
-- No estimate or revision changes a cap that's in force, or anyone's bill for a job or last answer.
-
-**Balances**
-- A party's balance is its bill for repairs and any storage fee, less the payments that the log has for
-  it, plus its refunds.
-- The three balances, plus payments, less refunds, plus what the garage carries, equal all the parts,
-  work and storage, to the cent.
-- No party is refunded more than it has paid.
-- A payment or a refund changes nothing but that party's total of them, and the time of the last entry.
-
-**Going ahead**
-- A job gets the go-ahead exactly when it's unfinished, the vehicle hasn't been collected, and it
-  and every unfinished job that it depends on, however indirectly, are funded.
-- A job is funded if an approval is in force, and what's left of the caps covers the rest of its
-  estimate. If it has overrun its estimate, at least a cent must be left. The tolerances count towards
-  this only once the job has a charge.
-- A stop gives a true reason, except that "caps and tolerances are used up", under "Spent without
-  authority", means only the caps if the job had no charge yet.
-- A new cost is charged only on a job that has the go-ahead.
-- The room that comes with a go-ahead is what's left of the caps and tolerances. The next cost is
-  billed up to that room, to the cent, and the garage carries the rest.
-
-**Calls**
-- The calls to make are exactly those that NOTES.md gives. Only the customer is told to collect, and
-  only when the vehicle can leave, no notice stands and no other call is left. They aren't told while
-  they have an approval in force on a job that's stopped because its caps are used up.
-- A customer whose cap covers a job's whole price is never told to collect with that job unfinished,
-  unless it depends on a job that isn't funded.
-- When a call asks for a sum, approving its total (`Approval.cap_for`) raises that party's cap and
-  funds the job. The caps alone then cover the rest of the estimate, to the cent, without counting a
-  small-job cap. So a sum that's asked of anyone but the customer can be more than the job's shortfall.
-  A call that names no sum, such as one about an overrun, has no such promise.
-- Nobody is asked for money unless they're the customer, have an approval on the job or are the
-  party that it was last referred to. The customer is asked only once each of those others has
-  answered at the present price, or refused a lower one.
-- A party other than the customer, whose latest answer is a no, is asked for money only at a lower
-  price or after a new referral.
-- The call to collect never comes while an unfinished job isn't funded, with two exceptions:
-  - The customer has had the last word on it, even a yes to too little. That's an answer at the present
-    price, after every move and every other party's answer. Their no still counts after another's no.
-  - It depends on another such job, which nobody is left to ask about.
-
-**Leaving and storage**
-- Until it's collected, the vehicle is held exactly when some job has the go-ahead.
-- It's never called drivable while a job that was logged as unsafe isn't done, or while work that
-  was logged hasn't been followed by `reassembled` or `done`.
-- A `done` is refused for an unsafe job that's stopped, for any reason, and has never had `work` logged.
-- Storage starts only a full grace period after a `told` entry for the customer that was made while
-  the vehicle could leave. Such an entry always counts, unless an earlier notice still stands.
-- Storage stops when the vehicle is collected, when work is logged, or when the way that the vehicle
-  can leave changes, and at no other time. No two periods overlap.
-- Only the customer has a storage fee. It's exactly the rate for each whole day of each period, up to
-  the ceiling. Every such day begins after the notice and its grace period, and is over by the time
-  that the notice lapses.
-
-**The log**
-- These rules go by just what the log says of each job: its caps, estimate, dependencies, referral
-  and answers, and whether it's unsafe, worked on, in pieces or done.
-- `apply` refuses an entry exactly when NOTES.md says that it can't be true, and then changes nothing.
+src/proved.stet states the main rules by subject, and says where the others are. `stet prove` checks
+them all. The proofs are about calls that return. That nothing overflows, and that each job that's
+looked up exists, is checked as the program runs, and a failed check stops it.
 
 ## What's only tested
 The proofs start at the terms and entries, and stop at the library's answers. So reading the log's
-text, `--until`, the report and the exit codes are only tested, by examples and on damaged logs.
-Random logs check that no line is lost at any kind of line break, that an amount with extra digits is
-refused, that a contact keeps its words, that a report gives no advice before the first entry, and
-that a yes to the total that's printed in a call funds the job. A script runs a million costs, a
-million payments, moves and refunds, a chain of 2,000 jobs and 100,000 small jobs.
+text, `--until`, the report's words and figures and the exit codes are only tested, on examples and on
+random and damaged logs.
 
-A slow model is compared with the library on random terms and logs, in which entries often have the
-same time. It checks the proved answers again, and also what has no proof: the order of the calls and
-that none is repeated, the count of missed calls, the total spent without authority, and that
-`replay` takes every log that `apply` does. Examples check the time and reason on each unauthorized
-cost, and which problem and position a refusal gives.
-
-## What's checked at run time
-The proofs are about calls that return. That nothing overflows, and that each job that's looked up
-exists, is checked as the program runs, and a failed check stops it.
+A slow model is compared with the library on random terms and logs. It checks the proved answers
+again, and also what has no proof: the order of the calls and that none is repeated, the count of
+missed calls, the total spent without authority, and that `replay` takes every log that `apply` does.
+Examples check the time and reason on each unauthorized cost, and which problem and line a refusal
+gives. A script runs logs of up to a million entries. `stet test --scripts` runs all of these.

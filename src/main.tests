@@ -4,12 +4,25 @@ import server/scenarios { CommandResult, run_command }
 import ./helpers { log_of, section_of }
 
 const stranded: [u8] = embed "../examples/stranded.txt"
+const radiator: [u8] = embed "../examples/radiator.txt"
+const readme: [u8] = embed "../README.md"
 
 const nothing_logged = "Nothing is logged yet.\n"
 
 // Sets up a simulated machine, on which `run_command` runs the real main.
 pub fn with_tool(scene: fn()) {
   scenarios.run(main, autostart: false, files: [("stranded", stranded.utf8_lossy())], scene)
+}
+
+// The text as README.md would show it, in an indented block of its own.
+fn as_block(text: Str) -> Text {
+  lines = text.trim().lines().map(line => if line.is_empty() { "" } else { "    {line}" })
+  "\n\n{lines.join("\n")}\n\n"
+}
+
+test "README.md shows a whole log, and the report that it gives" {
+  expect readme.contains(as_block(radiator.utf8_lossy()))
+  expect readme.contains(as_block(report_on(radiator, none)))
 }
 
 test "the example's whole log" with scenarios {

@@ -36,13 +36,6 @@ pub proof fn no_bill_is_above_what_was_agreed(terms: Terms, log: [Entry], party:
   claim if replay(terms, log) returns order and order.owed_by(party) returns bill {
     bill.units <= order.jobs.keys().sum(name => most_agreed(terms, log, party, name))
   }
-
-  if replay(terms, log) returns order {
-    prove every name: Text {
-      approval_in(order.jobs, terms, party, name).owed().units
-        <= most_agreed(terms, log, party, name)
-    }
-  }
 }
 
 // Unless a party accepts a cost or has one moved off it, its bill for a job changes only within its

@@ -173,7 +173,7 @@ These promises hold for every log that the library accepts.
 
 Some finer rules are proved too. No new charge takes a bill past the latest cap and its tolerance, and
 no move takes one past the cap. A small-job cap goes only to a customer who has never said yes or no to
-that job. The calls that are due, and the entries that are refused, are exactly those that NOTES.md
+that job. The calls that are due, and the entries that `apply` refuses, are exactly those that NOTES.md
 gives. When a call names a sum, a yes to its total covers the rest of the estimate.
 
 src/proved.stet states the main rules by subject, and says where the others are. `stet prove` checks
